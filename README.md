@@ -1,0 +1,3 @@
+# rulefn
+
+Turns a draft standard's inference rules into ordinary functions.
