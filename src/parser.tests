@@ -1,0 +1,75 @@
+const sample = """
+  # Addition, both ways.
+  relation add(in, in, out)
+  relation add(out, out, in)
+
+  --- Zero
+  add(z, N, N)
+
+  add(M, N, P), M != z  # Two on a line
+  # and one more.
+  K = 2 * -3
+  ------------------ Succ
+  add(s(M), N, s(P))
+
+  example add(X, _, s(z)),
+    X >= 0
+  counterexample add(z, z, s(z))
+  """
+
+test "a file's relations, rules and examples are read" {
+  standard = parse(sample.replace("\n", each("\n", "\r\n")))
+  add = standard.relations["add"]
+  expect add.marked.map(mark => mark.show()) == ["add(in, in, out)", "add(out, out, in)"]
+  expect add.rules.map(rule => rule.name) == ["Zero", "Succ"]
+
+  rule = add.rules[1]
+  expect rule.position == Position { line: 11, column: 20 }
+  expect rule.premises.map(premise => rule.show_premise(premise))
+    == ["add(M, N, P)", "M != z", "K = 2 * -3"]
+  expect rule.show_terms(rule.conclusion) == ["s(M)", "N", "s(P)"]
+
+  expect standard.examples.map(example => example.show())
+    == ["example add(X, _, s(z)), X >= 0", "counterexample add(z, z, s(z))"]
+  example = standard.examples[0].rule
+  expect example.show_terms(example.conclusion) == ["X"]
+}
+
+expect parse("").relations.is_empty()
+
+// Returns the error for a text that follows the declaration of p, on line 1.
+fn error_of(text: Str) -> Text {
+  _ = parse("relation p(in)\n{text}") catch e { return "{e.line}:{e.column}: {e.message}" }
+  "no error"
+}
+
+test "a mistake in a declaration is reported where it is" {
+  expect error_of("relation p(in, out)") == "2:10: p has 1 position, not 2"
+  expect error_of("relation q(input)") == "2:12: expected in or out"
+  expect error_of("relation q(in) x") == "2:16: expected the end of the line"
+  expect error_of("relation example(in)") == "2:10: example is a keyword"
+  expect error_of("relation Q(in)")
+    == "2:10: expected a relation's name, which begins with a small letter"
+}
+
+test "a mistake in a premise is reported where it is" {
+  expect error_of("example q(a)") == "2:9: no relation named q is declared above this line"
+  expect error_of("example p(a, b)") == "2:9: p has 1 position, not 2"
+  expect error_of("example X") == "2:9: expected a relation or a comparison"
+  expect error_of("example 1 < 2 + 3") == "2:15: arithmetic is written as A = B + C"
+  expect error_of("example p(a) p(b)") == "2:14: expected the end of the line"
+  expect error_of("example " + "[".repeat(2000)) == "2:1009: terms nest too deeply here"
+}
+
+test "a stray or a missing line never joins two rules" {
+  expect error_of("p(a)\n\n--- A\np(b)") == "3:1: expected --- and a rule's name below the premises"
+  expect error_of("--- A\n\np(a)\n--- B\np(b)") == "3:1: expected a conclusion below the bar"
+  expect error_of("--- A\np(a)\np(b)\n--- B\np(c)")
+    == "4:1: expected a blank line after the conclusion"
+}
+
+test "a rule needs a name of its own, and a relation as its conclusion" {
+  expect error_of("---\np(a)") == "2:4: expected the rule's name after the bar"
+  expect error_of("--- A\np(a)\n\n--- A\np(b)") == "5:5: p already has a rule named A"
+  expect error_of("--- A\nX = a") == "3:1: a conclusion can't be a comparison or arithmetic"
+}

@@ -1,0 +1,69 @@
+// A file of rules, as it was written.
+import scan { Position }
+import ./terms { Term, show_call }
+
+// A symbol that begins with another comes first, since the parser tries them in this order.
+pub table Comparison | symbol: Str {
+  equal              | "="
+  different          | "!="
+  at_most            | "<="
+  less               | "<"
+  at_least           | ">="
+  greater            | ">"
+}
+
+pub table Operator | symbol: Str {
+  add              | "+"
+  subtract         | "-"
+  multiply         | "*"
+}
+
+// What a premise says about its arguments. A comparison has two of them. Arithmetic has three,
+// which are A, B and C in `A = B + C`. Those two kinds are called side conditions.
+pub type Predicate = relation(Text) | comparison(Comparison) | arithmetic(Operator)
+
+pub data Premise { predicate: Predicate, arguments: List<Term> }
+
+pub data Rule {
+  name: Text,
+  position: Position,
+  variable_names: List<Text>,
+  premises: List<Premise>,
+  conclusion: List<Term>,  // The arguments of the relation that this rule belongs to.
+}
+
+// A relation, and which of its positions are inputs. Each direction becomes one function.
+pub data Direction { relation: Text, is_input: List<Bool> }
+
+pub data Relation { arity: Size, marked: List<Direction>, rules: List<Rule> = [] }
+
+// An example is run as a rule with no inputs. Its premises are the example's goals, and its
+// conclusion lists the variables to report.
+pub data Example { rule: Rule, should_hold: Bool }
+
+pub data Standard { relations: Map<Text, Relation>, examples: List<Example> }
+
+pub fn Predicate.show(self, arguments: [Text]) -> Text {
+  match self {
+    :relation(name) => show_call(name, arguments)
+    :comparison(comparison) => "{arguments[0]} {comparison.symbol} {arguments[1]}"
+    :arithmetic(operator) => "{arguments[0]} = {arguments[1]} {operator.symbol} {arguments[2]}"
+  }
+}
+
+pub fn Direction.show(self) -> Text {
+  show_call(@relation, @is_input.map(is_input => if is_input { "in" } else { "out" }))
+}
+
+pub fn Rule.show_terms(self, terms: [Term]) -> List<Text> {
+  terms.map(term => term.show(@variable_names))
+}
+
+pub fn Rule.show_premise(self, premise: Premise) -> Text {
+  premise.predicate.show(@show_terms(premise.arguments))
+}
+
+pub fn Example.show(self) -> Text {
+  goals = @rule.premises.map(goal => @rule.show_premise(goal)).join(", ")
+  if @should_hold { "example {goals}" } else { "counterexample {goals}" }
+}
