@@ -55,6 +55,14 @@ pub fn Direction.show(self) -> Text {
   show_call(@relation, @is_input.map(is_input => if is_input { "in" } else { "out" }))
 }
 
+// Returns whether this direction has every input that `other` has. If the relation can be computed
+// in that one, it can be in this one too.
+pub fn Direction.covers(self, other: Direction) -> Bool {
+  @relation == other.relation
+    and @is_input.size == other.is_input.size
+    and every at in 0..@is_input.size { @is_input[at] or not other.is_input[at] }
+}
+
 pub fn Rule.show_terms(self, terms: [Term]) -> List<Text> {
   terms.map(term => term.show(@variable_names))
 }
@@ -66,4 +74,9 @@ pub fn Rule.show_premise(self, premise: Premise) -> Text {
 pub fn Example.show(self) -> Text {
   goals = @rule.premises.map(goal => @rule.show_premise(goal)).join(", ")
   if @should_hold { "example {goals}" } else { "counterexample {goals}" }
+}
+
+// Returns whether the direction has all the inputs of one that the editors marked.
+pub fn Standard.is_expected(self, direction: Direction) -> Bool {
+  @relations[direction.relation].marked.any(marked => direction.covers(marked))
 }

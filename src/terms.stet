@@ -13,6 +13,48 @@ pub type Shape =
 
 pub type Term = variable(Variable) | number(Int) | compound(Shape, List<Term>)
 
+pub spec fn mentions(term: Term, variable: Int) -> Bool {
+  match term {
+    :variable(each) => each == variable
+    :number(_) => false
+    :compound(_, parts) => any part in parts { mentions(part, variable) }
+  }
+}
+
+pub spec fn any_mentions(terms: [Term], variable: Int) -> Bool {
+  any term in terms { mentions(term, variable) }
+}
+
+// Adds the variables of the terms to `found`.
+pub fn add_variables(terms: [Term], edit found: Set<Variable>) {
+  claim every variable: Variable {
+    found.has(variable) == ((old found).has(variable) or any_mentions(terms, variable))
+  }
+
+  for at, term in terms {
+    invariant every variable: Variable {
+      found.has(variable) == ((old found).has(variable) or any_mentions(terms[..at], variable))
+    }
+
+    match term {
+      :variable(variable) => found.add(variable)
+      :number(_) => {}
+      :compound(_, parts) => add_variables(parts, edit found)
+    }
+  }
+}
+
+// Returns whether all of the term's variables are in `known`.
+pub fn Term.is_known(self, known: Set<Variable>) -> Bool {
+  claim result == every variable: Variable {
+    if mentions(self, variable) { known.has(variable) }
+  }
+
+  var needed = Set<Variable>()
+  add_variables([self], edit needed)
+  known.has_all(needed)
+}
+
 // Returns the term as an editor would write it.
 pub fn Term.show(self, names: [Text]) -> Text {
   match self {

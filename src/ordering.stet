@@ -1,0 +1,215 @@
+// Finds an order in which one rule's premises can be computed.
+//
+// Computing a premise gives a value to each of its variables, and knowing more variables never
+// holds another premise up. So it's safe to take any premise that's ready, with no backtracking.
+import ./syntax { Direction, Predicate, Premise, Rule, Standard }
+import ./terms { Term, Variable, add_variables, any_mentions }
+
+// One premise, and the direction that it's computed in.
+pub data Step {
+  premise: Size,  // Its position in the rule.
+  predicate: Predicate,
+  is_input: List<Bool>,
+  inputs: List<Term>,
+  outputs: List<Term>,
+}
+
+// A workable order. The rule's inputs are matched, the steps are taken, and its outputs are built.
+pub type Plan {
+  pub readonly inputs: List<Term>,
+  pub readonly steps: List<Step>,
+  pub readonly outputs: List<Term>,
+}
+  claim is_in_order(@inputs, @steps)
+  claim is_supplied(@outputs, @inputs, @steps, @steps.size)
+
+// Why a rule has no workable order.
+pub data Stuck {
+  steps: List<Step>,          // The premises that could be computed.
+  waiting: List<Step>,        // The rest, with the inputs that they do have.
+  unsupplied: Set<Variable>,  // The variables of those, and of the outputs, that have no value.
+}
+
+// Whether the variable has a value once the inputs are matched and `done` steps are taken.
+pub spec fn has_value(variable: Int, inputs: [Term], steps: [Step], done: Int) -> Bool {
+  any_mentions(inputs, variable)
+    or any at in 0..steps.size { at < done and any_mentions(steps[at].outputs, variable) }
+}
+
+pub spec fn is_supplied(terms: [Term], inputs: [Term], steps: [Step], done: Int) -> Bool {
+  every variable: Variable {
+    if any_mentions(terms, variable) { has_value(variable, inputs, steps, done) }
+  }
+}
+
+pub spec fn is_in_order(inputs: [Term], steps: [Step]) -> Bool {
+  every at in 0..steps.size { is_supplied(steps[at].inputs, inputs, steps, at) }
+}
+
+// The arguments that are inputs, or those that aren't, in order.
+pub spec fn selected(arguments: [Term], is_input: [Bool], wanted: Bool) -> [Term] {
+  last = arguments.last() else return []
+  before = selected(arguments[..arguments.size - 1], is_input, wanted)
+  if is_input.get(arguments.size - 1) == wanted { before + [last] } else { before }
+}
+
+// Whether the step says just what its premise does.
+pub spec fn is_step_of(rule: Rule, step: Step) -> Bool {
+  rule.premises.get(step.premise) is some(premise)
+    and step.predicate == premise.predicate
+    and step.is_input.size == premise.arguments.size
+    and step.inputs == selected(premise.arguments, step.is_input, true)
+    and step.outputs == selected(premise.arguments, step.is_input, false)
+}
+
+// Of the premises that are ready, one of the earliest kind goes next, and then the first written.
+type Priority =
+  | test      // A comparison, which is cheap and can only narrow the search.
+  | expected  // A direction that the editors had in mind, or arithmetic.
+  | derived   // A direction that they didn't mark.
+  | unguided  // A relation with no inputs, which may well have answers without end.
+
+// Orders the premises for a call that has these inputs. No premise will be computed in a direction
+// that's in `ruled_out`. Fails with Stuck if there's no such order.
+pub fn plan(rule: Rule, is_input: [Bool], standard: Standard, ruled_out: Set<Direction>) -> Plan {
+  require is_input.size == rule.conclusion.size
+  claim if succeeds {
+    result.inputs == selected(rule.conclusion, is_input, true)
+      and result.outputs == selected(rule.conclusion, is_input, false)
+  }
+
+  // Each premise is computed, and just once.
+  claim if succeeds {
+    every step in result.steps { is_step_of(rule, step) }
+  }
+
+  claim if succeeds {
+    every premise in 0..rule.premises.size {
+      result.steps.count(step => step.premise == premise) == 1
+    }
+  }
+
+  (inputs, outputs) = partition(rule.conclusion, is_input)
+  var known = Set<Variable>(), steps = List<Step>()
+  var waiting = List<Size>.filled_by(rule.premises.size, premise => premise)
+  add_variables(inputs, edit known)
+
+  while next_ready(rule, waiting, known, standard, ruled_out) is some(at) {
+    invariant every variable in known { has_value(variable, inputs, steps, steps.size) }
+    invariant is_in_order(inputs, steps)
+    invariant every step in steps { is_step_of(rule, step) }
+    invariant every premise in 0..rule.premises.size {
+      steps.count(step => step.premise == premise) + waiting.count_of(premise) == 1
+    }
+
+    step = step_for(rule, waiting.remove(at), known)
+    add_variables(step.outputs, edit known)
+    steps.push(step)
+  }
+
+  var needed = Set<Variable>()
+  for premise in waiting { add_variables(rule.premises[premise].arguments, edit needed) }
+  add_variables(outputs, edit needed)
+  if waiting.is_empty() and known.has_all(needed) { return Plan { inputs, steps, outputs } }
+
+  fail Stuck {
+    steps,
+    waiting: waiting.map(premise => step_for(rule, premise, known)),
+    unsupplied: needed.difference(known),
+  }
+}
+
+// Returns the position in `waiting` of the premise that should go next, or none if none is ready.
+fn next_ready(
+  rule: Rule,
+  waiting: [Size],
+  known: Set<Variable>,
+  standard: Standard,
+  ruled_out: Set<Direction>,
+) -> Size? {
+  var best: (Size, Priority)? = none
+  for at, index in waiting {
+    premise = rule.premises[index]
+    is_input = input_positions(premise, known)
+    rank = priority(premise.predicate, is_input, standard, ruled_out) else continue
+    if best is some((_, best_rank)) and Int(best_rank) <= Int(rank) { continue }
+    best = (at, rank)
+  }
+
+  (try best).0
+}
+
+// Returns none if the premise can't be computed from these inputs.
+fn priority(
+  predicate: Predicate,
+  is_input: [Bool],
+  standard: Standard,
+  ruled_out: Set<Direction>,
+) -> Priority? {
+  input_count = is_input.count(each => each)
+  match predicate {
+    :comparison(:equal) => if input_count >= 1 { :test } else { none }
+    :comparison(_) => if input_count == 2 { :test } else { none }
+    // A product can't be run backward, since every X has 0 = X * 0.
+    :arithmetic(:multiply) => if is_input is [_, true, true] { :expected } else { none }
+    :arithmetic(:add | :subtract) => if input_count >= 2 { :expected } else { none }
+    :relation(relation) => {
+      direction = Direction { relation, is_input }
+      if ruled_out.has(direction) { return none }
+      if input_count == 0 { return :unguided }
+      if standard.is_expected(direction) { :expected } else { :derived }
+    }
+  }
+}
+
+// An argument is an input if all its variables are known. But arithmetic always works out one of
+// its three, so if they're all known, it works out the result and compares it.
+fn input_positions(premise: Premise, known: Set<Variable>) -> List<Bool> {
+  is_known = premise.arguments.map(argument => argument.is_known(known))
+  if premise.predicate is :arithmetic(_) and is_known is [_, true, true] {
+    return [false, true, true]
+  }
+
+  is_known
+}
+
+fn step_for(rule: Rule, index: Size, known: Set<Variable>) -> Step {
+  claim result.premise == index and is_step_of(rule, result)
+  claim every variable: Variable {
+    if any_mentions(result.inputs, variable) { known.has(variable) }
+  }
+
+  premise = rule.premises[index]
+  is_input = input_positions(premise, known)
+  (inputs, outputs) = partition(premise.arguments, is_input)
+  Step { premise: index, predicate: premise.predicate, is_input, inputs, outputs }
+}
+
+// Returns the arguments that are inputs, and those that are outputs.
+fn partition(arguments: [Term], is_input: [Bool]) -> (List<Term>, List<Term>) {
+  require is_input.size == arguments.size
+  claim result.0 == selected(arguments, is_input, true)
+  claim result.1 == selected(arguments, is_input, false)
+  claim every input in result.0 {
+    any at in 0..arguments.size { is_input[at] and arguments[at] == input }
+  }
+
+  var inputs = List<Term>(), outputs = List<Term>()
+  for at, argument in arguments {
+    invariant inputs == selected(arguments[..at], is_input, true)
+    invariant outputs == selected(arguments[..at], is_input, false)
+    invariant every input in inputs {
+      any each in 0..at { is_input[each] and arguments[each] == input }
+    }
+
+    if is_input[at] { inputs.push(argument) } else { outputs.push(argument) }
+  }
+
+  (inputs, outputs)
+}
+
+// Returns the direction that the step calls, or none if it's a side condition.
+pub fn Step.direction(self) -> Direction? {
+  :relation(relation) = @predicate else return none
+  Direction { relation, is_input: @is_input }
+}
