@@ -1,0 +1,115 @@
+// Works out which directions of each relation are needed, and plans every rule for each of them.
+//
+// Relations call each other in cycles, so a direction is taken to be workable until one of its
+// rules turns out to have no order. Its callers are then planned again without it. A direction that
+// the editors expect is never ruled out, so that a refusal blames the rule that's at fault, and not
+// every rule that calls it.
+import ./ordering { Plan, Step, Stuck }
+import ./syntax { Direction, Rule, Standard }
+
+// Each of these becomes a function. An example is given by its position in the file.
+pub type Target = direction(Direction) | example(Size)
+
+// The plans for each target's rules. It has every direction that one of those plans calls.
+pub type Schedule = Map<Target, List<Plan>>
+
+pub data Obstacle { target: Target, rule: Rule, stuck: Stuck }
+
+pub data Refused {
+  obstacles: List<Obstacle>,            // Those in marked directions and in examples.
+  ruled_out: Map<Direction, Obstacle>,  // The first obstacle in each direction that was given up.
+}
+
+pub fn Target.rules(self, standard: Standard) -> List<Rule> {
+  match self {
+    :direction(direction) => standard.relations[direction.relation].rules
+    :example(at) => [standard.examples[at].rule]
+  }
+}
+
+fn Target.plan(self, rule: Rule, standard: Standard, ruled_out: Set<Direction>) -> Plan {
+  is_input = match self {
+    :direction(direction) => direction.is_input
+    :example(_) => List.filled(rule.conclusion.size, false)
+  }
+
+  ordering.plan(rule, is_input, standard, ruled_out)
+}
+
+// Fails with Refused if a marked direction or an example has a rule with no workable order.
+pub fn schedule(standard: Standard) -> Schedule {
+  roots = roots_of(standard)
+  reasons = rule_out_directions(standard, roots)
+  ruled_out = Set.of(reasons.keys())
+
+  var needed = copy roots, plans = Schedule(), obstacles = List<Obstacle>()
+  while plans.size < needed.size {
+    target = copy needed.key_at(plans.size)
+    plans[target] = []
+    for rule in target.rules(standard) {
+      plan = target.plan(rule, standard, ruled_out) catch stuck {
+        obstacles.push(Obstacle { target, rule, stuck })
+        continue
+      }
+
+      for callee in callees(plan.steps) { needed.add(:direction(callee)) }
+      plans[target].push(plan)
+    }
+  }
+
+  if obstacles.is_empty() { return plans }
+
+  // Any other obstacle is in a direction that covers a marked one, where the same rule is stuck.
+  obstacles.retain(obstacle => roots.has(obstacle.target))
+  if obstacles.is_empty() {
+    panic("a direction that's called is stuck, though no marked one is")
+  }
+
+  fail Refused { obstacles, ruled_out: reasons }
+}
+
+// Returns what the editors asked for, which is the marked directions and the examples.
+fn roots_of(standard: Standard) -> Set<Target> {
+  var roots = Set<Target>()
+  for _, relation in standard.relations {
+    for direction in relation.marked { roots.add(:direction(direction)) }
+  }
+
+  for at in 0..standard.examples.size { roots.add(:example(at)) }
+  roots
+}
+
+fn callees(steps: [Step]) -> List<Direction> { steps.filter_map(step => step.direction()) }
+
+// Follows the calls from the roots until each direction that they reach is workable or ruled out.
+fn rule_out_directions(standard: Standard, roots: Set<Target>) -> Map<Direction, Obstacle> {
+  var ruled_out = Set<Direction>(), reasons = Map<Direction, Obstacle>()
+  var callers = Map<Direction, Set<Target>>(), pending = copy roots
+
+  while pending.size > 0 {
+    target = copy pending.key_at(pending.size - 1)
+    pending.swap_remove(target)
+    if target is :direction(direction) and ruled_out.has(direction) { continue }
+
+    for rule in target.rules(standard) {
+      steps = target.plan(rule, standard, ruled_out).steps catch stuck {
+        if target is :direction(direction) and not standard.is_expected(direction) {
+          ruled_out.add(direction)
+          reasons[direction] = Obstacle { target, rule, stuck }
+          pending.add_all(callers[direction])
+          break
+        }
+
+        // Its refusal has to name the right variables, so its calls are still followed.
+        stuck.steps
+      }
+
+      for callee in callees(steps) {
+        if not callers.has(callee) { pending.add(:direction(callee)) }
+        callers.get_or_insert(callee, Set()).add(target)
+      }
+    }
+  }
+
+  reasons
+}

@@ -1,0 +1,22 @@
+// Rules that the tests of several modules use. Each ends with a blank line, so more can follow it.
+
+pub const addition = """
+  relation add(in, in, out)
+
+  --- Zero
+  add(z, N, N)
+
+  add(M, N, P)
+  --- Succ
+  add(s(M), N, s(P))
+  """
+  + "\n\n"
+
+// A pair can't be recovered from its first part, so this can't run backward.
+pub const first = """
+  relation first(in, out)
+
+  --- First
+  first(pair(A, B), A)
+  """
+  + "\n\n"
