@@ -1,0 +1,51 @@
+import ./samples { addition }
+
+fn python_for(text: Str) -> Text { print(compiler.compile(text)).trim_prefix(prelude).trim() }
+
+test "a direction is a function that tries each rule" {
+  expect python_for(addition + "example add(z, z, X)") == """
+    # add(in, in, out)
+    def add_iio(in1, in2):
+        yield from add_iio_Zero(in1, in2)
+        yield from add_iio_Succ(in1, in2)
+
+
+    # Rule Zero, on line 3: add(z, N, N)
+    def add_iio_Zero(t0, N):
+        if t0 != "z": return
+        yield (N,)
+
+
+    # Rule Succ, on line 7: add(s(M), N, s(P))
+    def add_iio_Succ(t0, N):
+        if not is_a(t0, "s", 1): return
+        _, M = t0
+        for (P,) in add_iio(M, N):  # add(M, N, P)
+            yield (("s", P),)
+
+
+    # example add(z, z, X)
+    def example_1():
+        for (X,) in add_iio("z", "z"):  # add(z, z, X)
+            yield (X,)
+    """
+}
+
+test "a failed test in a loop goes on to the next answer" {
+  expect python_for("relation p(out)\nexample p([A, A | _]), B = A + 1, B < 9").ends_with("""
+    def example_1():
+        for (t0,) in p_o():  # p([A, A | _])
+            if not (parts := uncons(t0, 2)): continue
+            A, t2, _3 = parts
+            if t2 != A: continue
+            if not are_numbers(A, 1): continue
+            B = A + 1
+            if not (are_numbers(B, 9) and B < 9): continue
+            yield (A, B)
+    """)
+}
+
+test "names that Python would refuse or confuse are changed" {
+  text = python_for("relation p(in, in, in, in, in)\n--- <:\np(None, E', E_, _, _)")
+  expect text.contains("def p_iiiii___(None_2, E_, E__2, _3, _4):")
+}
