@@ -11,7 +11,10 @@ pub data Case { rule: Rule, body: Body }
 // A function tries each of its cases, in the order that the rules were written.
 pub data Function { target: Target, cases: List<Case> }
 
-pub data Program { functions: List<Function>, examples: List<Example> }
+// An example, and the position of the function that runs it.
+pub data Entry { example: Example, function: Size }
+
+pub data Program { functions: List<Function>, entries: List<Entry> }
 
 pub data Rejected { complaints: List<Complaint> }
 
@@ -24,15 +27,19 @@ pub fn compile(text: Str) -> Program {
     fail Rejected { complaints: refusals.complaints(refused) }
   }
 
-  var functions = List<Function>()
+  var functions = List<Function>(), entries = List<Entry>()
   for target, plans in schedule {
     var cases = List<Case>()
     for at, rule in target.rules(standard) {
       cases.push(Case { rule, body: lowering.lower(plans[at], schedule) })
     }
 
+    if target is :example(at) {
+      entries.push(Entry { example: standard.examples[at], function: functions.size })
+    }
+
     functions.push(Function { target, cases })
   }
 
-  Program { functions, examples: standard.examples }
+  Program { functions, entries }
 }

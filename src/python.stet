@@ -45,7 +45,7 @@ pub fn print(program: Program) -> Text {
         }
       }
       :example(index) => {
-        title = program.examples[index].show()
+        title = program.entries[index].example.show()
         text.add(print_case(name, title, function.cases[0], function_names, edit namer))
       }
     }

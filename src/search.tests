@@ -1,0 +1,47 @@
+import ./samples { addition }
+
+// Runs the file's first example. Returns each answer, and then how the search ended.
+fn events(text: Str, step_limit: Size = 10_000) -> List<Text> {
+  program = compiler.compile(text)
+  var search = Search.new(program.entries[0].function, step_limit), seen = List<Text>()
+  loop {
+    match search.resume(program) {
+      :answer(outputs) => seen.push(outputs.map(each => search.store.show(each, 80)).join(" "))
+      :finished => return seen + ["finished"]
+      :out_of_steps => return seen + ["out of steps"]
+      :overflow(_) => return seen + ["overflow"]
+    }
+  }
+}
+
+test "one relation runs in several directions" {
+  expect events(addition + "example add(s(z), s(z), X)") == ["s(s(z))", "finished"]
+  expect events(addition + "example add(X, s(z), s(s(z)))") == ["s(z)", "finished"]
+  expect events(addition + "example add(X, Y, s(z))") == ["z s(z)", "s(z) z", "finished"]
+  expect events(addition + "example add(s(z), X, z)") == ["finished"]
+}
+
+test "a repeated variable only matches equal values" {
+  expect events(addition + "example add(X, X, s(s(z)))") == ["s(z)", "finished"]
+  expect events(addition + "example add(X, X, s(z))") == ["finished"]
+}
+
+test "each answer of a premise is tried with each answer of the next" {
+  expect events(addition + "example add(X, _, s(z)), add(Y, _, s(z))")
+    == ["z z", "z s(z)", "s(z) z", "s(z) s(z)", "finished"]
+}
+
+expect events("relation p(out)\nexample p(X)") == ["finished"]
+expect events("example 7 = X + 2, Y = X * X") == ["5 25", "finished"]
+expect events("example X = 9223372036854775807 + 1") == ["overflow"]
+
+test "a search takes exactly the steps that it's allowed" {
+  // Its steps are to try the example, to bind X and to yield.
+  expect events("example X = a", step_limit: 2) == ["out of steps"]
+  expect events("example X = a", step_limit: 3) == ["a", "finished"]
+}
+
+test "endless recursion stops at the limit, however deep it gets" {
+  expect events("relation p(in)\np(s(X))\n--- Loop\np(X)\n\nexample p(z)", step_limit: 500_000)
+    == ["out of steps"]
+}
