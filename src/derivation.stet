@@ -1,0 +1,102 @@
+// Reads off the rules that justified an answer.
+//
+// The judgments are made from the rules as they were written, and not from the generated code. Each
+// is checked as it's made, so a fault in the compiler can't pass off a wrong answer as a right one.
+import ./compiler { Program }
+import ./search { Call, Search }
+import ./syntax { Predicate }
+import ./terms { Term }
+import ./values { Overflow, Store, Value, calculate, compare }
+
+// A premise with values for its variables. Its own premises follow it, one level deeper.
+pub data Judgment {
+  depth: Size,
+  predicate: Predicate,
+  arguments: List<Value>,
+  rule: Text?,  // A side condition needs no rule.
+}
+
+// A premise, by the call whose rule it's in and its position in that rule.
+data Goal { call: Size, premise: Size }
+
+// Returns the derivation of the answer that the search has just given. Premises come in the order
+// that they were written, whatever order they were computed in.
+pub fn derive(edit search: Search, program: Program) -> List<Judgment> {
+  callee_of = callees(search.calls, program)
+  var judgments = List<Judgment>(), pending = List<(Goal, Size)>()
+  push_goals(edit pending, 0, 0, search.calls, program)
+
+  while pending.pop() is some((goal, depth)) {
+    call = search.calls[goal.call]
+    premise = call.case(program).rule.premises[goal.premise]
+    arguments = instantiate(premise.arguments, call, program, edit search.store)
+    var judgment = Judgment { depth, predicate: premise.predicate, arguments, rule: none }
+
+    is_justified = match premise.predicate {
+      :comparison(comparison) => compare(comparison, arguments[0], arguments[1])
+      :arithmetic(operator) =>
+        (calculate(operator, arguments[1], arguments[2]) catch Overflow(_) { none }) == arguments[0]
+      :relation(relation) => {
+        callee = search.calls[callee_of[goal]]
+        rule = callee.case(program).rule
+        judgment.rule = rule.name
+        push_goals(edit pending, callee_of[goal], depth + 1, search.calls, program)
+        program.functions[callee.function].target is :direction(direction)
+          and direction.relation == relation
+          and instantiate(rule.conclusion, callee, program, edit search.store) == arguments
+      }
+    }
+
+    if not is_justified {
+      panic("the generated code gave an answer that the rules don't justify")
+    }
+
+    judgments.push(judgment)
+  }
+
+  judgments
+}
+
+// Returns the call that was made for each premise that isn't a side condition.
+fn callees(calls: [Call], program: Program) -> Map<Goal, Size> {
+  var callee_of = Map<Goal, Size>()
+  for at, call in calls {
+    caller = call.caller else continue
+    statement = calls[caller.place.call].case(program).body.statements[caller.place.statement]
+    :call(_, premise) = statement.operation else panic("only a call statement makes a call")
+    callee_of[Goal { call: caller.place.call, premise }] = at
+  }
+
+  callee_of
+}
+
+// Pushes the premises of the call's rule, so that the first one is on top.
+fn push_goals(
+  edit pending: List<(Goal, Size)>,
+  call: Size,
+  depth: Size,
+  calls: [Call],
+  program: Program,
+) {
+  for premise in reverse 0..calls[call].case(program).rule.premises.size {
+    pending.push((Goal { call, premise }, depth))
+  }
+}
+
+// Replaces each variable in the terms by the value that it has in this call.
+fn instantiate(terms: [Term], call: Call, program: Program, edit store: Store) -> List<Value> {
+  terms.map(term => match term {
+    :variable(variable) => call.slots[call.case(program).body.slot_of[variable]]
+    :number(number) => :number(number)
+    :compound(shape, parts) => {
+      built = instantiate(parts, call, program, edit store)
+      store.build(shape, built)
+    }
+  })
+}
+
+// Each argument is cut short after `width` characters.
+pub fn Judgment.show(self, store: Store, width: Size) -> Text {
+  statement = @predicate.show(@arguments.map(argument => store.show(argument, width)))
+  if @rule is some(rule) { "{statement}  by {rule}" } else { statement }
+}
