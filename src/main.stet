@@ -3,14 +3,18 @@ import cli
 import io
 import ./compiler { Program, Rejected }
 import ./python
+import ./report { Options, Verdict }
 
 // Turns inference rules into functions.
 type Command =
-  | code(file: cli.FileOrDash)  // print the functions, in Python
+  | code(file: cli.FileOrDash)          // print the functions, in Python
+  | run(file: cli.FileOrDash, Options)  // run the examples, and show how each answer was derived
 
 Command is cli.Cli
 
+const exit_failed: u8 = 1
 const exit_rejected: u8 = 2
+const exit_undecided: u8 = 3
 const exit_output_lost: u8 = 4
 
 // Prints what's wrong, and returns none, if the file can't be read or compiled.
@@ -41,6 +45,21 @@ fn obey(command: Command) -> u8 {
       program = load(file) else return exit_rejected
       io.with_stdout(add => add(python.print(program)))
       0
+    }
+    :run(file, options) => {
+      program = load(file) else return exit_rejected
+      var verdicts = List<Verdict>()
+      io.with_stdout(add => {
+        verdicts = report.run_examples(program, options, line => add("{line}\n"))
+      })
+
+      if verdicts.has(:failed) {
+        exit_failed
+      } else if verdicts.has(:undecided) {
+        exit_undecided
+      } else {
+        0
+      }
     }
   }
 }

@@ -36,3 +36,116 @@ test "a file that can't be read or parsed is reported" with scenarios {
       == CommandResult { exit_code: 2, stderr: "x:1:12: expected in or out\n" }
   })
 }
+
+test "run shows each answer and its derivation" with scenarios {
+  with_tool(() => {
+    examples = "example add(X, Y, s(z))\nexample add(z, z, z)\ncounterexample add(s(z), _, z)"
+    expect run_command("run -", input: addition + examples) == CommandResult {
+      stdout: """
+        line 10: example add(X, Y, s(z))
+          answer 1: X = z, Y = s(z)
+            add(z, s(z), s(z))  by Zero
+          answer 2: X = s(z), Y = z
+            add(s(z), z, s(z))  by Succ
+              add(z, z, z)  by Zero
+          passed: 2 answers in 14 steps
+
+        line 11: example add(z, z, z)
+          answer 1: it holds
+            add(z, z, z)  by Zero
+          passed: 1 answer in 7 steps
+
+        line 12: counterexample add(s(z), _, z)
+          passed: no answer in 7 steps
+
+        3 passed, 0 failed, 0 undecided
+
+        """,
+    }
+  })
+}
+
+const endless = """
+  relation nat(out)
+  relation loop(in)
+
+  --- Zero
+  nat(0)
+
+  nat(M), N = M + 1
+  --- Next
+  nat(N)
+
+  loop(X)
+  --- Loop
+  loop(X)
+  """
+  + "\n\n"
+
+// Runs one example about `endless`, and returns the exit code and the lines about that example.
+fn run_one(example: Str, options: Str = "--brief --steps 50") -> (Int, List<Text>) {
+  ran = run_command("run - {options}", input: endless + example)
+  lines = ran.stdout.lines().map(line => copy line.trim())
+  (ran.exit_code, copy lines[1..lines.size - 2])
+}
+
+test "an example with no answer fails, and so does a counterexample with one" with scenarios {
+  with_tool(() => {
+    expect run_one("example 1 > 2") == (1, ["FAILED: no answer in 2 steps"])
+    expect run_one("counterexample X = 1")
+      == (1, ["answer 1: X = 1", "FAILED: 1 answer in 3 steps"])
+    expect run_one("example loop(a)\nexample 1 > 2").0 == 1
+  })
+}
+
+test "a search that's cut short before any answer is undecided" with scenarios {
+  with_tool(() => {
+    stopped = "UNDECIDED: no answer in 50 steps, then stopped at the step limit"
+    expect run_one(each("example", "counterexample") + " loop(a)")
+      == (3, ["{stopped}, mostly in rule Loop (line 12)"])
+    expect run_one("counterexample X = 4294967296 * 4294967296")
+      == (
+        3,
+        [
+          "UNDECIDED: no answer in 2 steps, then stopped at a number that doesn't fit in 64 bits"
+            + " (see line 15)",
+        ],
+      )
+  })
+}
+
+test "a search that's cut short after an answer says so" with scenarios {
+  with_tool(() => {
+    expect run_one("example nat(N)", "--brief --answers 2")
+      == (
+        0,
+        [
+          "answer 1: N = 0",
+          "answer 2: N = 1",
+          "passed: 2 answers in 12 steps, then stopped at the answer limit",
+        ],
+      )
+    expect run_one("example nat(N), N < 1").1[1]
+      == "passed: 1 answer in 50 steps, then stopped at the step limit, mostly in rule Next (line 8)"
+  })
+}
+
+test "an answer that has many derivations is shown once" with scenarios {
+  with_tool(() => {
+    (_, lines) = run_one("example nat(_), X = a")
+    expect lines.size == 2 and lines[0] == "answer 1: X = a"
+  })
+}
+
+test "a deep derivation gives its depth, and a wide value is cut short" with scenarios {
+  with_tool(() => {
+    expect run_one("example nat(45)", "").1.has("(45 deep) nat(0)  by Zero")
+    expect run_one("example X = f(a, b)", "--width 3").1[0] == "answer 1: X = f(a..."
+  })
+}
+
+test "a limit has to be positive" with scenarios {
+  with_tool(() => {
+    expect run_command("run - {each("--steps", "--answers", "--width")} 0").exit_code == 2
+  })
+}

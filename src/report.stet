@@ -1,0 +1,151 @@
+// Runs the examples, and words what came of each.
+import cli
+import ./compiler { Entry, Program }
+import ./derivation { Judgment }
+import ./search { Search }
+import ./syntax { Rule }
+import ./values { Store, Value }
+
+pub type Positive = Size where it >= 1, "has to be at least 1"
+
+pub data Options {
+  steps: Positive = 100_000,  // the most steps that one example may take
+  answers: Positive = 10,     // the most answers to find for one example
+  width: Positive = 1000,     // cut a value short after this many characters
+  brief: Bool = false,        // leave out the derivations
+}
+
+Options is cli.Cli
+
+// Why the search for an example's answers ended.
+type Ending =
+  | complete  // It has no other answers.
+  | enough_answers
+  | out_of_steps
+  | overflow(call: Size)
+
+pub table Verdict | label: Str {
+  passed          | "passed"
+  failed          | "FAILED"
+  undecided       | "UNDECIDED"
+}
+
+table verdict_of(should_hold: Bool, has_answer: Bool, is_complete: Bool) -> Verdict {
+  true  | true  | _     => :passed
+  false | true  | _     => :failed
+  true  | false | true  => :failed
+  false | false | true  => :passed
+  _     | false | false => :undecided
+}
+
+// A search that was cut short is never taken to mean that there's no answer.
+claim every should_hold: Bool { verdict_of(should_hold, false, false) == :undecided }
+
+// Below this depth, a line gives its depth as a number, so that output doesn't grow quadratically.
+const max_indent = 40
+
+// Passes each line of the report to `print`, and returns the verdict of each example.
+pub fn run_examples<E>(
+  program: Program,
+  options: Options,
+  print: fn(Str) fails E,
+) -> List<Verdict> {
+  var verdicts = List<Verdict>()
+  for entry in program.entries {
+    verdicts.push(run_example(entry, program, options, print))
+    print("")
+  }
+
+  counts = Verdict.all.map(verdict => "{verdicts.count(each => each == verdict)} {verdict.name}")
+  print(counts.join(", "))
+  verdicts
+}
+
+fn run_example<E>(
+  entry: Entry,
+  program: Program,
+  options: Options,
+  print: fn(Str) fails E,
+) -> Verdict {
+  rule = entry.example.rule
+  print("line {rule.position.line}: {entry.example.show()}")
+  var search = Search.new(entry.function, options.steps), count = 0
+
+  ending = each_answer(edit search, program, options.answers, (outputs, judgments, store) => {
+    count += 1
+    print("  answer {count}: {show_answer(rule, outputs, store, options.width)}")
+    if options.brief { return }
+    for judgment in judgments {
+      print(indent(judgment) + judgment.show(store, options.width))
+    }
+  })
+
+  verdict = verdict_of(entry.example.should_hold, count > 0, ending == :complete)
+  found = if count == 0 { "no answer" } else { count.with_noun("answer", "answers") }
+  steps = (options.steps - search.steps_left).with_noun("step", "steps")
+  print("  {verdict.label}: {found} in {steps}{show_ending(ending, search, program)}")
+  verdict
+}
+
+// Passes on each distinct answer, with the first derivation that's found for it.
+fn each_answer<E>(
+  edit search: Search,
+  program: Program,
+  limit: Positive,
+  handle: fn([Value], [Judgment], Store) fails E,
+) -> Ending {
+  var answers = Set<List<Value>>()
+  while answers.size < limit {
+    match search.resume(program) {
+      :finished => return :complete
+      :out_of_steps => return :out_of_steps
+      :overflow(call) => return :overflow(call)
+      :answer(outputs) => if answers.add(outputs) {
+        judgments = derivation.derive(edit search, program)
+        handle(outputs, judgments, search.store)
+
+        // An example with no variables can't have a different answer.
+        if outputs.is_empty() { return :complete }
+      }
+    }
+  }
+
+  :enough_answers
+}
+
+fn show_answer(rule: Rule, outputs: [Value], store: Store, width: Size) -> Text {
+  if outputs.is_empty() { return "it holds" }
+  names = rule.show_terms(rule.conclusion)
+  List.filled_by(names.size, at => "{names[at]} = {store.show(outputs[at], width)}").join(", ")
+}
+
+fn indent(judgment: Judgment) -> Text {
+  spaces = "  ".repeat(2 + min(judgment.depth, max_indent))
+  if judgment.depth <= max_indent { spaces } else { "{spaces}({judgment.depth} deep) " }
+}
+
+fn show_ending(ending: Ending, search: Search, program: Program) -> Text {
+  match ending {
+    :complete => ""
+    :enough_answers => ", then stopped at the answer limit"
+    :out_of_steps => ", then stopped at the step limit{busiest_rule(search, program)}"
+    :overflow(call) => {
+      line = search.calls[call].case(program).rule.position.line
+      ", then stopped at a number that doesn't fit in 64 bits (see line {line})"
+    }
+  }
+}
+
+// Names the rule that the most calls were in, which is the likely cause of an endless recursion.
+fn busiest_rule(search: Search, program: Program) -> Text {
+  var counts = Map<(Int, Text), Int>()
+  for call in search.calls[1..] {
+    if call.rules_tried == 0 { continue }
+    rule = call.case(program).rule
+    counts.increment((rule.position.line, rule.name))
+  }
+
+  busiest = counts.entry_list().max_by(entry => entry.value) else return ""
+  (line, name) = busiest.key
+  ", mostly in rule {name} (line {line})"
+}
