@@ -96,7 +96,7 @@ fn instantiate(terms: [Term], call: Call, program: Program, edit store: Store) -
 }
 
 // Each argument is cut short after `width` characters.
-pub fn Judgment.show(self, store: Store, width: Size) -> Text {
+pub fn Judgment.show(self, store: Store, width: Int) -> Text {
   statement = @predicate.show(@arguments.map(argument => store.show(argument, width)))
   if @rule is some(rule) { "{statement}  by {rule}" } else { statement }
 }

@@ -6,7 +6,7 @@ import ./search { Search }
 import ./syntax { Rule }
 import ./values { Store, Value }
 
-pub type Positive = Size where it >= 1, "has to be at least 1"
+pub type Positive = Int where it >= 1
 
 pub data Options {
   steps: Positive = 100_000,  // the most steps that one example may take
@@ -113,7 +113,7 @@ fn each_answer<E>(
   :enough_answers
 }
 
-fn show_answer(rule: Rule, outputs: [Value], store: Store, width: Size) -> Text {
+fn show_answer(rule: Rule, outputs: [Value], store: Store, width: Int) -> Text {
   if outputs.is_empty() { return "it holds" }
   names = rule.show_terms(rule.conclusion)
   List.filled_by(names.size, at => "{names[at]} = {store.show(outputs[at], width)}").join(", ")

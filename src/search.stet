@@ -30,12 +30,12 @@ pub type Event =
 pub type Search {
   pub store: Store,
   pub readonly calls: List<Call>,
-  pub readonly steps_left: Size,
+  pub readonly steps_left: Int,
   next: Place? = none,  // This is none when it's time to try another rule.
 }
 
 // Starts a function that has no inputs, as an example's function has none.
-pub fn Search.new(function: Size, step_limit: Size) -> Search {
+pub fn Search.new(function: Size, step_limit: Int) -> Search {
   claim result.steps_left == step_limit
 
   Search {
@@ -55,7 +55,7 @@ pub fn Search.resume(edit self, program: Program) -> Event {
   loop {
     if @next is none { @drop_finished_calls(program) }
     if @calls.is_empty() { return :finished }
-    if @steps_left == 0 { return :out_of_steps }
+    if @steps_left <= 0 { return :out_of_steps }
     @steps_left -= 1
     if @step(program) is some(event) { return event }
   }

@@ -1,7 +1,7 @@
 import ./samples { addition }
 
 // Runs the file's first example. Returns each answer, and then how the search ended.
-fn events(text: Str, step_limit: Size = 10_000) -> List<Text> {
+fn events(text: Str, step_limit: Int = 10_000) -> List<Text> {
   program = compiler.compile(text)
   var search = Search.new(program.entries[0].function, step_limit), seen = List<Text>()
   loop {

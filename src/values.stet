@@ -89,7 +89,7 @@ type Piece = value(Value) | list_rest(Value) | comma | close(Char)
 
 // Shows a value as it would be written, but cuts it short with "..." after `width` characters. A
 // few steps can build a value whose text would fill any disk, or that's too deep to recurse into.
-pub fn Store.show(self, value: Value, width: Size) -> Text {
+pub fn Store.show(self, value: Value, width: Int) -> Text {
   var text = "", pieces: List<Piece> = [:value(value)]
   while text.size <= width and pieces.pop() is some(piece) {
     match piece {

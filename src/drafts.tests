@@ -1,0 +1,152 @@
+// Makes up small files of rules, to compare the compiler with a model. Terms are kept as text, in
+// which each capital letter is a variable.
+//
+// A position holds either a scalar or a box of scalars, so that a variable has few possible values.
+import random { Rng }
+
+pub const scalars: List<Text> = ["0", "1", "2", "a"]
+pub const box_variable = 'P'
+
+// Each relation, and whether each of its positions holds a box.
+pub const relations: List<(Text, List<Bool>)> = [
+  ("p", [false, false]),
+  ("q", [false, true]),
+  ("r", [false, false, false]),
+]
+
+// `name` is a relation's name or an operator.
+pub data Atom { name: Text, arguments: List<Text> }
+
+pub data DraftRule { name: Text, premises: List<Atom>, conclusion: Atom }
+
+pub data Draft { marks: List<(Text, List<Bool>)>, rules: List<DraftRule>, goal: Atom }
+
+// `known` has the variables that the rule so far gives values to.
+type Maker { rng: Rng, marks: List<(Text, List<Bool>)>, known: Set<Char> = Set() }
+
+// If `is_bounded`, arithmetic gets conditions that keep its numbers among the scalars.
+pub fn new_draft(seed: Int, is_bounded: Bool) -> Draft {
+  var rng = random.new(seed), rules = List<DraftRule>()
+  marks = relations.map(((name, is_box)) => (name, is_box.map(_ => rng.chance(0.5))))
+  var maker = Maker { rng, marks }
+  for owner in 0..relations.size {
+    for _ in 0..maker.rng.between(2, 4) {
+      rules.push(maker.rule("R{rules.size}", owner, is_bounded))
+    }
+  }
+
+  maker.known.clear()
+  Draft { marks, rules, goal: maker.call(relations.size) }
+}
+
+// Makes a rule in an order that usually works, and then shuffles its premises.
+fn Maker.rule(edit self, name: Text, owner: Int, is_bounded: Bool) -> DraftRule {
+  (relation, is_box) = relations[owner]
+  is_input = @marks[owner].1
+  @known.clear()
+  var arguments =
+    List.filled_by(is_box.size, at => if is_input[at] { @term(is_box[at], false) } else { "" })
+  @known = variables_in(arguments)
+
+  var premises = List<Atom>()
+  for _ in 0..@rng.between(0, 3) {
+    premise = @premise(owner)
+    @known.add_all(variables_in(premise.arguments))
+    if is_bounded { premises.append(bounds(premise)) }
+    premises.push(premise)
+  }
+
+  for at, edit argument in arguments {
+    if not is_input[at] { argument = @term(is_box[at], true) }
+  }
+
+  @rng.shuffle(edit premises)
+  DraftRule { name, premises, conclusion: Atom { name: relation, arguments } }
+}
+
+// A term that `is_read` seldom has a variable with no value.
+fn Maker.term(edit self, is_box: Bool, is_read: Bool) -> Text {
+  loop {
+    term = if is_box { @box() } else { @scalar() }
+    if not is_read or @known.has_all(variables_in([term])) or @rng.chance(0.015) { return term }
+  }
+}
+
+fn Maker.scalar(edit self) -> Text {
+  choices: List<Text> = if @rng.chance(0.7) { ["X", "Y", "Z"] } else { scalars }
+  choices[@rng.below(choices.size)]
+}
+
+fn Maker.box(edit self) -> Text {
+  if @rng.chance(0.3) { return "{box_variable}" }
+  boxes = boxes_of(@scalar(), @scalar())
+  boxes[@rng.below(boxes.size)]
+}
+
+pub fn boxes_of(first: Str, second: Str) -> List<Text> {
+  ["f({first}, {second})", "[{first}]", "[{first}, {second}]"]
+}
+
+// Calls one of the first `count` relations, sometimes without an input that's marked.
+fn Maker.call(edit self, count: Int) -> Atom {
+  callee = @rng.below(count)
+  (name, is_box) = relations[callee]
+  arguments = List.filled_by(is_box.size, at => {
+    is_read = @marks[callee].1[at] and @rng.chance(0.75)
+    @term(is_box[at], is_read)
+  })
+
+  Atom { name, arguments }
+}
+
+// Most calls are to an earlier relation, so that most searches end.
+fn Maker.premise(edit self, owner: Int) -> Atom {
+  choice = @rng.below(14)
+  if choice >= 9 and owner > 0 { return @call(owner) }
+  if choice >= 8 and @rng.chance(0.5) { return @call(relations.size) }
+
+  name = ["=", "=", "!=", "<", ">=", "+", "-", "*"][choice % 8]
+  (size, output) = match name {
+    "=" => (2, @rng.below(2))
+    "+" | "-" => (3, @rng.below(3))
+    "*" => (3, 0)
+    else => (2, -1)
+  }
+
+  Atom { name, arguments: List.filled_by(size, at => @term(choice == 0, at != output)) }
+}
+
+fn bounds(premise: Atom) -> List<Atom> {
+  if premise.name is not "+" | "-" | "*" { return [] }
+  premise.arguments.flat_map(each => {
+    [Atom { name: ">=", arguments: [each, "0"] }, Atom { name: "<", arguments: [each, "3"] }]
+  })
+}
+
+pub fn Atom.text(self) -> Text {
+  match @name {
+    "p" | "q" | "r" => "{@name}({@arguments.join(", ")})"
+    "+" | "-" | "*" => "{@arguments[0]} = {@arguments[1]} {@name} {@arguments[2]}"
+    else => "{@arguments[0]} {@name} {@arguments[1]}"
+  }
+}
+
+pub fn direction_text(name: Text, is_input: [Bool]) -> Text {
+  Atom { name, arguments: is_input.map(each => if each { "in" } else { "out" }) }.text()
+}
+
+pub fn Draft.text(self) -> Text {
+  var text = ""
+  for (name, is_input) in @marks { text.add("relation {direction_text(name, is_input)}\n") }
+  for rule in @rules {
+    for premise in rule.premises { text.add("{premise.text()}\n") }
+    text.add("--- {rule.name}\n{rule.conclusion.text()}\n\n")
+  }
+
+  text + "example {@goal.text()}\n"
+}
+
+// Returns the variables in the order that they first appear.
+pub fn variables_in(terms: [Text]) -> Set<Char> {
+  Set.of(terms.join("").char_list().filter(c => c is 'A'..='Z'))
+}

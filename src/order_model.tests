@@ -1,0 +1,128 @@
+// Compares what's refused with a model that tries every order of every rule in every direction.
+import ./compiler { Rejected }
+import ./drafts { Atom, Draft, DraftRule, direction_text, new_draft, relations, variables_in }
+
+type Mode = (Text, List<Bool>)
+
+fn every_mode() -> List<Mode> {
+  relations.flat_map(((name, positions)) => {
+    List.filled_by(1 << positions.size, bits => {
+      (name, List.filled_by(positions.size, at => (bits >> at) % 2 == 1))
+    })
+  })
+}
+
+fn is_ready(premise: Atom, known: Set<Char>, usable: [Mode]) -> Bool {
+  has = premise.arguments.map(argument => known.has_all(variables_in([argument])))
+  match premise.name {
+    "=" => has[0] or has[1]
+    "!=" | "<" | ">=" => has[0] and has[1]
+    "*" => has[1] and has[2]
+    "+" | "-" => has.count(each => each) >= 2
+    else => usable.any(mode => mode.0 == premise.name and includes(has, mode.1))
+  }
+}
+
+fn includes(more: [Bool], fewer: [Bool]) -> Bool {
+  every at in 0..more.size { more[at] or not fewer[at] }
+}
+
+// Tries every order. Returns whether one gets through all the premises, and adds each variable that
+// any of them reaches to `reached`.
+fn try_orders(premises: [Atom], known: Set<Char>, usable: [Mode], edit reached: Set<Char>) -> Bool {
+  reached.add_all(known)
+  var has_order = premises.is_empty()
+  for at, premise in premises {
+    if not is_ready(premise, known, usable) { continue }
+    rest = premises[..at] + premises[at + 1..]
+    if try_orders(rest, variables_in(premise.arguments).union(known), usable, edit reached) {
+      has_order = true
+    }
+  }
+
+  has_order
+}
+
+// Returns none if the rule has a workable order, or else the variables that no order supplies.
+fn unsupplied(rule: DraftRule, is_input: [Bool], usable: [Mode]) -> List<Char>? {
+  var inputs = List<Text>(), reached = Set<Char>()
+  for at, argument in rule.conclusion.arguments {
+    if is_input[at] { inputs.push(argument) }
+  }
+
+  has_order = try_orders(rule.premises, variables_in(inputs), usable, edit reached)
+  all = variables_in(
+    rule.premises.flat_map(premise => premise.arguments) + rule.conclusion.arguments
+  )
+  missing = all.difference(reached)
+  if has_order and missing.is_empty() { none } else { missing.keys() }
+}
+
+// Returns the largest set of modes whose rules only need each other. `trusted` modes, and those
+// with more inputs, are kept whatever their rules need.
+fn usable_modes(draft: Draft, trusted: [Mode]) -> List<Mode> {
+  var usable = every_mode()
+  loop {
+    kept = usable.filter(((name, is_input)) => {
+      trusted.any(mode => mode.0 == name and includes(is_input, mode.1))
+        or draft.rules.all(rule => {
+          rule.conclusion.name != name or unsupplied(rule, is_input, usable) is none
+        })
+    })
+
+    if kept.size == usable.size { return usable }
+    usable = kept
+  }
+}
+
+fn unsupplied_in_goal(draft: Draft, usable: [Mode]) -> List<Char>? {
+  conclusion = Atom { name: "", arguments: [] }
+  unsupplied(DraftRule { name: "", premises: [draft.goal], conclusion }, [], usable)
+}
+
+fn expected_refusals(draft: Draft) -> List<Text> {
+  usable = usable_modes(draft, trusted: draft.marks)
+  var refusals = List<Text>()
+  for rule in draft.rules {
+    for (name, is_input) in draft.marks {
+      if name != rule.conclusion.name { continue }
+      missing = unsupplied(rule, is_input, usable) else continue
+      direction = direction_text(name, is_input)
+      refusals.push("rule {rule.name} has no workable order for {direction}: {listed(missing)}")
+    }
+  }
+
+  if unsupplied_in_goal(draft, usable) is some(missing) {
+    refusals.push("this example has no workable order: {listed(missing)}")
+  }
+
+  refusals
+}
+
+fn listed(variables: [Char]) -> Text { "nothing can supply {variables.map(c => "{c}").join(", ")}" }
+
+fn refusals_of(draft: Draft) -> List<Text> {
+  _ = compiler.compile(draft.text()) catch Rejected { complaints } {
+    return complaints.map(each => each.message.replace(" or ", ", "))
+  }
+
+  []
+}
+
+test "a file is refused just when no order works, and names what no order supplies" {
+  set_time_limit(120s)
+  var accepted = 0
+  for seed in 0..2000 {
+    draft = new_draft(seed, is_bounded: false)
+    refusals = refusals_of(draft)
+    expect (draft.text(), refusals) == (draft.text(), expected_refusals(draft))
+
+    usable = usable_modes(draft, trusted: [])
+    is_workable =
+      draft.marks.all(mark => usable.has(mark)) and unsupplied_in_goal(draft, usable) is none
+    expect refusals.is_empty() == is_workable
+    if is_workable { accepted += 1 }
+  }
+
+  expect 200 < accepted < 1800
+}
