@@ -1,0 +1,95 @@
+// Compares an example's answers with a model that knows nothing of orders or directions. It tries
+// every value for every variable of every rule, until no new fact follows.
+import ./derivation
+import ./drafts { Atom, Draft, box_variable, boxes_of, new_draft, scalars, variables_in }
+import ./compiler { Rejected }
+import ./search { Search }
+
+// Pairs each variable with a value.
+type Assignment = List<(Char, Text)>
+
+fn assignments(variables: Set<Char>) -> List<Assignment> {
+  boxes = Set.of(scalars.flat_map(a => scalars.flat_map(b => boxes_of(a, b)))).keys()
+  var all: List<Assignment> = [[]]
+  for variable in variables {
+    choices = if variable == box_variable { boxes } else { scalars }
+    all = all.flat_map(before => choices.map(value => before + [(variable, value)]))
+  }
+
+  all
+}
+
+fn Atom.under(self, assignment: Assignment) -> Atom {
+  var atom = self
+  for edit argument in atom.arguments {
+    for (variable, value) in assignment { argument = argument.replace("{variable}", value) }
+  }
+
+  atom
+}
+
+fn Atom.holds(self, facts: Set<Text>) -> Bool {
+  numbers = @arguments.filter_map(argument => argument.to_int())
+  match @name {
+    "=" => @arguments[0] == @arguments[1]
+    "!=" => @arguments[0] != @arguments[1]
+    "<" => numbers is [a, b] and a < b
+    ">=" => numbers is [a, b] and a >= b
+    "+" => numbers is [a, b, c] and a == b + c
+    "-" => numbers is [a, b, c] and a == b - c
+    "*" => numbers is [a, b, c] and a == b * c
+    else => facts.has(@text())
+  }
+}
+
+fn facts_of(draft: Draft) -> Set<Text> {
+  var instances = List<(List<Atom>, Text)>(), facts = Set<Text>()
+  for rule in draft.rules {
+    terms = rule.premises.flat_map(premise => premise.arguments) + rule.conclusion.arguments
+    for assignment in assignments(variables_in(terms)) {
+      premises = rule.premises.map(premise => premise.under(assignment))
+      instances.push((premises, rule.conclusion.under(assignment).text()))
+    }
+  }
+
+  loop {
+    known_before = facts.size
+    for (premises, conclusion) in instances {
+      if premises.all(premise => premise.holds(facts)) { facts.add(conclusion) }
+    }
+
+    if facts.size == known_before { return facts }
+  }
+}
+
+fn expected_answers(draft: Draft) -> Set<List<Text>> {
+  facts = facts_of(draft)
+  found = assignments(variables_in(draft.goal.arguments))
+    .filter(each => draft.goal.under(each).holds(facts))
+  Set.of(found.map(assignment => assignment.map(pair => pair.1)))
+}
+
+test "every answer follows from the rules, and a search that finishes has found them all" {
+  set_time_limit(120s)
+  var with_answers = 0, with_none = 0
+  for seed in 0..1500 {
+    draft = new_draft(seed, is_bounded: true)
+    program = compiler.compile(draft.text()) catch Rejected(_) { continue }
+    var search = Search.new(program.entries[0].function, 2000), answers = Set<List<Text>>()
+    var event = search.resume(program)
+    while event is :answer(outputs) {
+      answers.add(outputs.map(each => search.store.show(each, 80)))
+      _ = derivation.derive(edit search, program)  // This panics if the derivation isn't valid.
+      event = search.resume(program)
+    }
+
+    expected = expected_answers(draft)
+    expect (draft.text(), answers.difference(expected).keys()) == (draft.text(), [])
+    if event == :finished {
+      expect (draft.text(), answers) == (draft.text(), expected)
+      if answers.is_empty() { with_none += 1 } else { with_answers += 1 }
+    }
+  }
+
+  expect with_answers > 150 and with_none > 150
+}
