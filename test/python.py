@@ -1,0 +1,94 @@
+#!/usr/bin/env python3
+"""Runs the printed Python, and checks that it gives the answers that `run` does, in their order."""
+import os
+import pathlib
+import random
+import re
+import subprocess
+
+
+def rulefn(rules, *arguments):
+    command = [os.environ["PROGRAM"], *arguments, "-"]
+    return subprocess.run(command, input=rules, capture_output=True, text=True)
+
+
+def show(term):
+    if type(term) is not tuple:
+        return str(term)
+    if term[0] != "|":
+        return f"{term[0]}({', '.join(map(show, term[1:]))})"
+    items = []
+    while type(term) is tuple and term[0] == "|":
+        _, item, term = term
+        items.append(show(item))
+    return f"[{', '.join(items)}{'' if term == '[]' else ' | ' + show(term)}]"
+
+
+def check(rules):
+    """Compares each example whose search ended. Returns how many answers those had."""
+    code = rulefn(rules, "code")
+    assert code.returncode == 0, rules + code.stderr
+    functions = {}
+    exec(code.stdout, functions)
+
+    ran = rulefn(rules, "run", "--brief", "--steps=2000", "--answers=2000", "--width=1000000")
+    assert ran.returncode in (0, 1, 3), rules + ran.stderr
+    count = 0
+    for number, report in enumerate(ran.stdout.split("\n\n")[:-1], 1):
+        if "then stopped" in report:
+            continue
+        expected = [re.sub(r"[\w']+ = ", "", line) for line in re.findall(r"answer \d+: (.*)", report)]
+        found = []
+        for outputs in functions[f"example_{number}"]():
+            found.append(", ".join(map(show, outputs)) or "it holds")
+            if not outputs:
+                break
+        assert list(dict.fromkeys(found)) == expected, (rules, report, found)
+        count += len(expected)
+    return count
+
+
+def random_rules(rng):
+    """Returns rules that always have an order, since a term only reads variables that are known."""
+    def term(variables, depth=0):
+        if depth == 2 or rng.random() < 0.75:
+            return rng.choice(variables * 3 + ["0", "1", "-1", "a", "[]"])
+        form = rng.choice(["f({})", "f({}, {})", "[{}]", "[{} | {}]", "[{}, {} | {}]"])
+        return form.format(*(term(variables, depth + 1) for _ in range(3)))
+
+    def pattern(known):
+        text = term(["A", "B", "C", "D"])
+        known += re.findall("[A-D]", text)
+        return text
+
+    text = "".join(f"relation p{owner}(in, out)\n" for owner in range(3))
+    for number in range(18):
+        owner, known, premises = number % 3, [], []
+        head = pattern(known)
+        for _ in range(rng.randrange(3)):
+            forms = ["{2} = {0}", "{2} = {0} + {1}", "{0} = {1} - {2}", "{0} = {2} - {1}", "{2} = {0} * {1}"]
+            forms += [f"p{callee}({{0}}, {{2}})" for callee in range(owner)] * 4
+            if rng.random() < 0.25:
+                symbol = rng.choice(["=", "!=", "<", "<=", ">", ">="])
+                premises.append(f"{term(known)} {symbol} {term(known)}")
+            else:
+                premises.append(rng.choice(forms).format(term(known), term(known), pattern(known)))
+        rng.shuffle(premises)
+        text += "".join(f"{premise}\n" for premise in premises)
+        text += f"--- R{number}\np{owner}({head}, {term(known)})\n\n"
+    return text + "".join(f"example p{n % 3}({term([])}, {pattern([])})\n" for n in range(12))
+
+
+examples = pathlib.Path(__file__).parent.parent / "examples"
+assert check((examples / "lists.rules").read_text()) == 5
+assert check((examples / "lambda.rules").read_text()) == 3
+
+# Python limits how deeply loops and brackets can nest, and reserves some names.
+chain = ", ".join(f"next(X{n}, X{n + 1})" for n in reversed(range(120)))
+assert check(f"relation next(in, out)\nB = A + 1\n--- N\nnext(A, B)\n\nexample {chain}, X0 = 0") == 1
+assert check("example X = " + "s(" * 250 + "z" + ")" * 250) == 1
+assert check("example None = 1, True = None + 1, E' = 3, E_ = 4, __debug__ = if(class)") == 1
+assert check("relation p(in)\n--- a-b\np(1)\n\n--- a+b\np(2)\n\nexample p(1), p(2)") == 1
+assert check("relation p(out)\ncounterexample p(_)") == 0
+
+assert sum(check(random_rules(random.Random(seed))) for seed in range(300)) > 2000
