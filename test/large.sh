@@ -1,0 +1,50 @@
+#!/bin/sh
+# Runs the built program on long, deep and endless inputs.
+set -eu
+
+# A derivation that's 100,000 rules deep, about a list of as many items.
+{
+  printf 'relation length(in, out)\n--- Nil\nlength([], 0)\n\n'
+  printf 'length(T, M), N = M + 1\n--- Cons\nlength([_ | T], N)\n\n'
+  printf 'example length([%s0], N)\n' "$(seq 99999 | tr '\n' ,)"
+} > long.rules
+"$PROGRAM" run long.rules --steps 1000000 --width 20 > out
+grep -qxF '  answer 1: N = 100000' out
+grep -qF '(100000 deep) length([], 0)  by Nil' out
+
+# Values with 2^5000 leaves are built, compared and shown.
+cat > wide.rules <<'RULES'
+relation double(in, in, out)
+
+--- Done
+double(0, X, X)
+
+N > 0, M = N - 1, double(M, pair(X, X), Y)
+--- Again
+double(N, X, Y)
+
+example double(5000, a, X), double(5000, a, Y), X = Y
+RULES
+"$PROGRAM" run wide.rules --width 10 > out
+grep -qxF '  answer 1: X = pair(pair(..., Y = pair(pair(...' out
+
+# Ten million steps of left recursion.
+printf 'relation sub(in, out)\nsub(A, B), sub(B, C)\n--- Trans\nsub(A, C)\n\nexample sub(a, T)\n' > loop.rules
+code=0
+"$PROGRAM" run loop.rules --steps 10000000 > out || code=$?
+test "$code" = 3
+grep -qF 'no answer in 10,000,000 steps, then stopped at the step limit, mostly in rule Trans' out
+
+# A chain of 20,000 relations, whose last one can't run backward.
+awk 'BEGIN {
+  for (i = 0; i <= 20000; i++) print "relation r" i "(in, out)"
+  for (i = 0; i < 20000; i++) print "r" i + 1 "(A, B)\n--- Pass\nr" i "(A, B)\n"
+  print "--- First\nr20000(pair(A, _), A)\n"
+}' > chain.rules
+"$PROGRAM" code chain.rules > out
+grep -qxF 'def r20000_io(in1):' out
+echo 'example r0(X, a)' >> chain.rules
+code=0
+"$PROGRAM" code chain.rules > out 2> err || code=$?
+test "$code" = 2
+grep -qF 'this example has no workable order: nothing can supply X' err
