@@ -52,7 +52,18 @@ pub fn Call.case(self, program: Program) -> read Case {
 
 // Runs until there's an answer, or the search can't go on.
 pub fn Search.resume(edit self, program: Program) -> Event {
+  claim terminates
+  claim Search.step.calls.size == old @steps_left - @steps_left
+  claim if old @steps_left >= 0 { @steps_left >= 0 }
+
+  // The search only gives up when the steps are spent, and only finishes when no call is left.
+  claim if result == :out_of_steps { @steps_left <= 0 }
+  claim if result == :finished { @calls.is_empty() }
+
   loop {
+    invariant Search.step.calls.size == old @steps_left - @steps_left
+    decreases max(@steps_left, 0)
+
     if @next is none { @drop_finished_calls(program) }
     if @calls.is_empty() { return :finished }
     if @steps_left <= 0 { return :out_of_steps }
