@@ -3,6 +3,7 @@ import ./code {
   Expression, Operation, Slot, Statement, filled_after, reads_only_filled, reads_within,
 }
 import ./directions { Schedule }
+import ./matching { Listing, are_matched, extends, is_matched, is_taken, stands_for }
 import ./ordering { Plan, Step, has_value }
 import ./syntax { Direction, Operator }
 import ./terms { Term, Variable, any_mentions, mentions }
@@ -30,10 +31,16 @@ type Builder {
   claim reads_only_filled(@parameter_count, @statements)
   claim every _, slot in @slot_of { slot < @filled }
 
-// Whether `later` has kept the slots of `earlier`, and the variables that they hold.
+pub spec fn Body.listing(self) -> Listing {
+  Listing { parameter_count: @parameter_count, statements: @statements, slot_of: @slot_of }
+}
+
+spec fn Builder.listing(self) -> Listing {
+  Listing { parameter_count: @parameter_count, statements: @statements, slot_of: @slot_of }
+}
+
 spec fn grew_from(later: Builder, earlier: Builder) -> Bool {
-  later.filled >= earlier.filled
-    and every variable, slot in earlier.slot_of { later.slot_of.get(variable) == slot }
+  later.filled >= earlier.filled and extends(later.listing(), earlier.listing())
 }
 
 spec fn has_slots(builder: Builder, terms: [Term]) -> Bool {
@@ -44,6 +51,10 @@ spec fn has_slots(builder: Builder, terms: [Term]) -> Bool {
 
 // A call refers to its function by that function's position in `schedule`.
 pub fn lower(plan: Plan, schedule: Schedule) -> Body {
+  // Every pattern becomes tests, so a repeated variable becomes an equality test.
+  claim are_matched(result.listing(), 0, plan.inputs)
+  claim every step in plan.steps { is_taken(result.listing(), step) }
+
   var builder = Builder { parameter_count: plan.inputs.size, filled: plan.inputs.size }
   builder.match_all(0, plan.inputs)
   for at, step in plan.steps {
@@ -51,7 +62,15 @@ pub fn lower(plan: Plan, schedule: Schedule) -> Body {
       if has_value(variable, plan.inputs, plan.steps, at) { builder.slot_of.has(variable) }
     }
 
+    invariant are_matched(builder.listing(), 0, plan.inputs)
+    invariant every done in 0..at { is_taken(builder.listing(), plan.steps[done]) }
+
+    spec before = builder.listing()
     builder.add_step(step, schedule)
+    proof matching.all_still_matched(builder.listing(), before, 0, plan.inputs)
+    prove every done in 0..at { is_taken(builder.listing(), plan.steps[done]) } by {
+      matching.still_taken(builder.listing(), before, plan.steps[done])
+    }
   }
 
   results = builder.expressions(plan.outputs)
@@ -62,6 +81,7 @@ pub fn lower(plan: Plan, schedule: Schedule) -> Body {
 fn Builder.add_step(edit self, step: Step, schedule: Schedule) {
   proved require has_slots(self, step.inputs)
   claim grew_from(self, old self) and has_slots(self, step.outputs)
+  claim is_taken(@listing(), step)
 
   var inputs = @expressions(step.inputs)
 
@@ -70,8 +90,12 @@ fn Builder.add_step(edit self, step: Step, schedule: Schedule) {
     inputs.reverse()
   }
 
+  spec emitted = inputs
   first = @emit(operation_of(step, schedule), inputs, step.outputs.size)
   @match_all(first, step.outputs)
+  proof matching.still_reads_all(@listing(), (old self).listing(), emitted, step.inputs)
+  prove matching.first_output(@listing(), (old @statements).size) == first
+  prove matching.is_taken_at(@listing(), step, (old @statements).size)
 }
 
 fn operation_of(step: Step, schedule: Schedule) -> Operation {
@@ -114,11 +138,15 @@ fn Builder.emit(
 fn Builder.match_all(edit self, first: Slot, patterns: [Term]) {
   proved require first + patterns.size <= @filled
   claim grew_from(self, old self) and has_slots(self, patterns)
+  claim are_matched(@listing(), first, patterns)
 
   for at, pattern in patterns {
     invariant grew_from(self, old self) and has_slots(self, patterns[..at])
+    invariant are_matched(@listing(), first, patterns[..at])
 
+    spec before = @listing()
     @match_one(first + at, pattern)
+    proof matching.all_still_matched(@listing(), before, first, patterns[..at])
   }
 }
 
@@ -126,7 +154,7 @@ fn Builder.match_all(edit self, first: Slot, patterns: [Term]) {
 // a repeated variable does, the pattern is an equality test.
 fn Builder.match_one(edit self, slot: Slot, pattern: Term) {
   proved require slot < @filled
-  claim grew_from(self, old self)
+  claim grew_from(self, old self) and is_matched(@listing(), slot, pattern)
   claim every variable: Variable {
     if mentions(pattern, variable) { @slot_of.has(variable) }
   }
@@ -136,6 +164,8 @@ fn Builder.match_one(edit self, slot: Slot, pattern: Term) {
     :compound(shape, parts) if not @is_known(pattern) => {
       first = @emit(:split(shape), [:slot(slot)], parts.size)
       @match_all(first, parts)
+      prove matching.first_output(@listing(), (old @statements).size) == first
+      prove matching.is_split(@statements[(old @statements).size], slot, shape, parts.size)
     }
     else => _ = @emit(:compare(:equal), [:slot(slot), @expression(pattern)], 0)
   }
@@ -158,6 +188,8 @@ fn Builder.is_known(self, term: Term) -> Bool {
 fn Builder.expressions(self, terms: [Term]) -> List<Expression> {
   proved require has_slots(self, terms)
   claim every each in result { reads_within(each, @filled) }
+  claim result.size == terms.size
+  claim every at in 0..terms.size { stands_for(result[at], terms[at], @slot_of) }
 
   var built = List<Expression>()
   for term in terms { built.push(@expression(term)) }
@@ -169,7 +201,7 @@ fn Builder.expression(self, term: Term) -> Expression {
     if mentions(term, variable) { @slot_of.has(variable) }
   }
 
-  claim reads_within(result, @filled)
+  claim reads_within(result, @filled) and stands_for(result, term, @slot_of)
 
   match term {
     :variable(variable) => :slot(@slot_of[variable])
