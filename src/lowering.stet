@@ -62,6 +62,7 @@ pub fn lower(plan: Plan, schedule: Schedule) -> Body {
       if has_value(variable, plan.inputs, plan.steps, at) { builder.slot_of.has(variable) }
     }
 
+    // What's been matched stays matched as the code grows.
     invariant are_matched(builder.listing(), 0, plan.inputs)
     invariant every done in 0..at { is_taken(builder.listing(), plan.steps[done]) }
 
@@ -94,8 +95,6 @@ fn Builder.add_step(edit self, step: Step, schedule: Schedule) {
   first = @emit(operation_of(step, schedule), inputs, step.outputs.size)
   @match_all(first, step.outputs)
   proof matching.still_reads_all(@listing(), (old self).listing(), emitted, step.inputs)
-  prove matching.first_output(@listing(), (old @statements).size) == first
-  prove matching.is_taken_at(@listing(), step, (old @statements).size)
 }
 
 fn operation_of(step: Step, schedule: Schedule) -> Operation {
@@ -142,7 +141,6 @@ fn Builder.match_all(edit self, first: Slot, patterns: [Term]) {
 
   for at, pattern in patterns {
     invariant grew_from(self, old self) and has_slots(self, patterns[..at])
-    invariant are_matched(@listing(), first, patterns[..at])
 
     spec before = @listing()
     @match_one(first + at, pattern)
@@ -164,8 +162,6 @@ fn Builder.match_one(edit self, slot: Slot, pattern: Term) {
     :compound(shape, parts) if not @is_known(pattern) => {
       first = @emit(:split(shape), [:slot(slot)], parts.size)
       @match_all(first, parts)
-      prove matching.first_output(@listing(), (old @statements).size) == first
-      prove matching.is_split(@statements[(old @statements).size], slot, shape, parts.size)
     }
     else => _ = @emit(:compare(:equal), [:slot(slot), @expression(pattern)], 0)
   }

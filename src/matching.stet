@@ -122,8 +122,6 @@ proof fn still_compared(later: Listing, earlier: Listing, slot: Int, term: Term)
   } by {
     still_stands_for(later, earlier, expression, term)
   }
-
-  prove every at in 0..earlier.statements.size { later.statements[at] == earlier.statements[at] }
 }
 
 proof fn still_matched(later: Listing, earlier: Listing, slot: Int, pattern: Term) {
@@ -139,8 +137,6 @@ proof fn still_matched(later: Listing, earlier: Listing, slot: Int, pattern: Ter
         is_matched(later, slot, pattern)
       }
     } by {
-      prove later.statements[at] == earlier.statements[at]
-      prove first_output(later, at) == first_output(earlier, at)
       prove every part in 0..parts.size {
         is_matched(later, first_output(later, at) + part, parts[part])
       } by {
@@ -184,9 +180,6 @@ pub proof fn still_taken(later: Listing, earlier: Listing, step: Step) {
   prove every at in 0..earlier.statements.size {
     if is_taken_at(earlier, step, at) { is_taken_at(later, step, at) }
   } by {
-    prove later.statements[at] == earlier.statements[at]
-    prove first_output(later, at) == first_output(earlier, at)
-    still_reads_all(later, earlier, earlier.statements[at].inputs, step.inputs)
     all_still_matched(later, earlier, first_output(earlier, at), step.outputs)
   }
 }

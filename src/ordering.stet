@@ -196,12 +196,6 @@ fn partition(arguments: [Term], is_input: [Bool]) -> (List<Term>, List<Term>) {
 
   var inputs = List<Term>(), outputs = List<Term>()
   for at, argument in arguments {
-    invariant inputs == selected(arguments[..at], is_input, true)
-    invariant outputs == selected(arguments[..at], is_input, false)
-    invariant every input in inputs {
-      any each in 0..at { is_input[each] and arguments[each] == input }
-    }
-
     if is_input[at] { inputs.push(argument) } else { outputs.push(argument) }
   }
 

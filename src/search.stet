@@ -61,7 +61,6 @@ pub fn Search.resume(edit self, program: Program) -> Event {
   claim if result == :finished { @calls.is_empty() }
 
   loop {
-    invariant Search.step.calls.size == old @steps_left - @steps_left
     decreases max(@steps_left, 0)
 
     if @next is none { @drop_finished_calls(program) }

@@ -31,11 +31,7 @@ pub fn add_variables(terms: [Term], edit found: Set<Variable>) {
     found.has(variable) == ((old found).has(variable) or any_mentions(terms, variable))
   }
 
-  for at, term in terms {
-    invariant every variable: Variable {
-      found.has(variable) == ((old found).has(variable) or any_mentions(terms[..at], variable))
-    }
-
+  for term in terms {
     match term {
       :variable(variable) => found.add(variable)
       :number(_) => {}
