@@ -19,7 +19,8 @@ test "a refused rule is explained, and no code is printed" with scenarios {
     expect run_command("code first.rules") == CommandResult {
       exit_code: 2,
       stderr: "first.rules:6:9: this example has no workable order: nothing can supply P\n"
-        + "  first(P, a) can't run as first(out, in), where nothing can supply B in rule First\n",
+        + "  first(P, a) can't run as first(out, in),"
+        + " where nothing can supply B in rule First (line 3)\n",
     }
   })
 }

@@ -46,7 +46,7 @@ fn why_waiting(rule: Rule, step: Step, refused: Refused) -> Text {
       direction = Direction { relation, is_input: step.is_input }
       cause = refused.ruled_out[direction]
       "can't run as {direction.show()}, where nothing can supply {unsupplied_names(cause)}"
-        + " in rule {cause.rule.name}"
+        + " in rule {cause.rule.name} (line {cause.rule.position.line})"
     }
   }
 

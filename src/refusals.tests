@@ -35,7 +35,7 @@ test "each premise that's held up says what it needs" {
 test "a direction that doesn't work is traced to the rule that stops it" {
   expect explain(first + "example first(P, a)") == [
     "6: this example has no workable order: nothing can supply P",
-    "first(P, a) can't run as first(out, in), where nothing can supply B in rule First",
+    "first(P, a) can't run as first(out, in), where nothing can supply B in rule First (line 3)",
   ]
 }
 
