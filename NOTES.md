@@ -13,3 +13,14 @@
 5. Every answer follows from my rules, by the derivation that's shown with it.
 6. An example never runs past the step limit, and I'm never told "no answer" or "that's all" about a search that was cut short.
 7. The code that's printed gives the same answers as the examples that the command runs.
+
+## Other rules that a user would notice
+- Of the premises that are ready, comparisons go first. Then come arithmetic and calls that have a marked direction's inputs, then other calls, and last those with no inputs. Ties go in the order written.
+- A call is passed every argument whose variables are all known, even in a position that's marked `out`. An argument that's only partly known is an output, and is matched afterward.
+- A refusal blames only the rule that's at fault, and not the rules that call it. Every refusal is reported, but only the first syntax error.
+- `<`, `<=`, `>`, `>=` and arithmetic don't hold of anything but numbers. A result that doesn't fit in 64 bits stops that example, and the report says so.
+- An answer with several derivations is shown once, with the first. An example with no named variables stops at its first answer.
+- An example that has an answer passes even if a limit then stops it, and the report says that it was stopped.
+- A derivation shows premises in the order written. Past 40 levels, a line gives its depth as a number in place of more indentation.
+- Two rules of one relation can't share a name. A relation with no rules has no answers.
+- Terms nest at most 1,000 deep in a file, so that reading one can't overflow the stack. A list's length doesn't count, and computed values have no such limit.

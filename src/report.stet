@@ -41,7 +41,7 @@ table verdict_of(should_hold: Bool, has_answer: Bool, is_complete: Bool) -> Verd
 // A search that was cut short is never taken to mean that there's no answer.
 claim every should_hold: Bool { verdict_of(should_hold, false, false) == :undecided }
 
-// Below this depth, a line gives its depth as a number, so that output doesn't grow quadratically.
+// Past this depth, a line gives its depth as a number, so that output doesn't grow quadratically.
 const max_indent = 40
 
 // Passes each line of the report to `print`, and returns the verdict of each example.
