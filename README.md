@@ -25,7 +25,7 @@ The example needs `append(out, in, in)`, which wasn't marked, so rulefn works th
       answer 1: Front = [a]
         append([a], [b], [a, b])  by Append-Cons
           append([], [b], [b])  by Append-Nil
-      passed: 1 answer in 22 steps
+      passed: 1 answer in 19 steps
 
     1 passed, 0 failed, 0 undecided
 
