@@ -55,6 +55,12 @@ pub fn lower(plan: Plan, schedule: Schedule) -> Body {
   claim are_matched(result.listing(), 0, plan.inputs)
   claim every step in plan.steps { is_taken(result.listing(), step) }
 
+  // What it yields is the rule's outputs.
+  claim result.results.size == plan.outputs.size
+  claim every at in 0..plan.outputs.size {
+    stands_for(result.results[at], plan.outputs[at], result.slot_of)
+  }
+
   var builder = Builder { parameter_count: plan.inputs.size, filled: plan.inputs.size }
   builder.match_all(0, plan.inputs)
   for at, step in plan.steps {
