@@ -1,18 +1,31 @@
 // Compares an example's answers with a model that knows nothing of orders or directions. It tries
 // every value for every variable of every rule, until no new fact follows.
 import ./derivation
-import ./drafts { Atom, Draft, box_variable, boxes_of, new_draft, scalars, variables_in }
+import ./drafts {
+  Atom, Draft, box_variable, boxes_of, new_draft, rest_variable, scalars, variables_in,
+}
 import ./compiler { Rejected }
 import ./search { Search }
 
 // Pairs each variable with a value.
 type Assignment = List<(Char, Text)>
 
-fn assignments(variables: Set<Char>) -> List<Assignment> {
-  boxes = Set.of(scalars.flat_map(a => scalars.flat_map(b => boxes_of(a, b)))).keys()
-  var all: List<Assignment> = [[]]
-  for variable in variables {
-    choices = if variable == box_variable { boxes } else { scalars }
+const boxes = Set.of(scalars.flat_map(a => scalars.flat_map(b => boxes_of(a, b)))).keys()
+const rests = boxes.filter(box => box.starts_with("[") and not box.contains(","))
+
+// Returns every way to give values to those of the atom's variables that have none yet.
+fn extensions(start: Assignment, atom: Atom) -> List<Assignment> {
+  var all: List<Assignment> = [start]
+  for variable in variables_in(atom.arguments) {
+    if start.any(pair => pair.0 == variable) { continue }
+    choices = if variable == box_variable {
+      boxes
+    } else if variable == rest_variable {
+      rests
+    } else {
+      scalars
+    }
+
     all = all.flat_map(before => choices.map(value => before + [(variable, value)]))
   }
 
@@ -23,6 +36,11 @@ fn Atom.under(self, assignment: Assignment) -> Atom {
   var atom = self
   for edit argument in atom.arguments {
     for (variable, value) in assignment { argument = argument.replace("{variable}", value) }
+
+    // [a | [b]] is [a, b], and [a | []] is [a].
+    if argument.cut_text(" | [") is (items, some(rest)) {
+      argument = if rest == "]]" { "{items}]" } else { "{items}, {rest.trim_suffix("]")}" }
+    }
   }
 
   atom
@@ -34,6 +52,8 @@ fn Atom.holds(self, facts: Set<Text>) -> Bool {
     "=" => @arguments[0] == @arguments[1]
     "!=" => @arguments[0] != @arguments[1]
     "<" => numbers is [a, b] and a < b
+    "<=" => numbers is [a, b] and a <= b
+    ">" => numbers is [a, b] and a > b
     ">=" => numbers is [a, b] and a >= b
     "+" => numbers is [a, b, c] and a == b + c
     "-" => numbers is [a, b, c] and a == b - c
@@ -42,20 +62,28 @@ fn Atom.holds(self, facts: Set<Text>) -> Bool {
   }
 }
 
-fn facts_of(draft: Draft) -> Set<Text> {
-  var instances = List<(List<Atom>, Text)>(), facts = Set<Text>()
-  for rule in draft.rules {
-    terms = rule.premises.flat_map(premise => premise.arguments) + rule.conclusion.arguments
-    for assignment in assignments(variables_in(terms)) {
-      premises = rule.premises.map(premise => premise.under(assignment))
-      instances.push((premises, rule.conclusion.under(assignment).text()))
-    }
+// Returns each assignment under which all of the premises hold.
+fn solutions(premises: [Atom], facts: Set<Text>) -> List<Assignment> {
+  var found: List<Assignment> = [[]]
+  for premise in premises {
+    found = found.flat_map(before => {
+      extensions(before, premise).filter(each => premise.under(each).holds(facts))
+    })
   }
 
+  found
+}
+
+fn facts_of(draft: Draft) -> Set<Text> {
+  var facts = Set<Text>()
   loop {
     known_before = facts.size
-    for (premises, conclusion) in instances {
-      if premises.all(premise => premise.holds(facts)) { facts.add(conclusion) }
+    for rule in draft.rules {
+      for solution in solutions(rule.premises, facts) {
+        for each in extensions(solution, rule.conclusion) {
+          facts.add(rule.conclusion.under(each).text())
+        }
+      }
     }
 
     if facts.size == known_before { return facts }
@@ -63,9 +91,7 @@ fn facts_of(draft: Draft) -> Set<Text> {
 }
 
 fn expected_answers(draft: Draft) -> Set<List<Text>> {
-  facts = facts_of(draft)
-  found = assignments(variables_in(draft.goal.arguments))
-    .filter(each => draft.goal.under(each).holds(facts))
+  found = solutions([draft.goal], facts_of(draft))
   Set.of(found.map(assignment => assignment.map(pair => pair.1)))
 }
 

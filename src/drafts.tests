@@ -2,10 +2,12 @@
 // which each capital letter is a variable.
 //
 // A position holds either a scalar or a box of scalars, so that a variable has few possible values.
+// One variable stands for a whole box, and one for the rest of a list, which has at most one item.
 import random { Rng }
 
-pub const scalars: List<Text> = ["0", "1", "2", "a"]
+pub const scalars: List<Text> = ["-1", "0", "1", "2", "a"]
 pub const box_variable = 'P'
+pub const rest_variable = 'T'
 
 // Each relation, and whether each of its positions holds a box.
 pub const relations: List<(Text, List<Bool>)> = [
@@ -17,7 +19,12 @@ pub const relations: List<(Text, List<Bool>)> = [
 // `name` is a relation's name or an operator.
 pub data Atom { name: Text, arguments: List<Text> }
 
-pub data DraftRule { name: Text, premises: List<Atom>, conclusion: Atom }
+pub data DraftRule {
+  name: Text,
+  premises: List<Atom>,
+  conclusion: Atom,
+  unnamed: Set<Char> = Set(),  // Each of these appears once, and the file has `_` in its place.
+}
 
 pub data Draft { marks: List<(Text, List<Bool>)>, rules: List<DraftRule>, goal: Atom }
 
@@ -61,7 +68,14 @@ fn Maker.rule(edit self, name: Text, owner: Int, is_bounded: Bool) -> DraftRule 
   }
 
   @rng.shuffle(edit premises)
-  DraftRule { name, premises, conclusion: Atom { name: relation, arguments } }
+  conclusion = Atom { name: relation, arguments }
+  DraftRule { name, premises, conclusion, unnamed: @unnamed(premises + [conclusion]) }
+}
+
+// Chooses some of the variables that appear just once.
+fn Maker.unnamed(edit self, atoms: [Atom]) -> Set<Char> {
+  terms = atoms.flat_map(atom => atom.arguments).join("")
+  variables_in([terms]).filter(variable => terms.count("{variable}") == 1 and @rng.chance(0.5))
 }
 
 // A term that `is_read` seldom has a variable with no value.
@@ -79,12 +93,18 @@ fn Maker.scalar(edit self) -> Text {
 
 fn Maker.box(edit self) -> Text {
   if @rng.chance(0.3) { return "{box_variable}" }
-  boxes = boxes_of(@scalar(), @scalar())
+  (first, second) = (@scalar(), @scalar())
+  boxes = if @rng.chance(0.3) { lists_with_rest(first, second) } else { boxes_of(first, second) }
   boxes[@rng.below(boxes.size)]
 }
 
 pub fn boxes_of(first: Str, second: Str) -> List<Text> {
-  ["f({first}, {second})", "[{first}]", "[{first}, {second}]"]
+  ["f({first}, {second})", "[]", "[{first}]", "[{first}, {second}]"]
+}
+
+// These are other ways to write the lists that `boxes_of` gives.
+fn lists_with_rest(first: Str, second: Str) -> List<Text> {
+  ["[{first} | {rest_variable}]", "[{first} | [{second}]]", "[{first}, {second} | []]"]
 }
 
 // Calls one of the first `count` relations, sometimes without an input that's marked.
@@ -105,7 +125,8 @@ fn Maker.premise(edit self, owner: Int) -> Atom {
   if choice >= 9 and owner > 0 { return @call(owner) }
   if choice >= 8 and @rng.chance(0.5) { return @call(relations.size) }
 
-  name = ["=", "=", "!=", "<", ">=", "+", "-", "*"][choice % 8]
+  ordered = ["<", "<=", ">", ">="][@rng.below(4)]
+  name = ["=", "=", "!=", ordered, ordered, "+", "-", "*"][choice % 8]
   (size, output) = match name {
     "=" => (2, @rng.below(2))
     "+" | "-" => (3, @rng.below(3))
@@ -119,7 +140,7 @@ fn Maker.premise(edit self, owner: Int) -> Atom {
 fn bounds(premise: Atom) -> List<Atom> {
   if premise.name is not "+" | "-" | "*" { return [] }
   premise.arguments.flat_map(each => {
-    [Atom { name: ">=", arguments: [each, "0"] }, Atom { name: "<", arguments: [each, "3"] }]
+    [Atom { name: ">=", arguments: [each, "-1"] }, Atom { name: "<", arguments: [each, "3"] }]
   })
 }
 
@@ -135,12 +156,19 @@ pub fn direction_text(name: Text, is_input: [Bool]) -> Text {
   Atom { name, arguments: is_input.map(each => if each { "in" } else { "out" }) }.text()
 }
 
+// Returns a piece of the rule as the file has it.
+pub fn DraftRule.written(self, piece: Str) -> Text {
+  var text: Text = piece
+  for variable in @unnamed { text = text.replace("{variable}", "_") }
+  text
+}
+
 pub fn Draft.text(self) -> Text {
   var text = ""
   for (name, is_input) in @marks { text.add("relation {direction_text(name, is_input)}\n") }
   for rule in @rules {
-    for premise in rule.premises { text.add("{premise.text()}\n") }
-    text.add("--- {rule.name}\n{rule.conclusion.text()}\n\n")
+    for premise in rule.premises { text.add("{rule.written(premise.text())}\n") }
+    text.add("--- {rule.name}\n{rule.written(rule.conclusion.text())}\n\n")
   }
 
   text + "example {@goal.text()}\n"

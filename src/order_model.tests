@@ -16,7 +16,7 @@ fn is_ready(premise: Atom, known: Set<Char>, usable: [Mode]) -> Bool {
   has = premise.arguments.map(argument => known.has_all(variables_in([argument])))
   match premise.name {
     "=" => has[0] or has[1]
-    "!=" | "<" | ">=" => has[0] and has[1]
+    "!=" | "<" | "<=" | ">" | ">=" => has[0] and has[1]
     "*" => has[1] and has[2]
     "+" | "-" => has.count(each => each) >= 2
     else => usable.any(mode => mode.0 == premise.name and includes(has, mode.1))
@@ -88,7 +88,8 @@ fn expected_refusals(draft: Draft) -> List<Text> {
       if name != rule.conclusion.name { continue }
       missing = unsupplied(rule, is_input, usable) else continue
       direction = direction_text(name, is_input)
-      refusals.push("rule {rule.name} has no workable order for {direction}: {listed(missing)}")
+      names = rule.written(listed(missing))
+      refusals.push("rule {rule.name} has no workable order for {direction}: {names}")
     }
   }
 
