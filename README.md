@@ -67,7 +67,7 @@ These are proved, for every rule. They're about the statements that rulefn gener
 This is checked on every answer, before it's shown: each line of its derivation is an instance of the rule that it names, or a side condition that holds.
 
 These are only tested:
-- A rule is refused just when no order works, and the right variables are named. A model tries every order in every direction, on 2,000 generated files.
+- A rule is refused just when no order works, and the right variables are named. A model tries every order in every direction, on 10,000 generated files.
 - A search that finishes has found every answer. A model tries every value of every variable.
 - The printed Python gives the answers that `run` does. A script runs both, on the examples and on generated files.
 - Reading files, and the verdicts and wording of reports.

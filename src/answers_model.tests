@@ -2,7 +2,7 @@
 // every value for every variable of every rule, until no new fact follows.
 import ./derivation
 import ./drafts {
-  Atom, Draft, box_variable, boxes_of, new_draft, rest_variable, scalars, variables_in,
+  Atom, Draft, box_variable, boxes_of, new_draft, relations, rest_variable, scalars, variables_in,
 }
 import ./compiler { Rejected }
 import ./search { Search }
@@ -91,14 +91,27 @@ fn facts_of(draft: Draft) -> Set<Text> {
 }
 
 fn expected_answers(draft: Draft) -> Set<List<Text>> {
-  found = solutions([draft.goal], facts_of(draft))
-  Set.of(found.map(assignment => assignment.map(pair => pair.1)))
+  found = solutions(draft.example.premises, facts_of(draft))
+  Set.of(found.map(assignment => {
+    assignment.filter(pair => not draft.example.unnamed.has(pair.0)).map(pair => pair.1)
+  }))
+}
+
+// Names the less common things that the draft has.
+fn features_of(draft: Draft) -> List<Text> {
+  symbols: List<Text> = ["_", " <= ", " > ", "(-1", "| T]", "| ["]
+  text = draft.text()
+  var features = symbols.filter(symbol => text.contains(symbol))
+  if draft.marks.size > relations.size { features.push("several marks") }
+  if draft.example.premises.size > 1 { features.push("several goals") }
+  if not draft.example.unnamed.is_empty() { features.push("_ in a goal") }
+  features
 }
 
 test "every answer follows from the rules, and a search that finishes has found them all" {
   set_time_limit(120s)
-  var with_answers = 0, with_none = 0
-  for seed in 0..1500 {
+  var with_answers = 0, with_none = 0, features = Map<Text, Int>()
+  for seed in 0..15_000 {
     draft = new_draft(seed, is_bounded: true)
     program = compiler.compile(draft.text()) catch Rejected(_) { continue }
     var search = Search.new(program.entries[0].function, 2000), answers = Set<List<Text>>()
@@ -114,8 +127,12 @@ test "every answer follows from the rules, and a search that finishes has found 
     if event == :finished {
       expect (draft.text(), answers) == (draft.text(), expected)
       if answers.is_empty() { with_none += 1 } else { with_answers += 1 }
+      if not answers.is_empty() {
+        for feature in features_of(draft) { features.increment(feature) }
+      }
     }
   }
 
-  expect with_answers > 150 and with_none > 150
+  expect with_answers > 500 and with_none > 500
+  expect features.size == 9 and features.values().all(count => count > 50)
 }

@@ -26,9 +26,11 @@ pub data DraftRule {
   unnamed: Set<Char> = Set(),  // Each of these appears once, and the file has `_` in its place.
 }
 
-pub data Draft { marks: List<(Text, List<Bool>)>, rules: List<DraftRule>, goal: Atom }
+// The example's premises are its goals, and its conclusion is empty.
+pub data Draft { marks: List<(Text, List<Bool>)>, rules: List<DraftRule>, example: DraftRule }
 
-// `known` has the variables that the rule so far gives values to.
+// `marks` has the direction that each relation's rules are made for, and `known` has the variables
+// that the rule so far gives values to.
 type Maker { rng: Rng, marks: List<(Text, List<Bool>)>, known: Set<Char> = Set() }
 
 // If `is_bounded`, arithmetic gets conditions that keep its numbers among the scalars.
@@ -42,8 +44,29 @@ pub fn new_draft(seed: Int, is_bounded: Bool) -> Draft {
     }
   }
 
-  maker.known.clear()
-  Draft { marks, rules, goal: maker.call(relations.size) }
+  Draft { marks: maker.all_marks(), rules, example: maker.example(is_bounded) }
+}
+
+// Marks some relations in other directions too, which their rules may or may not allow.
+fn Maker.all_marks(edit self) -> List<(Text, List<Bool>)> {
+  var marks = copy @marks
+  for _ in 0..@rng.below(3) {
+    (name, is_box) = relations[@rng.below(relations.size)]
+    _ = marks.push_unique((name, is_box.map(_ => @rng.chance(0.6))))
+  }
+
+  @rng.shuffle(edit marks)
+  marks
+}
+
+fn Maker.example(edit self, is_bounded: Bool) -> DraftRule {
+  @known.clear()
+  call = @call(relations.size)
+  @known = variables_in(call.arguments)
+  var premises = [call] + @premises(@rng.below(3), relations.size, is_bounded)
+  @rng.shuffle(edit premises)
+  conclusion = Atom { name: "", arguments: [] }
+  DraftRule { name: "example", premises, conclusion, unnamed: @unnamed(premises) }
 }
 
 // Makes a rule in an order that usually works, and then shuffles its premises.
@@ -55,14 +78,7 @@ fn Maker.rule(edit self, name: Text, owner: Int, is_bounded: Bool) -> DraftRule 
     List.filled_by(is_box.size, at => if is_input[at] { @term(is_box[at], false) } else { "" })
   @known = variables_in(arguments)
 
-  var premises = List<Atom>()
-  for _ in 0..@rng.between(0, 3) {
-    premise = @premise(owner)
-    @known.add_all(variables_in(premise.arguments))
-    if is_bounded { premises.append(bounds(premise)) }
-    premises.push(premise)
-  }
-
+  var premises = @premises(@rng.between(0, 3), owner, is_bounded)
   for at, edit argument in arguments {
     if not is_input[at] { argument = @term(is_box[at], true) }
   }
@@ -70,6 +86,18 @@ fn Maker.rule(edit self, name: Text, owner: Int, is_bounded: Bool) -> DraftRule 
   @rng.shuffle(edit premises)
   conclusion = Atom { name: relation, arguments }
   DraftRule { name, premises, conclusion, unnamed: @unnamed(premises + [conclusion]) }
+}
+
+fn Maker.premises(edit self, count: Int, owner: Int, is_bounded: Bool) -> List<Atom> {
+  var premises = List<Atom>()
+  for _ in 0..count {
+    premise = @premise(owner)
+    @known.add_all(variables_in(premise.arguments))
+    if is_bounded { premises.append(bounds(premise)) }
+    premises.push(premise)
+  }
+
+  premises
 }
 
 // Chooses some of the variables that appear just once.
@@ -171,7 +199,8 @@ pub fn Draft.text(self) -> Text {
     text.add("--- {rule.name}\n{rule.written(rule.conclusion.text())}\n\n")
   }
 
-  text + "example {@goal.text()}\n"
+  goals = @example.premises.map(goal => goal.text()).join(", ")
+  text + "example {@example.written(goals)}\n"
 }
 
 // Returns the variables in the order that they first appear.

@@ -75,11 +75,6 @@ fn usable_modes(draft: Draft, trusted: [Mode]) -> List<Mode> {
   }
 }
 
-fn unsupplied_in_goal(draft: Draft, usable: [Mode]) -> List<Char>? {
-  conclusion = Atom { name: "", arguments: [] }
-  unsupplied(DraftRule { name: "", premises: [draft.goal], conclusion }, [], usable)
-}
-
 fn expected_refusals(draft: Draft) -> List<Text> {
   usable = usable_modes(draft, trusted: draft.marks)
   var refusals = List<Text>()
@@ -93,8 +88,8 @@ fn expected_refusals(draft: Draft) -> List<Text> {
     }
   }
 
-  if unsupplied_in_goal(draft, usable) is some(missing) {
-    refusals.push("this example has no workable order: {listed(missing)}")
+  if unsupplied(draft.example, [], usable) is some(missing) {
+    refusals.push("this example has no workable order: {draft.example.written(listed(missing))}")
   }
 
   refusals
@@ -113,17 +108,17 @@ fn refusals_of(draft: Draft) -> List<Text> {
 test "a file is refused just when no order works, and names what no order supplies" {
   set_time_limit(120s)
   var accepted = 0
-  for seed in 0..2000 {
+  for seed in 0..10_000 {
     draft = new_draft(seed, is_bounded: false)
     refusals = refusals_of(draft)
     expect (draft.text(), refusals) == (draft.text(), expected_refusals(draft))
 
     usable = usable_modes(draft, trusted: [])
     is_workable =
-      draft.marks.all(mark => usable.has(mark)) and unsupplied_in_goal(draft, usable) is none
+      draft.marks.all(mark => usable.has(mark)) and unsupplied(draft.example, [], usable) is none
     expect refusals.is_empty() == is_workable
     if is_workable { accepted += 1 }
   }
 
-  expect 200 < accepted < 1800
+  expect 1000 < accepted < 9000
 }
