@@ -64,7 +64,7 @@ These are proved, for every rule. They're about the statements that rulefn gener
 - A rule's order has each of its premises once, after whatever supplies that premise's inputs, and each premise gets a statement. That a call goes to the right function, and that arithmetic is solved the right way round, are only tested.
 - The search for an answer ends, and never takes more steps than it has left.
 
-This is checked on every answer, before it's shown: each line of its derivation is an instance of the rule that it names, or a side condition that holds.
+This is checked on every answer, before it's shown: each line of its derivation is an instance of the rule that it names, or a side condition that holds, and the answer has the values that were derived. Tests give that check wrong derivations of each kind, by pairing rules with other rules' code.
 
 These are only tested:
 - A rule is refused just when no order works, and the right variables are named. A model tries every order in every direction, on 10,000 generated files.

@@ -118,7 +118,9 @@ test "every answer follows from the rules, and a search that finishes has found 
     var event = search.resume(program)
     while event is :answer(outputs) {
       answers.add(outputs.map(each => search.store.show(each, 80)))
-      _ = derivation.derive(edit search, program)  // This panics if the derivation isn't valid.
+
+      // This fails if the derivation isn't valid.
+      _ = derivation.derive(outputs, edit search, program)
       event = search.resume(program)
     }
 

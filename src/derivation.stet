@@ -19,9 +19,20 @@ pub data Judgment {
 // A premise, by the call whose rule it's in and its position in that rule.
 data Goal { call: Size, premise: Size }
 
-// Returns the derivation of the answer that the search has just given. Premises come in the order
-// that they were written, whatever order they were computed in.
-pub fn derive(edit search: Search, program: Program) -> List<Judgment> {
+// Only a fault in the compiler or in the search can cause one of these.
+pub type Unjustified =
+  | answer  // The derivation is about other values than the answer's.
+  | judgment(Predicate)
+
+// Returns the derivation of the answer that the search has just given, or fails with Unjustified.
+// Premises come in the order that they were written, whatever order they were computed in.
+pub fn derive(answer: [Value], edit search: Search, program: Program) -> List<Judgment> {
+  example = search.calls[0]
+  if instantiate(example.case(program).rule.conclusion, example, program, edit search.store)
+      != answer {
+    fail Unjustified.answer
+  }
+
   callee_of = callees(search.calls, program)
   var judgments = List<Judgment>(), pending = List<(Goal, Size)>()
   push_goals(edit pending, 0, 0, search.calls, program)
@@ -37,20 +48,18 @@ pub fn derive(edit search: Search, program: Program) -> List<Judgment> {
       :arithmetic(operator) =>
         (calculate(operator, arguments[1], arguments[2]) catch Overflow(_) { none }) == arguments[0]
       :relation(relation) => {
-        callee = search.calls[callee_of[goal]]
+        at = callee_of.get(goal) else fail Unjustified.judgment(premise.predicate)
+        callee = search.calls[at]
         rule = callee.case(program).rule
         judgment.rule = rule.name
-        push_goals(edit pending, callee_of[goal], depth + 1, search.calls, program)
+        push_goals(edit pending, at, depth + 1, search.calls, program)
         program.functions[callee.function].target is :direction(direction)
           and direction.relation == relation
           and instantiate(rule.conclusion, callee, program, edit search.store) == arguments
       }
     }
 
-    if not is_justified {
-      panic("the generated code gave an answer that the rules don't justify")
-    }
-
+    if not is_justified { fail Unjustified.judgment(premise.predicate) }
     judgments.push(judgment)
   }
 

@@ -1,11 +1,13 @@
 import ./samples { addition }
+import ./syntax { Comparison, Operator }
 
 // Returns the derivation of each answer of the file's first example.
-fn derivations(text: Str) -> List<List<Text>> {
-  program = compiler.compile(text)
+fn derivations(text: Str) -> List<List<Text>> { derivations_in(compiler.compile(text)) }
+
+fn derivations_in(program: Program) -> List<List<Text>> {
   var search = Search.new(program.entries[0].function, 1000), found = List<List<Text>>()
-  while search.resume(program) is :answer(_) {
-    judgments = derive(edit search, program)
+  while search.resume(program) is :answer(answer) {
+    judgments = derive(answer, edit search, program)
     found.push(judgments.map(each => " ".repeat(each.depth) + each.show(search.store, 80)))
   }
 
@@ -37,4 +39,86 @@ test "premises and side conditions are shown in the order that they were written
       " add(z, s(z), s(z))  by Zero",
     ],
   ]
+}
+
+// Acts out a faulty compiler. The rules are those of `text`, but the code is what they would get
+// with `mistaken` in place of `written`.
+fn miscompiled(text: Str, written: Str, mistaken: Str) -> Program {
+  faulty = compiler.compile(text.replace(written, mistaken))
+  var program = compiler.compile(text)
+  for at, edit function in program.functions {
+    for index, edit case in function.cases { case.body = faulty.functions[at].cases[index].body }
+  }
+
+  program
+}
+
+test "a comparison that doesn't hold is caught" {
+  (comparison, written) = each(
+    (Comparison.equal, "X = 2"),
+    (:different, "X != 1"),
+    (:at_most, "X <= 0"),
+    (:less, "X < 1"),
+    (:at_least, "X >= 2"),
+    (:greater, "X > 1"),
+    (:less, "X < a"),
+  )
+  expect derivations_in(
+    miscompiled("example X = 1, {written}", written, "X = X")
+  ) fails Unjustified.judgment(:comparison(comparison))
+}
+
+test "arithmetic that's wrong, overflows or isn't about numbers is caught" {
+  (operator, written) = each(
+    (Operator.add, "2 + 3"),
+    (:subtract, "2 - 3"),
+    (:multiply, "2 * 3"),
+    (:add, "9223372036854775807 + 1"),
+    (:add, "1 + a"),
+  )
+  expect derivations_in(
+    miscompiled("example X = {written}", written, "3 - 2")
+  ) fails Unjustified.judgment(:arithmetic(operator))
+}
+
+test "a judgment that isn't its rule's conclusion is caught, at any depth" {
+  (written, mistaken) = each(
+    ("add(z, N, N)", "add(z, N, z)"),     // A wrong output.
+    ("add(z, N, N)", "add(_, N, N)"),     // A test that's left out.
+    ("add(M, N, P)", "add(M, s(N), P)"),  // A wrong input, which only shows one level down.
+    ("add(s(M), N, s(P))", "add(s(M), N, P)"),
+  )
+  text = addition + "example add(s(s(z)), s(z), X)"
+  expect derivations(text).size == 1
+  expect derivations_in(miscompiled(text, written, mistaken)) fails Unjustified.judgment(
+    :relation("add")
+  )
+}
+
+test "a repeated variable that wasn't tested is caught" {
+  text = "relation same(in, in)\n--- Same\nsame(X, X)\n\nexample same(a, b)"
+  expect derivations_in(miscompiled(text, "same(X, X)", "same(X, _)")) fails Unjustified.judgment(
+    :relation("same")
+  )
+}
+
+test "a call to another relation is caught, even if its conclusion has the right values" {
+  text = "relation p(in)\nrelation q(in)\n--- Q\nq(a)\n\nexample p(a)"
+  expect derivations_in(miscompiled(text, "example p", "example q")) fails Unjustified.judgment(
+    :relation("p")
+  )
+}
+
+test "a premise that was never computed is caught" {
+  text = "relation p(in)\n--- P\np(a)\n\nexample p(a), p(b)"
+  expect derivations_in(miscompiled(text, ", p(b)", "")) fails Unjustified.judgment(:relation("p"))
+}
+
+test "an answer that isn't the one that was derived is caught" {
+  program = compiler.compile("example X = 1, Y = 2")
+  var search = Search.new(program.entries[0].function, 10)
+  expect search.resume(program) == :answer([:number(1), :number(2)])
+  expect derive([:number(1), :number(2)], edit search, program).size == 2
+  expect derive([:number(2), :number(1)], edit search, program) fails Unjustified.answer
+  expect derive([:number(1)], edit search, program) fails Unjustified.answer
 }

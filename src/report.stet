@@ -1,7 +1,7 @@
 // Runs the examples, and words what came of each.
 import cli
 import ./compiler { Entry, Program }
-import ./derivation { Judgment }
+import ./derivation { Judgment, Unjustified }
 import ./search { Search }
 import ./syntax { Rule }
 import ./values { Store, Value }
@@ -101,7 +101,10 @@ fn each_answer<E>(
       :out_of_steps => return :out_of_steps
       :overflow(call) => return :overflow(call)
       :answer(outputs) => if answers.add(outputs) {
-        judgments = derivation.derive(edit search, program)
+        judgments = derivation.derive(outputs, edit search, program) catch Unjustified(_) {
+          panic("the generated code gave an answer that the rules don't justify")
+        }
+
         handle(outputs, judgments, search.store)
 
         // An example with no variables can't have a different answer.
