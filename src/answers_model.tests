@@ -1,11 +1,12 @@
 // Compares an example's answers with a model that knows nothing of orders or directions. It tries
 // every value for every variable of every rule, until no new fact follows.
-import ./derivation
+import ./derivation { Judgment }
 import ./drafts {
   Atom, Draft, box_variable, boxes_of, new_draft, relations, rest_variable, scalars, variables_in,
 }
 import ./compiler { Rejected }
 import ./search { Search }
+import ./values { Store }
 
 // Pairs each variable with a value.
 type Assignment = List<(Char, Text)>
@@ -90,11 +91,56 @@ fn facts_of(draft: Draft) -> Set<Text> {
   }
 }
 
-fn expected_answers(draft: Draft) -> Set<List<Text>> {
-  found = solutions(draft.example.premises, facts_of(draft))
-  Set.of(found.map(assignment => {
-    assignment.filter(pair => not draft.example.unnamed.has(pair.0)).map(pair => pair.1)
-  }))
+fn named_values(draft: Draft, assignment: Assignment) -> List<Text> {
+  assignment.filter(pair => not draft.example.unnamed.has(pair.0)).map(pair => pair.1)
+}
+
+// A line of a derivation, as it's shown.
+data Line { depth: Int, statement: Text, rule: Text? }
+
+fn Line.of(judgment: Judgment, store: Store) -> Line {
+  shown = judgment.show(store, 80)
+  (statement, rule) = shown.cut_text("  by ")
+  Line { depth: judgment.depth, statement, rule }
+}
+
+// Returns the statements that are just below the line at `parent`. The example's goals are
+// below -1.
+fn premises_below(lines: [Line], parent: Int) -> List<Text> {
+  depth = if parent < 0 { 0 } else { lines[parent].depth + 1 }
+  var statements = List<Text>()
+  for line in lines[parent + 1..] {
+    if line.depth < depth { break }
+    if line.depth == depth { statements.push(line.statement) }
+  }
+
+  statements
+}
+
+// Returns each assignment under which the atoms are true, and read as these statements.
+fn instances(atoms: [Atom], statements: [Text], facts: Set<Text>) -> List<Assignment> {
+  solutions(atoms, facts).filter(each => atoms.map(atom => atom.under(each).text()) == statements)
+}
+
+// Whether the lines derive the answer, each from those below it by the rule that it names.
+fn is_derived(answer: [Text], lines: [Line], draft: Draft, facts: Set<Text>) -> Bool {
+  for at, line in lines {
+    premises = premises_below(lines, at)
+    rule = draft.rules.first_where(each => each.name == line.rule) else {
+      if premises.is_empty() and not facts.has(line.statement) {
+        continue  // A side condition is tried with the rule that it's a premise of.
+      }
+
+      return false
+    }
+
+    if instances(rule.premises + [rule.conclusion], premises + [line.statement], facts).is_empty() {
+      return false
+    }
+  }
+
+  instances(draft.example.premises, premises_below(lines, -1), facts)
+    .any(each => named_values(draft, each) == answer)
 }
 
 // Names the less common things that the draft has.
@@ -108,23 +154,28 @@ fn features_of(draft: Draft) -> List<Text> {
   features
 }
 
-test "every answer follows from the rules, and a search that finishes has found them all" {
+test "every answer follows by its derivation, and a search that finishes has found them all" {
   set_time_limit(120s)
   var with_answers = 0, with_none = 0, features = Map<Text, Int>()
   for seed in 0..15_000 {
     draft = new_draft(seed, is_bounded: true)
     program = compiler.compile(draft.text()) catch Rejected(_) { continue }
+    facts = facts_of(draft)
     var search = Search.new(program.entries[0].function, 2000), answers = Set<List<Text>>()
     var event = search.resume(program)
     while event is :answer(outputs) {
-      answers.add(outputs.map(each => search.store.show(each, 80)))
+      answer = outputs.map(each => search.store.show(each, 80))
+      judgments = derivation.derive(outputs, edit search, program)
+      if answers.add(answer) {
+        lines = judgments.map(each => Line.of(each, search.store))
+        expect (draft.text(), is_derived(answer, lines, draft, facts)) == (draft.text(), true)
+      }
 
-      // This fails if the derivation isn't valid.
-      _ = derivation.derive(outputs, edit search, program)
       event = search.resume(program)
     }
 
-    expected = expected_answers(draft)
+    expected =
+      Set.of(solutions(draft.example.premises, facts).map(each => named_values(draft, each)))
     expect (draft.text(), answers.difference(expected).keys()) == (draft.text(), [])
     if event == :finished {
       expect (draft.text(), answers) == (draft.text(), expected)
