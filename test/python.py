@@ -1,9 +1,13 @@
 #!/usr/bin/env python3
 """Runs the printed Python, and checks that it gives the answers that `run` does, in their order."""
+import collections
+import contextlib
+import itertools
 import os
 import pathlib
 import random
 import re
+import signal
 import subprocess
 
 
@@ -24,28 +28,50 @@ def show(term):
     return f"[{', '.join(items)}{'' if term == '[]' else ' | ' + show(term)}]"
 
 
-def check(rules):
-    """Compares each example whose search ended. Returns how many answers those had."""
+def distinct_answers(generator):
+    seen = set()
+    for outputs in generator:
+        answer = ", ".join(map(show, outputs)) or "it holds"
+        if answer not in seen:
+            seen.add(answer)
+            yield answer
+        if not outputs:
+            return
+
+
+def check(rules, steps=2000, answers=2000):
+    """Compares every example. Returns how many answers there were, by how their search ended."""
     code = rulefn(rules, "code")
     assert code.returncode == 0, rules + code.stderr
     functions = {}
     exec(code.stdout, functions)
 
-    ran = rulefn(rules, "run", "--brief", "--steps=2000", "--answers=2000", "--width=1000000")
+    ran = rulefn(rules, "run", "--brief", f"--steps={steps}", f"--answers={answers}", "--width=1000000")
     assert ran.returncode in (0, 1, 3), rules + ran.stderr
-    count = 0
+    counts = collections.Counter()
     for number, report in enumerate(ran.stdout.split("\n\n")[:-1], 1):
-        if "then stopped" in report:
-            continue
         expected = [re.sub(r"[\w']+ = ", "", line) for line in re.findall(r"answer \d+: (.*)", report)]
-        found = []
-        for outputs in functions[f"example_{number}"]():
-            found.append(", ".join(map(show, outputs)) or "it holds")
-            if not outputs:
-                break
-        assert list(dict.fromkeys(found)) == expected, (rules, report, found)
-        count += len(expected)
-    return count
+        stop = re.search(r"then stopped at (?:the|a) (\w+)", report)
+
+        # Python has no limits, so where `run` was stopped, it's only asked for as many answers.
+        with time_limit(rules, report):
+            found = distinct_answers(functions[f"example_{number}"]())
+            found = list(itertools.islice(found, len(expected) if stop else len(expected) + 1))
+        assert found == expected, (rules, report, found)
+        counts[stop[1] if stop else "finished"] += len(expected)
+    return +counts
+
+
+@contextlib.contextmanager
+def time_limit(*context):
+    """Fails the test, and doesn't hang, if the Python goes on searching where `run` didn't."""
+    def give_up(*_):
+        raise TimeoutError(*context)
+
+    signal.signal(signal.SIGALRM, give_up)
+    signal.alarm(30)
+    yield
+    signal.alarm(0)
 
 
 def random_rules(rng):
@@ -80,15 +106,22 @@ def random_rules(rng):
 
 
 examples = pathlib.Path(__file__).parent.parent / "examples"
-assert check((examples / "lists.rules").read_text()) == 5
-assert check((examples / "lambda.rules").read_text()) == 3
+assert check((examples / "lists.rules").read_text()) == {"finished": 5}
+assert check((examples / "lambda.rules").read_text()) == {"finished": 3}
 
 # Python limits how deeply loops and brackets can nest, and reserves some names.
 chain = ", ".join(f"next(X{n}, X{n + 1})" for n in reversed(range(120)))
-assert check(f"relation next(in, out)\nB = A + 1\n--- N\nnext(A, B)\n\nexample {chain}, X0 = 0") == 1
-assert check("example X = " + "s(" * 250 + "z" + ")" * 250) == 1
-assert check("example None = 1, True = None + 1, E' = 3, E_ = 4, __debug__ = if(class)") == 1
-assert check("relation p(in)\n--- a-b\np(1)\n\n--- a+b\np(2)\n\nexample p(1), p(2)") == 1
-assert check("relation p(out)\ncounterexample p(_)") == 0
+assert check(f"relation next(in, out)\nB = A + 1\n--- N\nnext(A, B)\n\nexample {chain}, X0 = 0") == {"finished": 1}
+assert check("example X = " + "s(" * 250 + "z" + ")" * 250) == {"finished": 1}
+assert check("example None = 1, True = None + 1, E' = 3, E_ = 4, __debug__ = if(class)") == {"finished": 1}
+assert check("relation p(in)\n--- a-b\np(1)\n\n--- a+b\np(2)\n\nexample p(1), p(2)") == {"finished": 1}
+assert check("relation p(out)\ncounterexample p(_)") == {}
 
-assert sum(check(random_rules(random.Random(seed))) for seed in range(300)) > 2000
+# The answers that come before each kind of stop.
+naturals = "relation nat(out)\n--- Zero\nnat(0)\n\nnat(M), N = M + 1\n--- Next\nnat(N)\n\n"
+assert check(naturals + "example nat(N)", answers=7) == {"answer": 7}
+assert check(naturals + "example nat(N), N < 3") == {"step": 3}
+assert check(naturals + "example nat(N), X = N * 4611686018427387904") == {"number": 2}
+
+counts = sum((check(random_rules(random.Random(seed))) for seed in range(300)), collections.Counter())
+assert counts["finished"] > 2000, counts
