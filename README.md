@@ -69,5 +69,5 @@ This is checked on every answer, before it's shown: each line of its derivation 
 These are only tested:
 - A rule is refused just when no order works, and the right variables are named. A model tries every order in every direction, on 10,000 generated files.
 - A search that finishes has found every answer. A model tries every value of every variable.
-- The printed Python gives the answers that `run` does. A script runs both, on the examples and on generated files.
+- The printed Python gives the answers that `run` does. A script runs both, on the examples and on 1,000 generated files with recursion and unmarked directions. An example that a limit stops is compared on the answers that it found.
 - Reading files, and the verdicts and wording of reports.

@@ -74,8 +74,9 @@ def time_limit(*context):
     signal.alarm(0)
 
 
-def random_rules(rng):
-    """Returns rules that always have an order, since a term only reads variables that are known."""
+def random_paragraphs(rng):
+    """Returns declarations, rules and examples. A term that's read only has variables that are known,
+    except in some calls, which then need a direction that wasn't marked."""
     def term(variables, depth=0):
         if depth == 2 or rng.random() < 0.75:
             return rng.choice(variables * 3 + ["0", "1", "-1", "a", "[]"])
@@ -83,26 +84,64 @@ def random_rules(rng):
         return form.format(*(term(variables, depth + 1) for _ in range(3)))
 
     def pattern(known):
-        text = term(["A", "B", "C", "D"])
+        text = term(["A", "B", "C", "D", "_"])
         known += re.findall("[A-D]", text)
         return text
 
-    text = "".join(f"relation p{owner}(in, out)\n" for owner in range(3))
-    for number in range(18):
-        owner, known, premises = number % 3, [], []
-        head = pattern(known)
-        for _ in range(rng.randrange(3)):
-            forms = ["{2} = {0}", "{2} = {0} + {1}", "{0} = {1} - {2}", "{0} = {2} - {1}", "{2} = {0} * {1}"]
-            forms += [f"p{callee}({{0}}, {{2}})" for callee in range(owner)] * 4
-            if rng.random() < 0.25:
-                symbol = rng.choice(["=", "!=", "<", "<=", ">", ">="])
-                premises.append(f"{term(known)} {symbol} {term(known)}")
-            else:
-                premises.append(rng.choice(forms).format(term(known), term(known), pattern(known)))
+    def call(callee, known):
+        before = list(known)
+        is_read = [is_input and rng.random() < 0.8 for is_input in rng.choice(marks[callee])]
+        return f"p{callee}({', '.join(term(before) if each else pattern(known) for each in is_read)})"
+
+    def premise(owner, known):
+        choice = rng.random()
+        if choice < 0.1:
+            return call(rng.randrange(owner, len(marks)), known)  # This may be recursion.
+        if choice < 0.55 and owner > 0:
+            return call(rng.randrange(owner), known)
+        if rng.random() < 0.35:
+            return f"{term(known)} {rng.choice(['=', '!=', '<', '<=', '>', '>='])} {term(known)}"
+        form = rng.choice([
+            "{2} = {0}", "{0} = {2}", "{2} = {0} * {1}", "{2} = {0} + {1}", "{0} = {2} + {1}",
+            "{0} = {1} + {2}", "{2} = {0} - {1}", "{0} = {2} - {1}", "{0} = {1} - {2}",
+        ])
+        return form.format(term(known), term(known), pattern(known))
+
+    def rule(number):
+        owner, known = number % len(marks), []
+        inputs = [is_input and pattern(known) for is_input in marks[owner][0]]
+        premises = [premise(owner, known) for _ in range(rng.randrange(3))]
         rng.shuffle(premises)
-        text += "".join(f"{premise}\n" for premise in premises)
-        text += f"--- R{number}\np{owner}({head}, {term(known)})\n\n"
-    return text + "".join(f"example p{n % 3}({term([])}, {pattern([])})\n" for n in range(12))
+        conclusion = f"p{owner}({', '.join(each or term(known) for each in inputs)})"
+        return "\n".join([*premises, f"--- R{number}", conclusion])
+
+    def example():
+        known = []
+        goals = [call(rng.randrange(len(marks)), known) for _ in range(rng.choice([1, 1, 2]))]
+        return "example " + ", ".join(goals)
+
+    marks = [
+        [[rng.random() < 0.5 for _ in range(arity)] for _ in range(rng.choice([1, 1, 2]))]
+        for arity in rng.choices([1, 2, 2, 3], k=3)
+    ]
+    declarations = [
+        f"relation p{owner}({', '.join('in' if is_input else 'out' for is_input in mark)})"
+        for owner in range(len(marks)) for mark in marks[owner]
+    ]
+    return declarations + [rule(number) for number in range(18)] + [example() for _ in range(12)]
+
+
+def without_refused(paragraphs):
+    """Leaves out the rules and examples that are refused. Returns the rest of the file, and its code."""
+    while True:
+        rules = "\n\n".join(paragraphs)
+        code = rulefn(rules, "code")
+        if code.returncode == 0:
+            return rules, code.stdout
+        lines = re.findall(r"^-:(\d+):\d+: .* has no workable order", code.stderr, re.M)
+        assert code.returncode == 2 and lines, rules + code.stderr
+        refused = {rules.split("\n")[:int(line)].count("") for line in lines}
+        paragraphs = [each for at, each in enumerate(paragraphs) if at not in refused]
 
 
 examples = pathlib.Path(__file__).parent.parent / "examples"
@@ -123,5 +162,13 @@ assert check(naturals + "example nat(N)", answers=7) == {"answer": 7}
 assert check(naturals + "example nat(N), N < 3") == {"step": 3}
 assert check(naturals + "example nat(N), X = N * 4611686018427387904") == {"number": 2}
 
-counts = sum((check(random_rules(random.Random(seed))) for seed in range(300)), collections.Counter())
-assert counts["finished"] > 2000, counts
+counts = collections.Counter()
+for seed in range(1000):
+    rules, code = without_refused(random_paragraphs(random.Random(seed)))
+    counts += check(rules, steps=300, answers=6)
+    counts["unmarked direction"] += len(re.findall(r"^# p\d\(", code, re.M)) > rules.count("relation")
+    counts["recursion"] += bool(re.search(r"^def (p\d_[io]+)_R.*\n( .*\n)* +for .* in \1\(", code, re.M))
+
+# The files have to go on reaching each of these.
+assert counts["finished"] > 2000 and counts["step"] > 200 and counts["answer"] > 200, counts
+assert counts["unmarked direction"] > 300 and counts["recursion"] > 100, counts
