@@ -3,8 +3,10 @@ import ./code {
   Expression, Operation, Slot, Statement, filled_after, reads_only_filled, reads_within,
 }
 import ./directions { Schedule }
-import ./matching { Listing, are_matched, extends, is_matched, is_taken, stands_for }
-import ./ordering { Plan, Step, has_value }
+import ./matching {
+  Listing, are_matched, computes, extends, is_matched, is_taken, stand_for, stands_for,
+}
+import ./ordering { Plan, Step, has_value, is_computable }
 import ./syntax { Direction, Operator }
 import ./terms { Term, Variable, any_mentions, mentions }
 
@@ -53,13 +55,10 @@ spec fn has_slots(builder: Builder, terms: [Term]) -> Bool {
 pub fn lower(plan: Plan, schedule: Schedule) -> Body {
   // Every pattern becomes tests, so a repeated variable becomes an equality test.
   claim are_matched(result.listing(), 0, plan.inputs)
-  claim every step in plan.steps { is_taken(result.listing(), step) }
+  claim every step in plan.steps { is_taken(result.listing(), step, schedule.keys()) }
 
   // What it yields is the rule's outputs.
-  claim result.results.size == plan.outputs.size
-  claim every at in 0..plan.outputs.size {
-    stands_for(result.results[at], plan.outputs[at], result.slot_of)
-  }
+  claim stand_for(result.results, plan.outputs, result.slot_of)
 
   var builder = Builder { parameter_count: plan.inputs.size, filled: plan.inputs.size }
   builder.match_all(0, plan.inputs)
@@ -70,13 +69,17 @@ pub fn lower(plan: Plan, schedule: Schedule) -> Body {
 
     // What's been matched stays matched as the code grows.
     invariant are_matched(builder.listing(), 0, plan.inputs)
-    invariant every done in 0..at { is_taken(builder.listing(), plan.steps[done]) }
+    invariant every done in 0..at {
+      is_taken(builder.listing(), plan.steps[done], schedule.keys())
+    }
 
     spec before = builder.listing()
     builder.add_step(step, schedule)
     proof matching.all_still_matched(builder.listing(), before, 0, plan.inputs)
-    prove every done in 0..at { is_taken(builder.listing(), plan.steps[done]) } by {
-      matching.still_taken(builder.listing(), before, plan.steps[done])
+    prove every done in 0..at {
+      is_taken(builder.listing(), plan.steps[done], schedule.keys())
+    } by {
+      matching.still_taken(builder.listing(), before, plan.steps[done], schedule.keys())
     }
   }
 
@@ -86,9 +89,9 @@ pub fn lower(plan: Plan, schedule: Schedule) -> Body {
 }
 
 fn Builder.add_step(edit self, step: Step, schedule: Schedule) {
-  proved require has_slots(self, step.inputs)
+  proved require has_slots(self, step.inputs) and is_computable(step.predicate, step.is_input)
   claim grew_from(self, old self) and has_slots(self, step.outputs)
-  claim is_taken(@listing(), step)
+  claim is_taken(@listing(), step, schedule.keys())
 
   var inputs = @expressions(step.inputs)
 
@@ -97,10 +100,11 @@ fn Builder.add_step(edit self, step: Step, schedule: Schedule) {
     inputs.reverse()
   }
 
-  spec emitted = inputs
   first = @emit(operation_of(step, schedule), inputs, step.outputs.size)
+  spec emitted = @statements[@statements.size - 1]
+  prove computes(emitted, step, schedule.keys(), @slot_of)
   @match_all(first, step.outputs)
-  proof matching.still_reads_all(@listing(), (old self).listing(), emitted, step.inputs)
+  proof matching.still_computes(@listing(), (old self).listing(), emitted, step, schedule.keys())
 }
 
 fn operation_of(step: Step, schedule: Schedule) -> Operation {
@@ -110,7 +114,11 @@ fn operation_of(step: Step, schedule: Schedule) -> Operation {
         else panic("a schedule has every direction that's called")
       :call(function, step.premise)
     }
-    :comparison(comparison) => if step.outputs.is_empty() { :compare(comparison) } else { :bind }
+    :comparison(comparison) => if step.is_input is [true, true] {
+      :compare(comparison)
+    } else {
+      :bind
+    }
     :arithmetic(operator) => :calculate(solving(operator, step.is_input[0], step.is_input[1]))
   }
 }
@@ -190,8 +198,7 @@ fn Builder.is_known(self, term: Term) -> Bool {
 fn Builder.expressions(self, terms: [Term]) -> List<Expression> {
   proved require has_slots(self, terms)
   claim every each in result { reads_within(each, @filled) }
-  claim result.size == terms.size
-  claim every at in 0..terms.size { stands_for(result[at], terms[at], @slot_of) }
+  claim stand_for(result, terms, @slot_of)
 
   var built = List<Expression>()
   for term in terms { built.push(@expression(term)) }

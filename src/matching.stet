@@ -1,6 +1,8 @@
 // Says what it means for generated code to match a value against a pattern. Only claims use this.
-import ./code { Expression, Operation, Slot, Statement, filled_after }
+import ./code { Expression, Slot, Statement, filled_after }
+import ./directions { Target }
 import ./ordering { Step }
+import ./syntax { Operator }
 import ./terms { Shape, Term, Variable }
 
 // A rule's code so far. Each variable has at most one slot, which holds its value.
@@ -20,6 +22,15 @@ pub spec fn stands_for(expression: Expression, term: Term, slot_of: Map<Variable
       and built.size == parts.size
       and every at in 0..parts.size { stands_for(built[at], parts[at], slot_of) }
   }
+}
+
+pub spec fn stand_for(
+  expressions: [Expression],
+  terms: [Term],
+  slot_of: Map<Variable, Slot>,
+) -> Bool {
+  expressions.size == terms.size
+    and every at in 0..terms.size { stands_for(expressions[at], terms[at], slot_of) }
 }
 
 // Whether a statement tests that the slot equals the term.
@@ -62,32 +73,62 @@ pub spec fn are_matched(listing: Listing, first: Int, patterns: [Term]) -> Bool 
   every at in 0..patterns.size { is_matched(listing, first + at, patterns[at]) }
 }
 
-// Whether a statement of the step's kind reads its inputs, and has its outputs matched.
-pub spec fn is_taken(listing: Listing, step: Step) -> Bool {
-  any at in 0..listing.statements.size { is_taken_at(listing, step, at) }
+// Whether a statement computes the step, and has its outputs matched. `targets` says what each of
+// the program's functions is for.
+pub spec fn is_taken(listing: Listing, step: Step, targets: [Target]) -> Bool {
+  any at in 0..listing.statements.size { is_taken_at(listing, step, targets, at) }
 }
 
-pub spec fn is_taken_at(listing: Listing, step: Step, at: Int) -> Bool {
+pub spec fn is_taken_at(listing: Listing, step: Step, targets: [Target], at: Int) -> Bool {
   listing.statements.get(at) is some(statement)
-    and suits(statement.operation, step)
-    and reads_all(statement.inputs, step.inputs, listing.slot_of)
+    and computes(statement, step, targets, listing.slot_of)
     and statement.output_count == step.outputs.size
     and are_matched(listing, first_output(listing, at), step.outputs)
 }
 
-pub spec fn suits(operation: Operation, step: Step) -> Bool {
-  match step.predicate {
-    :relation(_) => operation is :call(_, premise) and premise == step.premise
-    :comparison(comparison) => operation
-      == if step.outputs.size == 0 { :compare(comparison) } else { :bind }
-    :arithmetic(_) => operation is :calculate(_)
+pub spec fn computes(
+  statement: Statement,
+  step: Step,
+  targets: [Target],
+  slot_of: Map<Variable, Slot>,
+) -> Bool {
+  reads_in_order = stand_for(statement.inputs, step.inputs, slot_of)
+  reads_swapped = stand_for(statement.inputs, step.inputs.reversed(), slot_of)
+  match (step.predicate, statement.operation) {
+    (:relation(relation), :call(function, premise)) => reads_in_order
+      and premise == step.premise
+      and targets.get(function) is some(:direction(called))
+      and called.relation == relation
+      and called.is_input == step.is_input
+    (:comparison(written), :compare(tested)) =>
+      reads_in_order and tested == written and step.is_input is [true, true]
+    (:comparison(:equal), :bind) =>
+      reads_in_order and step.is_input is [true, false] | [false, true]
+    (:arithmetic(written), :calculate(used)) => (reads_in_order
+        and solves(used, false, written, step.is_input))
+      or (reads_swapped and solves(used, true, written, step.is_input))
+    else => false
   }
 }
 
-pub spec fn reads_all(inputs: [Expression], terms: [Term], slot_of: Map<Variable, Slot>) -> Bool {
-  every term in terms {
-    any input in inputs { stands_for(input, term, slot_of) }
+// Whether `used`, on the two inputs of A = B op C, gives the one number that makes it true.
+pub spec fn solves(used: Operator, is_swapped: Bool, written: Operator, is_input: [Bool]) -> Bool {
+  every a: Int {
+    every b: Int {
+      every c: Int {
+        (a == written.applied(b, c)) == match is_input {
+          [false, true, true] => a == outcome(used, is_swapped, b, c)
+          [true, false, true] => b == outcome(used, is_swapped, a, c)
+          [true, true, false] => c == outcome(used, is_swapped, a, b)
+          else => false
+        }
+      }
+    }
   }
+}
+
+spec fn outcome(used: Operator, is_swapped: Bool, first: Int, second: Int) -> Int {
+  if is_swapped { used.applied(second, first) } else { used.applied(first, second) }
 }
 
 // Whether `later` only adds statements and variables to `earlier`.
@@ -155,31 +196,47 @@ pub proof fn all_still_matched(later: Listing, earlier: Listing, first: Int, pat
   }
 }
 
-pub proof fn still_reads_all(
+proof fn still_stand_for(
   later: Listing,
   earlier: Listing,
-  inputs: [Expression],
+  expressions: [Expression],
   terms: [Term],
 ) {
-  require extends(later, earlier), reads_all(inputs, terms, earlier.slot_of)
-  claim reads_all(inputs, terms, later.slot_of)
+  require extends(later, earlier), stand_for(expressions, terms, earlier.slot_of)
+  claim stand_for(expressions, terms, later.slot_of)
 
-  prove every term in terms {
-    every input in inputs {
-      if stands_for(input, term, earlier.slot_of) { stands_for(input, term, later.slot_of) }
-    }
-  } by {
-    still_stands_for(later, earlier, input, term)
+  prove every at in 0..terms.size { stands_for(expressions[at], terms[at], later.slot_of) } by {
+    still_stands_for(later, earlier, expressions[at], terms[at])
   }
 }
 
-pub proof fn still_taken(later: Listing, earlier: Listing, step: Step) {
-  require extends(later, earlier), is_taken(earlier, step)
-  claim is_taken(later, step)
+pub proof fn still_computes(
+  later: Listing,
+  earlier: Listing,
+  statement: Statement,
+  step: Step,
+  targets: [Target],
+) {
+  require extends(later, earlier), computes(statement, step, targets, earlier.slot_of)
+  claim computes(statement, step, targets, later.slot_of)
+
+  if stand_for(statement.inputs, step.inputs, earlier.slot_of) {
+    still_stand_for(later, earlier, statement.inputs, step.inputs)
+  }
+
+  if stand_for(statement.inputs, step.inputs.reversed(), earlier.slot_of) {
+    still_stand_for(later, earlier, statement.inputs, step.inputs.reversed())
+  }
+}
+
+pub proof fn still_taken(later: Listing, earlier: Listing, step: Step, targets: [Target]) {
+  require extends(later, earlier), is_taken(earlier, step, targets)
+  claim is_taken(later, step, targets)
 
   prove every at in 0..earlier.statements.size {
-    if is_taken_at(earlier, step, at) { is_taken_at(later, step, at) }
+    if is_taken_at(earlier, step, targets, at) { is_taken_at(later, step, targets, at) }
   } by {
+    still_computes(later, earlier, earlier.statements[at], step, targets)
     all_still_matched(later, earlier, first_output(earlier, at), step.outputs)
   }
 }

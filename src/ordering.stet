@@ -22,6 +22,7 @@ pub type Plan {
 }
   claim is_in_order(@inputs, @steps)
   claim is_supplied(@outputs, @inputs, @steps, @steps.size)
+  claim every step in @steps { is_computable(step.predicate, step.is_input) }
 
 // Why a rule has no workable order.
 pub data Stuck {
@@ -44,6 +45,17 @@ pub spec fn is_supplied(terms: [Term], inputs: [Term], steps: [Step], done: Int)
 
 pub spec fn is_in_order(inputs: [Term], steps: [Step]) -> Bool {
   every at in 0..steps.size { is_supplied(steps[at].inputs, inputs, steps, at) }
+}
+
+// Whether these inputs are enough for a side condition. Arithmetic always has one output.
+pub spec fn is_computable(predicate: Predicate, is_input: [Bool]) -> Bool {
+  match predicate {
+    :relation(_) => true
+    :comparison(:equal) => is_input is [true, _] | [_, true]
+    :comparison(_) => is_input is [true, true]
+    :arithmetic(:multiply) => is_input is [false, true, true]
+    :arithmetic(_) => is_input is [false, true, true] | [true, false, true] | [true, true, false]
+  }
 }
 
 // The arguments that are inputs, or those that aren't, in order.
@@ -98,6 +110,7 @@ pub fn plan(rule: Rule, is_input: [Bool], standard: Standard, ruled_out: Set<Dir
     invariant every variable in known { has_value(variable, inputs, steps, steps.size) }
     invariant is_in_order(inputs, steps)
     invariant every step in steps { is_step_of(rule, step) }
+    invariant every step in steps { is_computable(step.predicate, step.is_input) }
     invariant every premise in 0..rule.premises.size {
       steps.count(step => step.premise == premise) + waiting.count_of(premise) == 1
     }
@@ -127,6 +140,14 @@ fn next_ready(
   standard: Standard,
   ruled_out: Set<Direction>,
 ) -> Size? {
+  claim if result is some(at) {
+    at < waiting.size
+      and is_computable(
+        rule.premises[waiting[at]].predicate,
+        input_positions(rule.premises[waiting[at]], known),
+      )
+  }
+
   var best: (Size, Priority)? = none
   for at, index in waiting {
     premise = rule.premises[index]

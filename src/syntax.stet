@@ -18,11 +18,28 @@ pub table Operator | symbol: Str {
   multiply         | "*"
 }
 
+pub spec fn Operator.applied(self, left: Int, right: Int) -> Int {
+  match self {
+    :add => left + right
+    :subtract => left - right
+    :multiply => left * right
+  }
+}
+
 // What a premise says about its arguments. A comparison has two of them. Arithmetic has three,
 // which are A, B and C in `A = B + C`. Those two kinds are called side conditions.
 pub type Predicate = relation(Text) | comparison(Comparison) | arithmetic(Operator)
 
 pub data Premise { predicate: Predicate, arguments: List<Term> }
+  where predicate.can_have(arguments.size)
+
+fn Predicate.can_have(self, argument_count: Int) -> Bool {
+  match self {
+    :relation(_) => true
+    :comparison(_) => argument_count == 2
+    :arithmetic(_) => argument_count == 3
+  }
+}
 
 pub data Rule {
   name: Text,
