@@ -62,6 +62,7 @@ These are proved, for every rule. They're about the statements that rulefn gener
 - Generated code never reads a variable before it has a value.
 - Every pattern becomes tests. Just one appearance of a variable gives it its value, and each other appearance in a pattern is part of an equality test.
 - A rule's order has each of its premises once, after whatever supplies that premise's inputs, and each premise gets a statement. A call goes to the function for its relation and direction, with its inputs in order. A comparison has the operator and sides that were written, and arithmetic gives the one number that makes its equation true.
+- Every marked direction and every example gets a function, and a function has the code of each of its rules, in the order written.
 - The search for an answer ends, and never takes more steps than it has left.
 
 This is checked on every answer, before it's shown: each line of its derivation is an instance of the rule that it names, or a side condition that holds, and the answer has the values that were derived. Tests give that check wrong derivations of each kind, by pairing rules with other rules' code.

@@ -1,10 +1,14 @@
 // Takes a file of rules through every stage, from its text to its functions.
 import scan { ParseError, Position }
-import ./directions { Refused, Target }
+import ./directions {
+  Refused, Schedule, Target, has_all_asked_for, inputs_of, is_planned, rules_of,
+}
 import ./lowering { Body }
+import ./matching { are_matched, has_premise, stand_for }
+import ./ordering { Plan, selected }
 import ./parser
 import ./refusals { Complaint }
-import ./syntax { Example, Rule }
+import ./syntax { Example, Rule, Standard }
 
 pub data Case { rule: Rule, body: Body }
 
@@ -23,23 +27,74 @@ pub fn compile(text: Str) -> Program {
     fail Rejected { complaints: [Complaint { position: Position { line, column }, message }] }
   }
 
-  schedule = directions.schedule(standard) catch Refused(refused) {
+  generate(standard) catch Refused(refused) {
     fail Rejected { complaints: refusals.complaints(refused) }
   }
+}
 
-  var functions = List<Function>(), entries = List<Entry>()
+// Whether the code matches the rule's inputs, computes each of its premises and yields its outputs.
+spec fn is_code_of(body: Body, rule: Rule, is_input: [Bool], targets: [Target]) -> Bool {
+  inputs = selected(rule.conclusion, is_input, true)
+  body.parameter_count == inputs.size
+    and are_matched(body.listing(), 0, inputs)
+    and every premise in 0..rule.premises.size {
+      has_premise(body.listing(), rule, premise, targets)
+    }
+    and stand_for(body.results, selected(rule.conclusion, is_input, false), body.slot_of)
+}
+
+// Whether the function has each of its rules, in the order written, beside that rule's code.
+spec fn has_its_rules(function: Function, standard: Standard, targets: [Target]) -> Bool {
+  function.cases.map(case => case.rule) == rules_of(function.target, standard)
+    and every case in function.cases {
+      is_code_of(case.body, case.rule, inputs_of(function.target, case.rule), targets)
+    }
+}
+
+spec fn Program.targets(self) -> [Target] { @functions.map(function => function.target) }
+
+fn generate(standard: Standard) -> Program {
+  claim if succeeds { has_all_asked_for(result.targets(), standard) }
+  claim if succeeds {
+    every function in result.functions { has_its_rules(function, standard, result.targets()) }
+  }
+
+  // Each example is run, and by its own function.
+  claim if succeeds {
+    result.entries.size == standard.examples.size and every at, entry in result.entries {
+      entry.example == standard.examples[at]
+        and result.targets().get(entry.function) == :example(at)
+    }
+  }
+
+  schedule = directions.schedule(standard)
+  var functions = List<Function>()
   for target, plans in schedule {
-    var cases = List<Case>()
-    for at, rule in target.rules(standard) {
-      cases.push(Case { rule, body: lowering.lower(plans[at], schedule) })
-    }
+    invariant functions.map(function => function.target) == schedule.keys()[..functions.size]
+    invariant every function in functions { has_its_rules(function, standard, schedule.keys()) }
 
-    if target is :example(at) {
-      entries.push(Entry { example: standard.examples[at], function: functions.size })
-    }
+    functions.push(function_for(target, plans, standard, schedule))
+  }
 
-    functions.push(Function { target, cases })
+  var entries = List<Entry>()
+  for at, example in standard.examples {
+    function = schedule.position(:example(at)) else panic("a schedule has every example")
+    entries.push(Entry { example, function })
   }
 
   Program { functions, entries }
+}
+
+fn function_for(target: Target, plans: [Plan], standard: Standard, schedule: Schedule) -> Function {
+  proved require is_planned(plans, target, standard)
+  claim result.target == target and has_its_rules(result, standard, schedule.keys())
+
+  var cases = List<Case>()
+  for at, rule in target.rules(standard) {
+    body = lowering.lower(plans[at], schedule)
+    prove is_code_of(body, rule, inputs_of(target, rule), schedule.keys())
+    cases.push(Case { rule, body })
+  }
+
+  Function { target, cases }
 }

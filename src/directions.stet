@@ -4,7 +4,7 @@
 // rules turns out to have no order. Its callers are then planned again without it. A direction that
 // the editors expect is never ruled out, so that a refusal blames the rule that's at fault, and not
 // every rule that calls it.
-import ./ordering { Plan, Step, Stuck }
+import ./ordering { Plan, Step, Stuck, is_plan_of }
 import ./syntax { Direction, Rule, Standard }
 
 // Each of these becomes a function. An example is given by its position in the file.
@@ -20,7 +20,47 @@ pub data Refused {
   ruled_out: Map<Direction, Obstacle>,  // The first obstacle in each direction that was given up.
 }
 
+pub spec fn rules_of(target: Target, standard: Standard) -> [Rule] {
+  match target {
+    :direction(direction) => if standard.relations.get(direction.relation) is some(relation) {
+      relation.rules
+    } else {
+      []
+    }
+    :example(at) => if standard.examples.get(at) is some(example) { [example.rule] } else { [] }
+  }
+}
+
+// Which of the rule's positions are inputs. An example has none.
+pub spec fn inputs_of(target: Target, rule: Rule) -> [Bool] {
+  match target {
+    :direction(direction) => direction.is_input
+    :example(_) => rule.conclusion.map(_ => false)
+  }
+}
+
+// Whether these are the plans for the target's first rules, in order.
+pub spec fn are_plans_of(plans: [Plan], target: Target, standard: Standard) -> Bool {
+  rules = rules_of(target, standard)
+  plans.size <= rules.size and every at in 0..plans.size {
+    is_plan_of(plans[at], rules[at], inputs_of(target, rules[at]))
+  }
+}
+
+pub spec fn is_planned(plans: [Plan], target: Target, standard: Standard) -> Bool {
+  plans.size == rules_of(target, standard).size and are_plans_of(plans, target, standard)
+}
+
+// Whether the targets include every marked direction and every example.
+pub spec fn has_all_asked_for(targets: [Target], standard: Standard) -> Bool {
+  (every _, relation in standard.relations {
+    every direction in relation.marked { targets.has(:direction(direction)) }
+  }) and every at in 0..standard.examples.size { targets.has(:example(at)) }
+}
+
 pub fn Target.rules(self, standard: Standard) -> List<Rule> {
+  claim identical(result, rules_of(self, standard))
+
   match self {
     :direction(direction) => standard.relations[direction.relation].rules
     :example(at) => [standard.examples[at].rule]
@@ -28,6 +68,8 @@ pub fn Target.rules(self, standard: Standard) -> List<Rule> {
 }
 
 fn Target.plan(self, rule: Rule, standard: Standard, ruled_out: Set<Direction>) -> Plan {
+  claim if succeeds { is_plan_of(result, rule, inputs_of(self, rule)) }
+
   is_input = match self {
     :direction(direction) => direction.is_input
     :example(_) => List.filled(rule.conclusion.size, false)
@@ -38,23 +80,42 @@ fn Target.plan(self, rule: Rule, standard: Standard, ruled_out: Set<Direction>) 
 
 // Fails with Refused if a marked direction or an example has a rule with no workable order.
 pub fn schedule(standard: Standard) -> Schedule {
+  claim if succeeds { has_all_asked_for(result.keys(), standard) }
+  claim if succeeds {
+    every target, plans in result { is_planned(plans, target, standard) }
+  }
+
   roots = roots_of(standard)
   reasons = rule_out_directions(standard, roots)
   ruled_out = Set.of(reasons.keys())
 
   var needed = copy roots, plans = Schedule(), obstacles = List<Obstacle>()
   while plans.size < needed.size {
+    invariant plans.keys().is_prefix_of(needed.keys()) and needed.has_all(roots)
+    invariant if obstacles.is_empty() {
+      every target, each in plans { is_planned(each, target, standard) }
+    }
+
     target = copy needed.key_at(plans.size)
-    plans[target] = []
-    for rule in target.rules(standard) {
+    var found = List<Plan>()
+    spec before = needed.keys()
+    spec was_clear = obstacles.is_empty()
+    for at, rule in target.rules(standard) {
+      invariant before.is_prefix_of(needed.keys()) and needed.has_all(roots)
+      invariant if obstacles.is_empty() {
+        was_clear and found.size == at and are_plans_of(found, target, standard)
+      }
+
       plan = target.plan(rule, standard, ruled_out) catch stuck {
         obstacles.push(Obstacle { target, rule, stuck })
         continue
       }
 
       for callee in callees(plan.steps) { needed.add(:direction(callee)) }
-      plans[target].push(plan)
+      found.push(plan)
     }
+
+    plans[target] = found
   }
 
   if obstacles.is_empty() { return plans }
@@ -70,6 +131,8 @@ pub fn schedule(standard: Standard) -> Schedule {
 
 // Returns what the editors asked for, which is the marked directions and the examples.
 fn roots_of(standard: Standard) -> Set<Target> {
+  claim has_all_asked_for(result.keys(), standard)
+
   var roots = Set<Target>()
   for _, relation in standard.relations {
     for direction in relation.marked { roots.add(:direction(direction)) }

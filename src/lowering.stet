@@ -54,7 +54,7 @@ spec fn has_slots(builder: Builder, terms: [Term]) -> Bool {
 // A call refers to its function by that function's position in `schedule`.
 pub fn lower(plan: Plan, schedule: Schedule) -> Body {
   // Every pattern becomes tests, so a repeated variable becomes an equality test.
-  claim are_matched(result.listing(), 0, plan.inputs)
+  claim result.parameter_count == plan.inputs.size and are_matched(result.listing(), 0, plan.inputs)
   claim every step in plan.steps { is_taken(result.listing(), step, schedule.keys()) }
 
   // What it yields is the rule's outputs.

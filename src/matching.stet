@@ -1,8 +1,8 @@
 // Says what it means for generated code to match a value against a pattern. Only claims use this.
 import ./code { Expression, Slot, Statement, filled_after }
 import ./directions { Target }
-import ./ordering { Step }
-import ./syntax { Operator }
+import ./ordering { Step, is_step_of }
+import ./syntax { Operator, Rule }
 import ./terms { Shape, Term, Variable }
 
 // A rule's code so far. Each variable has at most one slot, which holds its value.
@@ -129,6 +129,13 @@ pub spec fn solves(used: Operator, is_swapped: Bool, written: Operator, is_input
 
 spec fn outcome(used: Operator, is_swapped: Bool, first: Int, second: Int) -> Int {
   if is_swapped { used.applied(second, first) } else { used.applied(first, second) }
+}
+
+// Whether a statement computes the rule's premise, in one direction or another.
+pub spec fn has_premise(listing: Listing, rule: Rule, premise: Int, targets: [Target]) -> Bool {
+  any step: Step {
+    step.premise == premise and is_step_of(rule, step) and is_taken(listing, step, targets)
+  }
 }
 
 // Whether `later` only adds statements and variables to `earlier`.

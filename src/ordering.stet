@@ -74,6 +74,17 @@ pub spec fn is_step_of(rule: Rule, step: Step) -> Bool {
     and step.outputs == selected(premise.arguments, step.is_input, false)
 }
 
+// Whether the plan has the rule's inputs and outputs, and computes each premise just once.
+pub spec fn is_plan_of(plan: Plan, rule: Rule, is_input: [Bool]) -> Bool {
+  is_input.size == rule.conclusion.size
+    and plan.inputs == selected(rule.conclusion, is_input, true)
+    and plan.outputs == selected(rule.conclusion, is_input, false)
+    and every step in plan.steps { is_step_of(rule, step) }
+    and every premise in 0..rule.premises.size {
+      plan.steps.count(step => step.premise == premise) == 1
+    }
+}
+
 // Of the premises that are ready, one of the earliest kind goes next, and then the first written.
 type Priority =
   | test      // A comparison, which is cheap and can only narrow the search.
@@ -85,21 +96,7 @@ type Priority =
 // that's in `ruled_out`. Fails with Stuck if there's no such order.
 pub fn plan(rule: Rule, is_input: [Bool], standard: Standard, ruled_out: Set<Direction>) -> Plan {
   require is_input.size == rule.conclusion.size
-  claim if succeeds {
-    result.inputs == selected(rule.conclusion, is_input, true)
-      and result.outputs == selected(rule.conclusion, is_input, false)
-  }
-
-  // Each premise is computed, and just once.
-  claim if succeeds {
-    every step in result.steps { is_step_of(rule, step) }
-  }
-
-  claim if succeeds {
-    every premise in 0..rule.premises.size {
-      result.steps.count(step => step.premise == premise) == 1
-    }
-  }
+  claim if succeeds { is_plan_of(result, rule, is_input) }
 
   (inputs, outputs) = partition(rule.conclusion, is_input)
   var known = Set<Variable>(), steps = List<Step>()
