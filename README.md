@@ -61,6 +61,7 @@ The printed Python needs version 3.8 or later. It yields the same answers in the
 These are proved, for every rule. They're about the statements that rulefn generates and runs, and not about their Python text.
 - Generated code never reads a variable before it has a value.
 - Every pattern becomes tests. Just one appearance of a variable gives it its value, and each other appearance in a pattern is part of an equality test.
+- Two stored values are equal just when their terms are, building one never changes another, and a value splits into just the parts that would build it. Comparisons and arithmetic are exact, and only a result beyond 64 bits overflows.
 - A rule's order has each of its premises once, after whatever supplies that premise's inputs, and each premise gets a statement. A call goes to the function for its relation and direction, with its inputs in order. A comparison has the operator and sides that were written, and arithmetic gives the one number that makes its equation true.
 - Every marked direction and every example gets a function, and a function has the code of each of its rules, in the order written.
 - The search for an answer ends, and never takes more steps than it has left.

@@ -10,6 +10,7 @@ test "a list is the same value however it was built or is split" {
   expect store.split(whole, :list, 2) == [one, tail]
   expect store.split(whole, :list, 3) == [one, two, empty]
   expect store.split(whole, :list, 4) is none
+  expect store.split(empty, :empty_list, 0) == [] and store.split(whole, :empty_list, 0) is none
   expect store.show(whole, 80) == "[1, 2]"
   expect store.show(store.build(:list, [whole, empty, two]), 80) == "[[1, 2], [] | 2]"
 }
