@@ -27,6 +27,8 @@ pub type Unjustified =
 // Returns the derivation of the answer that the search has just given, or fails with Unjustified.
 // Premises come in the order that they were written, whatever order they were computed in.
 pub fn derive(answer: [Value], edit search: Search, program: Program) -> List<Judgment> {
+  claim search.steps_left == old search.steps_left
+
   example = search.calls[0]
   if instantiate(example.case(program).rule.conclusion, example, program, edit search.store)
       != answer {

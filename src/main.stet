@@ -39,6 +39,20 @@ fn load(file: cli.FileOrDash) -> Program? {
   }
 }
 
+fn exit_code(verdicts: [Verdict]) -> u8 {
+  // A script can't take an undecided example for one that passed, or for one that failed.
+  claim (result == 0) == every verdict in verdicts { verdict == :passed }
+  claim (result == exit_failed) == any verdict in verdicts { verdict == :failed }
+
+  if verdicts.has(:failed) {
+    exit_failed
+  } else if verdicts.has(:undecided) {
+    exit_undecided
+  } else {
+    0
+  }
+}
+
 fn obey(command: Command) -> u8 {
   match command {
     :code(file) => {
@@ -53,13 +67,7 @@ fn obey(command: Command) -> u8 {
         verdicts = report.run_examples(program, options, line => add("{line}\n"))
       })
 
-      if verdicts.has(:failed) {
-        exit_failed
-      } else if verdicts.has(:undecided) {
-        exit_undecided
-      } else {
-        0
-      }
+      exit_code(verdicts)
     }
   }
 }

@@ -41,6 +41,9 @@ table verdict_of(should_hold: Bool, has_answer: Bool, is_complete: Bool) -> Verd
 // A search that was cut short is never taken to mean that there's no answer.
 claim every should_hold: Bool { verdict_of(should_hold, false, false) == :undecided }
 
+// `summary` is the last line about the example.
+data Outcome { verdict: Verdict, summary: Text }
+
 // Past this depth, a line gives its depth as a number, so that output doesn't grow quadratically.
 const max_indent = 40
 
@@ -50,9 +53,13 @@ pub fn run_examples<E>(
   options: Options,
   print: fn(Str) fails E,
 ) -> List<Verdict> {
+  claim if succeeds { result.size == program.entries.size }
+
   var verdicts = List<Verdict>()
   for entry in program.entries {
-    verdicts.push(run_example(entry, program, options, print))
+    outcome = run_example(entry, program, options, print)
+    verdicts.push(outcome.verdict)
+    print(outcome.summary)
     print("")
   }
 
@@ -61,59 +68,106 @@ pub fn run_examples<E>(
   verdicts
 }
 
+spec fn found_an_answer() -> Bool { Search.resume returned :answer(_) }
+
+// An answer with no values is the only one that its example can have.
+spec fn found_every_answer() -> Bool {
+  last Search.resume returned :finished or last Search.resume returned :answer([])
+}
+
+// Prints the example and its answers.
 fn run_example<E>(
   entry: Entry,
   program: Program,
   options: Options,
   print: fn(Str) fails E,
-) -> Verdict {
+) -> Outcome {
+  claim Search.step.calls.size <= options.steps
+
+  // An answer is only shown once its derivation has passed the check.
+  claim before show_answer(_, shown, _, _) {
+    last derivation.derive(checked, _, _) returned _ and checked == shown
+  }
+
+  // The verdict goes by how the search really ended.
+  claim if succeeds {
+    if found_an_answer() or found_every_answer() {
+      result.verdict
+        == if found_an_answer() == entry.example.should_hold { :passed } else { :failed }
+    } else {
+      result.verdict == :undecided
+    }
+  }
+
+  // The summary gives that verdict, and is never silent about a search that was cut short.
+  claim if succeeds { result.summary.starts_with("  {result.verdict.label}: ") }
+  claim if succeeds {
+    found_every_answer() or result.summary.contains(", then stopped at ")
+  }
+
   rule = entry.example.rule
   print("line {rule.position.line}: {entry.example.show()}")
-  var search = Search.new(entry.function, options.steps), count = 0
-
-  ending = each_answer(edit search, program, options.answers, (outputs, judgments, store) => {
-    count += 1
-    print("  answer {count}: {show_answer(rule, outputs, store, options.width)}")
-    if options.brief { return }
-    for judgment in judgments {
-      print(indent(judgment) + judgment.show(store, options.width))
-    }
-  })
+  var search = Search.new(entry.function, options.steps)
+  (count, ending) = each_answer(
+    edit search,
+    program,
+    options.answers,
+    (number, outputs, judgments, store) => {
+      print("  answer {number}: {show_answer(rule, outputs, store, options.width)}")
+      if options.brief { return }
+      for judgment in judgments {
+        print(indent(judgment) + judgment.show(store, options.width))
+      }
+    },
+  )
 
   verdict = verdict_of(entry.example.should_hold, count > 0, ending == :complete)
   found = if count == 0 { "no answer" } else { count.with_noun("answer", "answers") }
   steps = (options.steps - search.steps_left).with_noun("step", "steps")
-  print("  {verdict.label}: {found} in {steps}{show_ending(ending, search, program)}")
-  verdict
+  summary = "  {verdict.label}: {found} in {steps}{show_ending(ending, search, program)}"
+  Outcome { verdict, summary }
 }
 
-// Passes on each distinct answer, with the first derivation that's found for it.
+// Passes on each distinct answer, with its number and the first derivation that's found for it.
+// Returns how many there were, and why the search ended.
 fn each_answer<E>(
   edit search: Search,
   program: Program,
   limit: Positive,
-  handle: fn([Value], [Judgment], Store) fails E,
-) -> Ending {
+  handle: fn(Int, [Value], [Judgment], Store) fails E,
+) -> (Size, Ending) {
+  proved require search.steps_left >= 0
+  claim Search.step.calls.size == old search.steps_left - search.steps_left
+    and search.steps_left >= 0
+  claim if succeeds { (result.0 > 0) == found_an_answer() }
+  claim if succeeds { (result.1 == :complete) == found_every_answer() }
+
   var answers = Set<List<Value>>()
   while answers.size < limit {
+    invariant Search.step.calls.size == old search.steps_left - search.steps_left
+      and search.steps_left >= 0
+    invariant not found_every_answer()
+    invariant not answers.has([])
+    invariant (answers.size > 0) == found_an_answer()
+
     match search.resume(program) {
-      :finished => return :complete
-      :out_of_steps => return :out_of_steps
-      :overflow(call) => return :overflow(call)
+      :finished => return (answers.size, :complete)
+      :out_of_steps => return (answers.size, :out_of_steps)
+      :overflow(call) => return (answers.size, :overflow(call))
       :answer(outputs) => if answers.add(outputs) {
         judgments = derivation.derive(outputs, edit search, program) catch Unjustified(_) {
           panic("the generated code gave an answer that the rules don't justify")
         }
 
-        handle(outputs, judgments, search.store)
+        handle(answers.size, outputs, judgments, search.store)
 
         // An example with no variables can't have a different answer.
-        if outputs.is_empty() { return :complete }
+        if outputs.is_empty() { return (answers.size, :complete) }
       }
     }
   }
 
-  :enough_answers
+  (answers.size, :enough_answers)
 }
 
 fn show_answer(rule: Rule, outputs: [Value], store: Store, width: Int) -> Text {
@@ -128,6 +182,8 @@ fn indent(judgment: Judgment) -> Text {
 }
 
 fn show_ending(ending: Ending, search: Search, program: Program) -> Text {
+  claim if ending == :complete { result == "" } else { result.starts_with(", then stopped at ") }
+
   match ending {
     :complete => ""
     :enough_answers => ", then stopped at the answer limit"

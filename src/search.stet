@@ -72,6 +72,12 @@ pub fn Search.resume(edit self, program: Program) -> Event {
 }
 
 fn Search.drop_finished_calls(edit self, program: Program) {
+  // Each call that's dropped has tried all of its rules.
+  claim @calls.is_prefix_of(old @calls) and every call in (old @calls)[@calls.size..] {
+    program.functions.get(call.function) is some(function)
+      and call.rules_tried == function.cases.size
+  }
+
   while @calls.last() is some(call)
       and call.rules_tried == program.functions[call.function].cases.size {
     _ = @calls.pop()
@@ -79,6 +85,8 @@ fn Search.drop_finished_calls(edit self, program: Program) {
 }
 
 fn Search.step(edit self, program: Program) -> Event? {
+  claim @calls.size >= old @calls.size  // No call is dropped here.
+
   place = @next.take() else {
     @try_next_rule(program)
     return none

@@ -1,0 +1,41 @@
+import ./compiler { Rejected }
+import ./drafts { new_draft }
+
+// What's printed about a file's one example.
+data Printed { answers: List<Text>, summary: Text, verdict: Verdict }
+
+fn printed(program: Program, steps: Positive, answers: Positive) -> Printed {
+  var lines = List<Text>()
+  options = Options { steps, answers, brief: true }
+  verdicts = run_examples(program, options, line => lines.push(line))
+  Printed {
+    answers: lines[1..lines.size - 3],
+    summary: lines[lines.size - 3],
+    verdict: verdicts[0],
+  }
+}
+
+test "wherever a limit falls, the report is the whole one, or says that it was stopped" {
+  set_time_limit(120s)
+  var stopped_with_answers = 0, stopped_with_none = 0
+  for seed in 0..1500 {
+    text = new_draft(seed, is_bounded: true).text()
+    for keyword in ["example", "counterexample"] {
+      program = compiler.compile(text.replace("example", keyword)) catch Rejected(_) { continue }
+      whole = printed(program, 100, 100)
+      if whole.summary.contains("stopped") { continue }
+
+      for (steps, answers) in List.filled_by(100, at => (at + 1, 100)) + [(100, 1), (100, 2)] {
+        cut = printed(program, steps, answers)
+        if cut == whole { continue }
+        expect cut.summary.contains(", then stopped at the ")
+        expect cut.answers == whole.answers.first_items(cut.answers.size)
+        expect cut.verdict == if cut.answers.is_empty() { :undecided } else { whole.verdict }
+        expect cut.summary.starts_with("  {cut.verdict.label}: ")
+        if cut.answers.is_empty() { stopped_with_none += 1 } else { stopped_with_answers += 1 }
+      }
+    }
+  }
+
+  expect stopped_with_answers > 500 and stopped_with_none > 500
+}
