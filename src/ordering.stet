@@ -3,7 +3,9 @@
 // Computing a premise gives a value to each of its variables, and knowing more variables never
 // holds another premise up. So it's safe to take any premise that's ready, with no backtracking.
 import ./syntax { Direction, Predicate, Premise, Rule, Standard }
-import ./terms { Term, Variable, add_variables, any_mentions }
+import ./terms { Term, Variable, add_variables, any_mentions, mentions }
+
+part proofs/ordering
 
 // One premise, and the direction that it's computed in.
 pub data Step {
@@ -85,6 +87,27 @@ pub spec fn is_plan_of(plan: Plan, rule: Rule, is_input: [Bool]) -> Bool {
     }
 }
 
+// Whether the step calls a direction that's ruled out, or one with only some of such a one's
+// inputs.
+spec fn is_barred(step: Step, ruled_out: Set<Direction>) -> Bool {
+  step.predicate is :relation(relation) and any direction in ruled_out {
+    direction.relation == relation and has_all_inputs(direction.is_input, step.is_input)
+  }
+}
+
+spec fn has_all_inputs(more: [Bool], fewer: [Bool]) -> Bool {
+  more.size == fewer.size and every at in 0..more.size { more[at] or not fewer[at] }
+}
+
+// Whether some of the rule's premises can be computed by these steps, in this order.
+spec fn can_take(steps: [Step], rule: Rule, is_input: [Bool], ruled_out: Set<Direction>) -> Bool {
+  is_in_order(selected(rule.conclusion, is_input, true), steps) and every step in steps {
+    is_step_of(rule, step)
+      and is_computable(step.predicate, step.is_input)
+      and not is_barred(step, ruled_out)
+  }
+}
+
 // Of the premises that are ready, one of the earliest kind goes next, and then the first written.
 type Priority =
   | test      // A comparison, which is cheap and can only narrow the search.
@@ -98,6 +121,34 @@ pub fn plan(rule: Rule, is_input: [Bool], standard: Standard, ruled_out: Set<Dir
   require is_input.size == rule.conclusion.size
   claim if succeeds { is_plan_of(result, rule, is_input) }
 
+  // It only fails if no order works, and no order could supply any variable that it names.
+  claim if fails {
+    every other: Plan {
+      not (is_plan_of(other, rule, is_input) and can_take(other.steps, rule, is_input, ruled_out))
+    }
+  }
+
+  claim if fails Stuck { unsupplied, .. } {
+    every others: List<Step> {
+      if can_take(others, rule, is_input, ruled_out) {
+        every variable in unsupplied {
+          not has_value(variable, selected(rule.conclusion, is_input, true), others, others.size)
+        }
+      }
+    }
+  }
+
+  // It names each variable that was left without a value.
+  claim if fails Stuck { steps: taken, unsupplied, .. } {
+    every variable: Variable {
+      if any_mentions(rule.conclusion, variable)
+          or any premise in rule.premises { any_mentions(premise.arguments, variable) } {
+        unsupplied.has(variable)
+          or has_value(variable, selected(rule.conclusion, is_input, true), taken, taken.size)
+      }
+    }
+  }
+
   (inputs, outputs) = partition(rule.conclusion, is_input)
   var known = Set<Variable>(), steps = List<Step>()
   var waiting = List<Size>.filled_by(rule.premises.size, premise => premise)
@@ -105,6 +156,12 @@ pub fn plan(rule: Rule, is_input: [Bool], standard: Standard, ruled_out: Set<Dir
 
   while next_ready(rule, waiting, known, standard, ruled_out) is some(at) {
     invariant every variable in known { has_value(variable, inputs, steps, steps.size) }
+    invariant are_known(inputs, known)
+    invariant every premise in 0..rule.premises.size {
+      waiting.has(premise) or are_known(rule.premises[premise].arguments, known)
+    }
+
+    invariant every premise in waiting { premise < rule.premises.size }
     invariant is_in_order(inputs, steps)
     invariant every step in steps { is_step_of(rule, step) }
     invariant every step in steps { is_computable(step.predicate, step.is_input) }
@@ -114,14 +171,25 @@ pub fn plan(rule: Rule, is_input: [Bool], standard: Standard, ruled_out: Set<Dir
 
     step = step_for(rule, waiting.remove(at), known)
     add_variables(step.outputs, edit known)
+    proof selecting_keeps_variables(rule.premises[step.premise].arguments, step.is_input)
     steps.push(step)
   }
 
   var needed = Set<Variable>()
-  for premise in waiting { add_variables(rule.premises[premise].arguments, edit needed) }
+  for at, premise in waiting {
+    invariant every variable: Variable {
+      needed.has(variable)
+        == any done in waiting[..at] { any_mentions(rule.premises[done].arguments, variable) }
+    }
+
+    add_variables(rule.premises[premise].arguments, edit needed)
+  }
+
   add_variables(outputs, edit needed)
   if waiting.is_empty() and known.has_all(needed) { return Plan { inputs, steps, outputs } }
 
+  proof no_other_order_works(rule, is_input, ruled_out, waiting, known)
+  proof selecting_keeps_variables(rule.conclusion, is_input)
   fail Stuck {
     steps,
     waiting: waiting.map(premise => step_for(rule, premise, known)),
@@ -137,6 +205,12 @@ fn next_ready(
   standard: Standard,
   ruled_out: Set<Direction>,
 ) -> Size? {
+  claim if result is none {
+    every index in waiting {
+      rule.premises.get(index) is some(premise) and not is_ready(premise, known, ruled_out)
+    }
+  }
+
   claim if result is some(at) {
     at < waiting.size
       and is_computable(
@@ -147,6 +221,12 @@ fn next_ready(
 
   var best: (Size, Priority)? = none
   for at, index in waiting {
+    invariant if best is none {
+      every done in waiting[..at] {
+        rule.premises.get(done) is some(premise) and not is_ready(premise, known, ruled_out)
+      }
+    }
+
     premise = rule.premises[index]
     is_input = input_positions(premise, known)
     rank = priority(premise.predicate, is_input, standard, ruled_out) else continue

@@ -1,0 +1,154 @@
+// Shows that where taking any premise that's ready gets stuck, so does every other order.
+part of ordering
+
+spec fn is_known(term: Term, known: Set<Variable>) -> Bool {
+  every variable: Variable {
+    if mentions(term, variable) { known.has(variable) }
+  }
+}
+
+spec fn are_known(terms: [Term], known: Set<Variable>) -> Bool {
+  every variable: Variable {
+    if any_mentions(terms, variable) { known.has(variable) }
+  }
+}
+
+spec fn is_ready(premise: Premise, known: Set<Variable>, ruled_out: Set<Direction>) -> Bool {
+  has = premise.arguments.map(argument => is_known(argument, known))
+  match premise.predicate {
+    :relation(relation) => every direction in ruled_out {
+      direction.relation != relation or direction.is_input != has
+    }
+    :comparison(_) => is_computable(premise.predicate, has)
+    :arithmetic(_) => is_computable(premise.predicate, has) or has is [true, true, true]
+  }
+}
+
+// Whether no premise that's waiting is ready, and `known` has the variables of the rest.
+spec fn is_stuck(
+  rule: Rule,
+  is_input: [Bool],
+  ruled_out: Set<Direction>,
+  waiting: [Size],
+  known: Set<Variable>,
+) -> Bool {
+  are_known(selected(rule.conclusion, is_input, true), known)
+    and every at in waiting { at < rule.premises.size }
+    and every at, premise in rule.premises {
+      if waiting.has(at) {
+        not is_ready(premise, known, ruled_out)
+      } else {
+        are_known(premise.arguments, known)
+      }
+    }
+}
+
+// Whether the first `done` steps compute no premise that's waiting, and supply no new variable.
+spec fn gets_no_further(
+  steps: [Step],
+  done: Int,
+  inputs: [Term],
+  waiting: [Size],
+  known: Set<Variable>,
+) -> Bool {
+  (every at in 0..steps.size { at >= done or not waiting.has(steps[at].premise) })
+    and every variable: Variable {
+      if has_value(variable, inputs, steps, done) { known.has(variable) }
+    }
+}
+
+proof fn selecting_keeps_variables(arguments: [Term], is_input: [Bool]) {
+  require arguments.size <= is_input.size
+  claim every at in 0..arguments.size {
+    selected(arguments, is_input, is_input[at]).has(arguments[at])
+  }
+
+  claim every term in selected(arguments, is_input, false) { arguments.has(term) }
+
+  if arguments.size > 0 {
+    selecting_keeps_variables(arguments[..arguments.size - 1], is_input)
+  }
+}
+
+proof fn knowing_more_keeps_it_ready(
+  step: Step,
+  rule: Rule,
+  known: Set<Variable>,
+  ruled_out: Set<Direction>,
+) {
+  require is_step_of(rule, step), is_computable(step.predicate, step.is_input)
+  require not is_barred(step, ruled_out), are_known(step.inputs, known)
+  claim is_ready(rule.premises[step.premise], known, ruled_out)
+
+  arguments = rule.premises[step.premise].arguments
+  selecting_keeps_variables(arguments, step.is_input)
+  prove has_all_inputs(arguments.map(argument => is_known(argument, known)), step.is_input)
+}
+
+proof fn no_order_gets_further(
+  steps: [Step],
+  done: Int,
+  rule: Rule,
+  is_input: [Bool],
+  ruled_out: Set<Direction>,
+  waiting: [Size],
+  known: Set<Variable>,
+) {
+  require 0 <= done <= steps.size, can_take(steps, rule, is_input, ruled_out)
+  require is_stuck(rule, is_input, ruled_out, waiting, known)
+  claim gets_no_further(steps, done, selected(rule.conclusion, is_input, true), waiting, known)
+
+  if done > 0 {
+    step = steps[done - 1]
+    no_order_gets_further(steps, done - 1, rule, is_input, ruled_out, waiting, known)
+    knowing_more_keeps_it_ready(step, rule, known, ruled_out)
+    selecting_keeps_variables(rule.premises[step.premise].arguments, step.is_input)
+    prove are_known(step.outputs, known)
+  }
+}
+
+proof fn a_plan_leaves_none_waiting(
+  plan: Plan,
+  rule: Rule,
+  is_input: [Bool],
+  ruled_out: Set<Direction>,
+  waiting: [Size],
+  known: Set<Variable>,
+) {
+  require is_stuck(rule, is_input, ruled_out, waiting, known)
+  require is_plan_of(plan, rule, is_input), can_take(plan.steps, rule, is_input, ruled_out)
+  claim waiting.size == 0 and are_known(plan.outputs, known)
+
+  no_order_gets_further(plan.steps, plan.steps.size, rule, is_input, ruled_out, waiting, known)
+  prove every premise in 0..rule.premises.size {
+    any step in plan.steps { step.premise == premise }
+  }
+
+  prove every premise in 0..rule.premises.size { not waiting.has(premise) }
+  if waiting.size > 0 { prove waiting.has(waiting[0]) }
+}
+
+proof fn no_other_order_works(
+  rule: Rule,
+  is_input: [Bool],
+  ruled_out: Set<Direction>,
+  waiting: [Size],
+  known: Set<Variable>,
+) {
+  require is_stuck(rule, is_input, ruled_out, waiting, known)
+  claim every steps: List<Step> {
+    if can_take(steps, rule, is_input, ruled_out) {
+      gets_no_further(steps, steps.size, selected(rule.conclusion, is_input, true), waiting, known)
+    }
+  } by {
+    no_order_gets_further(steps, steps.size, rule, is_input, ruled_out, waiting, known)
+  }
+
+  claim every plan: Plan {
+    if is_plan_of(plan, rule, is_input) and can_take(plan.steps, rule, is_input, ruled_out) {
+      waiting.size == 0 and are_known(plan.outputs, known)
+    }
+  } by {
+    a_plan_leaves_none_waiting(plan, rule, is_input, ruled_out, waiting, known)
+  }
+}
