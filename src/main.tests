@@ -25,6 +25,16 @@ test "a refused rule is explained, and no code is printed" with scenarios {
   })
 }
 
+test "a refused rule stops every example from being run" with scenarios {
+  with_tool(() => {
+    text = "relation p(out)\n--- P\np(X)\n\nexample 1 < 2"
+    expect run_command("run -", input: text) == CommandResult {
+      exit_code: 2,
+      stderr: "-:2:5: rule P has no workable order for p(out): nothing can supply X\n",
+    }
+  })
+}
+
 test "a file that can't be read or parsed is reported" with scenarios {
   with_tool(() => {
     expect run_command("code x")

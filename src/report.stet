@@ -53,7 +53,18 @@ pub fn run_examples<E>(
   options: Options,
   print: fn(Str) fails E,
 ) -> List<Verdict> {
-  claim if succeeds { result.size == program.entries.size }
+  // Each example is run once, in order, and gets the verdict that came of that.
+  claim if succeeds {
+    result.size == program.entries.size and run_example.calls.size == result.size
+  }
+
+  claim before run_example(entry, _, _, _) { program.entries.get(run_example.calls.size) == entry }
+
+  claim if succeeds {
+    every at, call in run_example.calls {
+      call.result is some(outcome) and result.get(at) == outcome.verdict
+    }
+  }
 
   var verdicts = List<Verdict>()
   for entry in program.entries {
@@ -83,6 +94,8 @@ fn run_example<E>(
   print: fn(Str) fails E,
 ) -> Outcome {
   claim Search.step.calls.size <= options.steps
+
+  claim before Search.new(function, _) { function == entry.function }
 
   // An answer is only shown once its derivation has passed the check.
   claim before show_answer(_, shown, _, _) {

@@ -26,6 +26,12 @@ test "a repeated variable only matches equal values" {
   expect events(addition + "example add(X, X, s(z))") == ["finished"]
 }
 
+test "a name that only begins with _ is a variable like any other" {
+  expect events(addition + "example add(_Half, _Half, s(s(z)))") == ["s(z)", "finished"]
+  expect events(addition + "example add(_Half, _Half, s(z))") == ["finished"]
+  expect events(addition + "example add(_, _, s(z))") == ["", "", "finished"]
+}
+
 test "each answer of a premise is tried with each answer of the next" {
   expect events(addition + "example add(X, _, s(z)), add(Y, _, s(z))")
     == ["z z", "z s(z)", "s(z) z", "s(z) s(z)", "finished"]

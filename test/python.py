@@ -152,6 +152,8 @@ assert check((examples / "lambda.rules").read_text()) == {"finished": 3}
 chain = ", ".join(f"next(X{n}, X{n + 1})" for n in reversed(range(120)))
 assert check(f"relation next(in, out)\nB = A + 1\n--- N\nnext(A, B)\n\nexample {chain}, X0 = 0") == {"finished": 1}
 assert check("example X = " + "s(" * 250 + "z" + ")" * 250) == {"finished": 1}
+deep_a, deep_b = ("s(" * 120 + leaf + ")" * 120 for leaf in "ab")
+assert check(f"example X = pair({deep_a}, {deep_b}), {deep_a} != {deep_b}") == {"finished": 1}
 assert check("example None = 1, True = None + 1, E' = 3, E_ = 4, __debug__ = if(class)") == {"finished": 1}
 assert check("relation p(in)\n--- a-b\np(1)\n\n--- a+b\np(2)\n\nexample p(1), p(2)") == {"finished": 1}
 assert check("relation p(out)\ncounterexample p(_)") == {}
