@@ -63,6 +63,7 @@ These are proved, for every rule. They're about the statements that rulefn gener
 - Every pattern becomes tests. Just one appearance of a variable gives it its value, and each other appearance in a pattern is part of an equality test.
 - Two stored values are equal just when their terms are, building one never changes another, and a value splits into just the parts that would build it. Comparisons and arithmetic are exact, and only a result beyond 64 bits overflows.
 - A rule's order has each of its premises once, after whatever supplies that premise's inputs, and each premise gets a statement. A call goes to the function for its relation and direction, with its inputs in order. A comparison has the operator and sides that were written, and arithmetic gives the one number that makes its equation true.
+- A rule's code has nothing else in it, so no stray test can lose an answer.
 - Given which directions can't be called, a rule is only refused if no order of its premises works. No order could supply a variable that the refusal names, and it names every variable that was left without a value.
 - Every marked direction and every example gets a function, and a function has the code of each of its rules, in the order written.
 - The search for each answer ends, and an example takes at most the steps that it's allowed. A search only finishes once every call has tried all of its rules.

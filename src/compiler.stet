@@ -4,8 +4,8 @@ import ./directions {
   Refused, Schedule, Target, has_all_asked_for, inputs_of, is_planned, rules_of,
 }
 import ./lowering { Body }
-import ./matching { are_matched, has_premise, stand_for }
-import ./ordering { Plan, selected }
+import ./matching { are_matched, has_nothing_else, has_patterns, has_premise, stand_for }
+import ./ordering { Plan, Step, is_step_of, selected }
 import ./parser
 import ./refusals { Complaint }
 import ./syntax { Example, Rule, Standard }
@@ -32,13 +32,19 @@ pub fn compile(text: Str) -> Program {
   }
 }
 
-// Whether the code matches the rule's inputs, computes each of its premises and yields its outputs.
+// Whether the code matches the rule's inputs, computes each of its premises, yields its outputs,
+// and does nothing else.
 spec fn is_code_of(body: Body, rule: Rule, is_input: [Bool], targets: [Target]) -> Bool {
   inputs = selected(rule.conclusion, is_input, true)
   body.parameter_count == inputs.size
     and are_matched(body.listing(), 0, inputs)
     and every premise in 0..rule.premises.size {
       has_premise(body.listing(), rule, premise, targets)
+    }
+    and has_patterns(body.listing(), 0, inputs)
+    and any steps: List<Step> {
+      has_nothing_else(body.listing(), steps, targets)
+        and every step in steps { is_step_of(rule, step) }
     }
     and stand_for(body.results, selected(rule.conclusion, is_input, false), body.slot_of)
 }

@@ -4,7 +4,8 @@ import ./code {
 }
 import ./directions { Schedule }
 import ./matching {
-  Listing, are_matched, computes, extends, is_matched, is_taken, stand_for, stands_for,
+  Listing, are_matched, computes, extends, has_nothing_else, has_patterns, is_matched, is_taken,
+  is_taken_at, only_tests_from, stand_for, stands_for,
 }
 import ./ordering { Plan, Step, has_value, is_computable }
 import ./syntax { Direction, Operator }
@@ -16,6 +17,7 @@ pub type Body {
   pub readonly statements: List<Statement>,
   pub readonly results: List<Expression>,
   pub readonly slot_of: Map<Variable, Slot>,
+  patterns: ProofOnly<List<Term>>,
 }
   // Generated code never reads a variable before it has a value.
   claim reads_only_filled(@parameter_count, @statements)
@@ -23,22 +25,39 @@ pub type Body {
     reads_within(each, filled_after(@parameter_count, @statements))
   }
 
+  // A variable never takes its value from a slot that was meant for something else.
+  claim every variable, slot in @slot_of { @patterns.get(slot) == :variable(variable) }
+
 type Builder {
   parameter_count: Size,
   filled: Size,
   statements: List<Statement> = [],
   slot_of: Map<Variable, Slot> = Map(),
+  patterns: ProofOnly<List<Term>>,
 }
+  claim @patterns.size == @filled
   claim @filled == filled_after(@parameter_count, @statements)
   claim reads_only_filled(@parameter_count, @statements)
-  claim every _, slot in @slot_of { slot < @filled }
+  claim every variable, slot in @slot_of {
+    slot < @filled and @patterns.get(slot) == :variable(variable)
+  }
 
 pub spec fn Body.listing(self) -> Listing {
-  Listing { parameter_count: @parameter_count, statements: @statements, slot_of: @slot_of }
+  Listing {
+    parameter_count: @parameter_count,
+    statements: @statements,
+    slot_of: @slot_of,
+    patterns: @patterns,
+  }
 }
 
 spec fn Builder.listing(self) -> Listing {
-  Listing { parameter_count: @parameter_count, statements: @statements, slot_of: @slot_of }
+  Listing {
+    parameter_count: @parameter_count,
+    statements: @statements,
+    slot_of: @slot_of,
+    patterns: @patterns,
+  }
 }
 
 spec fn grew_from(later: Builder, earlier: Builder) -> Bool {
@@ -57,10 +76,19 @@ pub fn lower(plan: Plan, schedule: Schedule) -> Body {
   claim result.parameter_count == plan.inputs.size and are_matched(result.listing(), 0, plan.inputs)
   claim every step in plan.steps { is_taken(result.listing(), step, schedule.keys()) }
 
+  // It tests nothing that the rule doesn't ask for.
+  claim has_patterns(result.listing(), 0, plan.inputs)
+  claim has_nothing_else(result.listing(), plan.steps, schedule.keys())
+
   // What it yields is the rule's outputs.
   claim stand_for(result.results, plan.outputs, result.slot_of)
 
-  var builder = Builder { parameter_count: plan.inputs.size, filled: plan.inputs.size }
+  var builder = Builder {
+    parameter_count: plan.inputs.size,
+    filled: plan.inputs.size,
+    patterns: proof_only(plan.inputs),
+  }
+
   builder.match_all(0, plan.inputs)
   for at, step in plan.steps {
     invariant every variable: Variable {
@@ -73,8 +101,12 @@ pub fn lower(plan: Plan, schedule: Schedule) -> Body {
       is_taken(builder.listing(), plan.steps[done], schedule.keys())
     }
 
+    invariant has_patterns(builder.listing(), 0, plan.inputs)
+    invariant has_nothing_else(builder.listing(), plan.steps, schedule.keys())
+
     spec before = builder.listing()
     builder.add_step(step, schedule)
+    proof matching.still_nothing_else(builder.listing(), before, plan.steps, at, schedule.keys())
     proof matching.all_still_matched(builder.listing(), before, 0, plan.inputs)
     prove every done in 0..at {
       is_taken(builder.listing(), plan.steps[done], schedule.keys())
@@ -84,14 +116,15 @@ pub fn lower(plan: Plan, schedule: Schedule) -> Body {
   }
 
   results = builder.expressions(plan.outputs)
-  Builder { parameter_count, statements, slot_of, .. } = take builder
-  Body { parameter_count, statements, results, slot_of }
+  Builder { parameter_count, statements, slot_of, patterns, .. } = take builder
+  Body { parameter_count, statements, results, slot_of, patterns }
 }
 
 fn Builder.add_step(edit self, step: Step, schedule: Schedule) {
   proved require has_slots(self, step.inputs) and is_computable(step.predicate, step.is_input)
   claim grew_from(self, old self) and has_slots(self, step.outputs)
-  claim is_taken(@listing(), step, schedule.keys())
+  claim is_taken_at(@listing(), step, schedule.keys(), old @statements.size)
+  claim only_tests_from(@listing(), old @statements.size + 1)
 
   var inputs = @expressions(step.inputs)
 
@@ -100,7 +133,7 @@ fn Builder.add_step(edit self, step: Step, schedule: Schedule) {
     inputs.reverse()
   }
 
-  first = @emit(operation_of(step, schedule), inputs, step.outputs.size)
+  first = @emit(operation_of(step, schedule), inputs, step.outputs)
   spec emitted = @statements[@statements.size - 1]
   prove computes(emitted, step, schedule.keys(), @slot_of)
   @match_all(first, step.outputs)
@@ -132,40 +165,45 @@ table solving(operator: Operator, has_a: Bool, has_b: Bool) -> Operator {
   :multiply | _     | _     => :multiply
 }
 
-// Adds a statement, and returns the slot of its first output.
+// Adds a statement that has an output for each pattern, and returns the slot of the first.
 fn Builder.emit(
   edit self,
   operation: Operation,
   take inputs: List<Expression>,
-  output_count: Size,
+  outputs: [Term],
 ) -> Slot {
   proved require every input in inputs { reads_within(input, @filled) }
 
   first = @filled
-  @statements.push(Statement { operation, inputs, output_count })
-  @filled += output_count
+  @statements.push(Statement { operation, inputs, output_count: outputs.size })
+  @filled += outputs.size
+  @patterns = proof_only(@patterns + outputs)
   first
 }
 
 // Matches the slots from `first` on against the patterns.
 fn Builder.match_all(edit self, first: Slot, patterns: [Term]) {
-  proved require first + patterns.size <= @filled
+  proved require first + patterns.size <= @filled and has_patterns(@listing(), first, patterns)
   claim grew_from(self, old self) and has_slots(self, patterns)
   claim are_matched(@listing(), first, patterns)
+    and only_tests_from(@listing(), old @statements.size)
 
   for at, pattern in patterns {
     invariant grew_from(self, old self) and has_slots(self, patterns[..at])
+    invariant only_tests_from(@listing(), old @statements.size)
 
     spec before = @listing()
     @match_one(first + at, pattern)
     proof matching.all_still_matched(@listing(), before, first, patterns[..at])
+    proof matching.still_only_tests(@listing(), before, old @statements.size)
   }
 }
 
 // A variable's first appearance just names the slot. Once a pattern's variables all have values, as
 // a repeated variable does, the pattern is an equality test.
 fn Builder.match_one(edit self, slot: Slot, pattern: Term) {
-  proved require slot < @filled
+  proved require @patterns.get(slot) == pattern
+  claim only_tests_from(@listing(), old @statements.size)
   claim grew_from(self, old self) and is_matched(@listing(), slot, pattern)
   claim every variable: Variable {
     if mentions(pattern, variable) { @slot_of.has(variable) }
@@ -174,10 +212,12 @@ fn Builder.match_one(edit self, slot: Slot, pattern: Term) {
   match pattern {
     :variable(variable) if not @slot_of.has(variable) => @slot_of[variable] = slot
     :compound(shape, parts) if not @is_known(pattern) => {
-      first = @emit(:split(shape), [:slot(slot)], parts.size)
+      first = @emit(:split(shape), [:slot(slot)], parts)
+      spec split = @listing()
       @match_all(first, parts)
+      proof matching.still_only_tests(@listing(), split, old @statements.size)
     }
-    else => _ = @emit(:compare(:equal), [:slot(slot), @expression(pattern)], 0)
+    else => _ = @emit(:compare(:equal), [:slot(slot), @expression(pattern)], [])
   }
 }
 

@@ -10,6 +10,7 @@ pub spec data Listing {
   parameter_count: Int,
   statements: List<Statement>,
   slot_of: Map<Variable, Slot>,
+  patterns: List<Term>,  // What each slot's value has to fit.
 }
 
 // Whether the expression is the term, with each variable's slot in its place.
@@ -83,6 +84,7 @@ pub spec fn is_taken_at(listing: Listing, step: Step, targets: [Target], at: Int
   listing.statements.get(at) is some(statement)
     and computes(statement, step, targets, listing.slot_of)
     and statement.output_count == step.outputs.size
+    and has_patterns(listing, first_output(listing, at), step.outputs)
     and are_matched(listing, first_output(listing, at), step.outputs)
 }
 
@@ -138,10 +140,44 @@ pub spec fn has_premise(listing: Listing, rule: Rule, premise: Int, targets: [Ta
   }
 }
 
+// Whether these are the patterns of the slots from `first` on.
+pub spec fn has_patterns(listing: Listing, first: Int, patterns: [Term]) -> Bool {
+  every at in 0..patterns.size { listing.patterns.get(first + at) == patterns[at] }
+}
+
+// Whether the statement only tests a slot against its own pattern, so that a value that fits
+// passes.
+pub spec fn is_pattern_test(listing: Listing, at: Int) -> Bool {
+  statement = listing.statements.get(at) else return false
+  match statement.inputs {
+    [:slot(slot), expression] => statement.operation == :compare(:equal)
+      and statement.output_count == 0
+      and listing.patterns.get(slot) is some(pattern)
+      and stands_for(expression, pattern, listing.slot_of)
+    [:slot(slot)] => listing.patterns.get(slot) is some(:compound(shape, parts))
+      and is_split(statement, slot, shape, parts.size)
+      and has_patterns(listing, first_output(listing, at), parts)
+    else => false
+  }
+}
+
+pub spec fn only_tests_from(listing: Listing, start: Int) -> Bool {
+  every at in start..listing.statements.size { is_pattern_test(listing, at) }
+}
+
+// Whether each statement tests a pattern or computes one of the steps. Any other could lose
+// answers.
+pub spec fn has_nothing_else(listing: Listing, steps: [Step], targets: [Target]) -> Bool {
+  every at in 0..listing.statements.size {
+    is_pattern_test(listing, at) or any step in steps { is_taken_at(listing, step, targets, at) }
+  }
+}
+
 // Whether `later` only adds statements and variables to `earlier`.
 pub spec fn extends(later: Listing, earlier: Listing) -> Bool {
   later.parameter_count == earlier.parameter_count
     and earlier.statements.is_prefix_of(later.statements)
+    and earlier.patterns.is_prefix_of(later.patterns)
     and every variable, slot in earlier.slot_of { later.slot_of.get(variable) == slot }
 }
 
@@ -236,6 +272,16 @@ pub proof fn still_computes(
   }
 }
 
+proof fn still_taken_at(later: Listing, earlier: Listing, step: Step, targets: [Target], at: Int) {
+  require extends(later, earlier), is_taken_at(earlier, step, targets, at)
+  claim is_taken_at(later, step, targets, at)
+
+  prove first_output(later, at) == first_output(earlier, at)
+
+  still_computes(later, earlier, earlier.statements[at], step, targets)
+  all_still_matched(later, earlier, first_output(earlier, at), step.outputs)
+}
+
 pub proof fn still_taken(later: Listing, earlier: Listing, step: Step, targets: [Target]) {
   require extends(later, earlier), is_taken(earlier, step, targets)
   claim is_taken(later, step, targets)
@@ -243,7 +289,55 @@ pub proof fn still_taken(later: Listing, earlier: Listing, step: Step, targets: 
   prove every at in 0..earlier.statements.size {
     if is_taken_at(earlier, step, targets, at) { is_taken_at(later, step, targets, at) }
   } by {
-    still_computes(later, earlier, earlier.statements[at], step, targets)
-    all_still_matched(later, earlier, first_output(earlier, at), step.outputs)
+    still_taken_at(later, earlier, step, targets, at)
+  }
+}
+
+proof fn still_a_test(later: Listing, earlier: Listing, at: Int) {
+  require extends(later, earlier), is_pattern_test(earlier, at)
+  claim is_pattern_test(later, at)
+
+  prove first_output(later, at) == first_output(earlier, at)
+
+  if earlier.statements[at].inputs is [:slot(slot), expression] {
+    still_stands_for(later, earlier, expression, earlier.patterns[slot])
+  }
+}
+
+pub proof fn still_only_tests(later: Listing, earlier: Listing, start: Int) {
+  require extends(later, earlier), only_tests_from(earlier, start)
+  require only_tests_from(later, earlier.statements.size)
+  claim only_tests_from(later, start)
+
+  prove every at in start..earlier.statements.size { is_pattern_test(later, at) } by {
+    still_a_test(later, earlier, at)
+  }
+}
+
+// Adding a step's statement and then its tests adds nothing else.
+pub proof fn still_nothing_else(
+  later: Listing,
+  earlier: Listing,
+  steps: [Step],
+  added: Size,
+  targets: [Target],
+) {
+  require extends(later, earlier), has_nothing_else(earlier, steps, targets), added < steps.size
+  require is_taken_at(later, steps[added], targets, earlier.statements.size)
+  require only_tests_from(later, earlier.statements.size + 1)
+  claim has_nothing_else(later, steps, targets)
+
+  prove every at in 0..earlier.statements.size {
+    if is_pattern_test(earlier, at) { is_pattern_test(later, at) }
+  } by {
+    still_a_test(later, earlier, at)
+  }
+
+  prove every at in 0..earlier.statements.size {
+    every step in steps {
+      if is_taken_at(earlier, step, targets, at) { is_taken_at(later, step, targets, at) }
+    }
+  } by {
+    still_taken_at(later, earlier, step, targets, at)
   }
 }
