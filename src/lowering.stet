@@ -101,18 +101,14 @@ pub fn lower(plan: Plan, schedule: Schedule) -> Body {
       is_taken(builder.listing(), plan.steps[done], schedule.keys())
     }
 
-    invariant has_patterns(builder.listing(), 0, plan.inputs)
+    // Nothing is added but the steps and their tests.
     invariant has_nothing_else(builder.listing(), plan.steps, schedule.keys())
+    invariant has_patterns(builder.listing(), 0, plan.inputs)
 
     spec before = builder.listing()
     builder.add_step(step, schedule)
     proof matching.still_nothing_else(builder.listing(), before, plan.steps, at, schedule.keys())
     proof matching.all_still_matched(builder.listing(), before, 0, plan.inputs)
-    prove every done in 0..at {
-      is_taken(builder.listing(), plan.steps[done], schedule.keys())
-    } by {
-      matching.still_taken(builder.listing(), before, plan.steps[done], schedule.keys())
-    }
   }
 
   results = builder.expressions(plan.outputs)
@@ -135,7 +131,6 @@ fn Builder.add_step(edit self, step: Step, schedule: Schedule) {
 
   first = @emit(operation_of(step, schedule), inputs, step.outputs)
   spec emitted = @statements[@statements.size - 1]
-  prove computes(emitted, step, schedule.keys(), @slot_of)
   @match_all(first, step.outputs)
   proof matching.still_computes(@listing(), (old self).listing(), emitted, step, schedule.keys())
 }
@@ -190,7 +185,6 @@ fn Builder.match_all(edit self, first: Slot, patterns: [Term]) {
 
   for at, pattern in patterns {
     invariant grew_from(self, old self) and has_slots(self, patterns[..at])
-    invariant only_tests_from(@listing(), old @statements.size)
 
     spec before = @listing()
     @match_one(first + at, pattern)
@@ -213,9 +207,7 @@ fn Builder.match_one(edit self, slot: Slot, pattern: Term) {
     :variable(variable) if not @slot_of.has(variable) => @slot_of[variable] = slot
     :compound(shape, parts) if not @is_known(pattern) => {
       first = @emit(:split(shape), [:slot(slot)], parts)
-      spec split = @listing()
       @match_all(first, parts)
-      proof matching.still_only_tests(@listing(), split, old @statements.size)
     }
     else => _ = @emit(:compare(:equal), [:slot(slot), @expression(pattern)], [])
   }

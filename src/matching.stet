@@ -267,6 +267,7 @@ pub proof fn still_computes(
     still_stand_for(later, earlier, statement.inputs, step.inputs)
   }
 
+  // Arithmetic may read them the other way round.
   if stand_for(statement.inputs, step.inputs.reversed(), earlier.slot_of) {
     still_stand_for(later, earlier, statement.inputs, step.inputs.reversed())
   }
@@ -276,28 +277,12 @@ proof fn still_taken_at(later: Listing, earlier: Listing, step: Step, targets: [
   require extends(later, earlier), is_taken_at(earlier, step, targets, at)
   claim is_taken_at(later, step, targets, at)
 
-  prove first_output(later, at) == first_output(earlier, at)
-
-  still_computes(later, earlier, earlier.statements[at], step, targets)
   all_still_matched(later, earlier, first_output(earlier, at), step.outputs)
-}
-
-pub proof fn still_taken(later: Listing, earlier: Listing, step: Step, targets: [Target]) {
-  require extends(later, earlier), is_taken(earlier, step, targets)
-  claim is_taken(later, step, targets)
-
-  prove every at in 0..earlier.statements.size {
-    if is_taken_at(earlier, step, targets, at) { is_taken_at(later, step, targets, at) }
-  } by {
-    still_taken_at(later, earlier, step, targets, at)
-  }
 }
 
 proof fn still_a_test(later: Listing, earlier: Listing, at: Int) {
   require extends(later, earlier), is_pattern_test(earlier, at)
   claim is_pattern_test(later, at)
-
-  prove first_output(later, at) == first_output(earlier, at)
 
   if earlier.statements[at].inputs is [:slot(slot), expression] {
     still_stands_for(later, earlier, expression, earlier.patterns[slot])
@@ -326,12 +311,6 @@ pub proof fn still_nothing_else(
   require is_taken_at(later, steps[added], targets, earlier.statements.size)
   require only_tests_from(later, earlier.statements.size + 1)
   claim has_nothing_else(later, steps, targets)
-
-  prove every at in 0..earlier.statements.size {
-    if is_pattern_test(earlier, at) { is_pattern_test(later, at) }
-  } by {
-    still_a_test(later, earlier, at)
-  }
 
   prove every at in 0..earlier.statements.size {
     every step in steps {

@@ -159,8 +159,9 @@ fn each_answer<E>(
   while answers.size < limit {
     invariant Search.step.calls.size == old search.steps_left - search.steps_left
       and search.steps_left >= 0
-    invariant not found_every_answer()
-    invariant not answers.has([])
+
+    // The loop only goes on after an answer that has values, and each answer is in `answers`.
+    invariant not found_every_answer() and not answers.has([])
     invariant (answers.size > 0) == found_an_answer()
 
     match search.resume(program) {

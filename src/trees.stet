@@ -49,13 +49,4 @@ pub spec fn items_of(list: Tree, count: Int) -> [Tree]? {
 pub proof fn splitting_undoes_building(tree: Tree, shape: Shape, parts: [Tree]) {
   require can_have(shape, parts.size)
   claim (parts_of(tree, shape, parts.size) == parts) == (tree == compound(shape, parts))
-
-  if shape == :list { items_undo_list(tree, parts) }
-}
-
-proof fn items_undo_list(list: Tree, parts: [Tree]) {
-  require parts.size > 0
-  claim (items_of(list, parts.size) == parts) == (list == list_of(parts))
-
-  if parts.size > 1 and list is :pair(_, rest) { items_undo_list(rest, parts[1..]) }
 }

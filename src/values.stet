@@ -73,20 +73,8 @@ fn Store.add(edit self, node: Node) -> Value {
   claim @extends(old self) and @has(result)
   claim @tree(result) == node_tree(node, old self)
 
-  if @nodes.position(node) is some(at) {
-    proof tree_of_node(self, at)
-    return :stored(at)
-  }
-
-  spec before = self
+  if @nodes.position(node) is some(at) { return :stored(at) }
   @nodes.add(node)
-  prove before.nodes.keys() == @nodes.keys()[..@nodes.size - 1]
-  prove every value: Value {
-    if before.has(value) { @tree(value) == before.tree(value) }
-  } by {
-    later_nodes_are_ignored(value, @nodes.keys(), @nodes.size - 1)
-  }
-
   :stored(@nodes.size - 1)
 }
 
@@ -132,7 +120,6 @@ pub fn Store.split(self, value: Value, shape: Shape, count: Size) -> List<Value>
     }
   }
 
-  proof if value is :stored(at) { tree_of_node(self, at) }
   match shape {
     :named(wanted) => {
       :named(name, parts) = try @node(value) else return none

@@ -82,7 +82,6 @@ proof fn knowing_more_keeps_it_ready(
 
   arguments = rule.premises[step.premise].arguments
   selecting_keeps_variables(arguments, step.is_input)
-  prove has_all_inputs(arguments.map(argument => is_known(argument, known)), step.is_input)
 }
 
 proof fn no_order_gets_further(
@@ -103,7 +102,6 @@ proof fn no_order_gets_further(
     no_order_gets_further(steps, done - 1, rule, is_input, ruled_out, waiting, known)
     knowing_more_keeps_it_ready(step, rule, known, ruled_out)
     selecting_keeps_variables(rule.premises[step.premise].arguments, step.is_input)
-    prove are_known(step.outputs, known)
   }
 }
 
@@ -120,9 +118,6 @@ proof fn a_plan_leaves_none_waiting(
   claim waiting.size == 0 and are_known(plan.outputs, known)
 
   no_order_gets_further(plan.steps, plan.steps.size, rule, is_input, ruled_out, waiting, known)
-  prove every premise in 0..rule.premises.size {
-    any step in plan.steps { step.premise == premise }
-  }
 
   prove every premise in 0..rule.premises.size { not waiting.has(premise) }
   if waiting.size > 0 { prove waiting.has(waiting[0]) }

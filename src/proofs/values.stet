@@ -11,7 +11,6 @@ pub proof fn equal_just_when_terms_are(store: Store, left: Value, right: Value) 
     tree_of_node(store, a)
     tree_of_node(store, b)
     if store.nodes.key_at(a) is :named(_, xs) and store.nodes.key_at(b) is :named(_, ys) {
-      prove xs.size == ys.size
       prove every at in 0..xs.size { xs[at] == ys[at] } by {
         equal_just_when_terms_are(store, xs[at], ys[at])
       }
@@ -21,8 +20,6 @@ pub proof fn equal_just_when_terms_are(store: Store, left: Value, right: Value) 
       equal_just_when_terms_are(store, x, y)
       equal_just_when_terms_are(store, xs, ys)
     }
-
-    prove store.nodes.key_at(a) == store.nodes.key_at(b)
   }
 }
 
@@ -36,7 +33,6 @@ pub proof fn split_undoes_build(store: Store, value: Value, shape: Shape, parts:
 
   trees.splitting_undoes_building(store.tree(value), shape, store.trees(parts))
   if store.split(value, shape, parts.size) is some(found) {
-    prove store.trees(found) == store.trees(parts)
     prove every at in 0..parts.size { found[at] == parts[at] } by {
       equal_just_when_terms_are(store, found[at], parts[at])
     }
@@ -47,18 +43,7 @@ spec fn height(value: Value) -> Int {
   if value is :stored(at) { at + 1 } else { 0 }
 }
 
-proof fn later_nodes_are_ignored(value: Value, nodes: [Node], count: Int) {
-  require 0 <= count <= nodes.size, is_below(value, count)
-  claim tree_of(value, nodes[..count]) == tree_of(value, nodes)
-}
-
 proof fn tree_of_node(store: Store, at: Size) {
   require at < store.nodes.size
   claim store.tree(:stored(at)) == node_tree(store.nodes.key_at(at), store)
-
-  prove every part: Value {
-    if is_below(part, at) { tree_of(part, store.nodes.keys()[..at]) == store.tree(part) }
-  } by {
-    later_nodes_are_ignored(part, store.nodes.keys(), at)
-  }
 }
