@@ -101,6 +101,8 @@ fn instantiate(terms: [Term], call: Call, program: Program, edit store: Store) -
     :number(number) => :number(number)
     :compound(shape, parts) => {
       built = instantiate(parts, call, program, edit store)
+
+      // allow(slow-guard): It takes one comparison for each part, which is hashed anyway.
       store.build(shape, built)
     }
   })

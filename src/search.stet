@@ -150,6 +150,8 @@ fn evaluate(expression: Expression, slots: [Value], edit store: Store) -> Value 
     :number(number) => :number(number)
     :compound(shape, parts) => {
       built = parts.map(part => evaluate(part, slots, edit store))
+
+      // allow(slow-guard): It takes one comparison for each part, which is hashed anyway.
       store.build(shape, built)
     }
   }
