@@ -31,7 +31,7 @@ The example needs `append(out, in, in)`, which wasn't marked, so rulefn works th
 
 - **A relation** is declared before it's used, once for each direction that has to work.
 - **A rule** has premises in any order, separated by commas or line breaks. Below them are a bar of three or more dashes with the rule's name, the conclusion, and a blank line.
-- **A term** is a variable (`X`, `Env'`, or `_` for a new one each time), a 64-bit integer, a name (`int`), a name with parts (`arrow(A, B)`) or a list (`[]`, `[a, b]`, `[X | Rest]`). Names are ASCII, and `#` starts a comment.
+- **A term** is a variable (`X`, `Env'`, `_Rest`, or `_` for a new one each time), a 64-bit integer, a name (`int`), a name with parts (`arrow(A, B)`) or a list (`[]`, `[a, b]`, `[X | Rest]`). Names are ASCII, and `#` starts a comment.
 - **A premise** is a relation or a side condition. `A = B` needs the whole of one side. `!=`, `<`, `<=`, `>` and `>=` need both. `A = B + C` and `A = B - C` need any two of the three, and `A = B * C` needs B and C.
 - **An `example`** is a line of premises that should have an answer, and **a `counterexample`** is one that should have none.
 
@@ -58,21 +58,33 @@ The printed Python needs version 3.8 or later. It yields the same answers in the
 
 ## What's proved, and what's tested
 
-These are proved, for every rule. They're about the statements that rulefn generates and runs, and not about their Python text.
+### Proved
+**The generated code.** These hold for every file that's accepted. They start from the rules as they were read, and are about the statements that rulefn generates, and not about their Python text.
+- Every marked direction and every example gets a function, and a function has the code of each of its rules, in the order written.
 - Generated code never reads a variable before it has a value.
 - Every pattern becomes tests. Just one appearance of a variable gives it its value, and each other appearance in a pattern is part of an equality test.
-- Two stored values are equal just when their terms are, building one never changes another, and a value splits into just the parts that would build it. Comparisons and arithmetic are exact, and only a result beyond 64 bits overflows.
-- A rule's order has each of its premises once, after whatever supplies that premise's inputs, and each premise gets a statement. A call goes to the function for its relation and direction, with its inputs in order. A comparison has the operator and sides that were written, and arithmetic gives the one number that makes its equation true.
-- A rule's code has nothing else in it, so no stray test can lose an answer.
-- Given which directions can't be called, a rule is only refused if no order of its premises works. No order could supply a variable that the refusal names, and it names every variable that was left without a value.
-- Every marked direction and every example gets a function, and a function has the code of each of its rules, in the order written.
-- The search for each answer ends, and an example takes at most the steps that it's allowed. A search only finishes once every call has tried all of its rules.
-- An example is undecided just when it was stopped before any answer, and otherwise passes or fails by whether it had one. Its summary line gives that verdict, and says "then stopped" whenever the search was cut short. Of a list of verdicts, the exit code is 0 just when all passed, and 1 just when one failed.
+- Each premise gets a statement. A call goes to the function for its relation and direction, with its inputs in order. A comparison has the operator and the sides that were written, and arithmetic is solved for the one number that makes it true.
+- A rule's code yields the rule's outputs, and has no statement that the rule doesn't ask for.
 
-This is checked on every answer, before it's shown: each line of its derivation is an instance of the rule that it names, or a side condition that holds, and the answer has the values that were derived. Tests give that check wrong derivations of each kind, by pairing rules with other rules' code.
+**Refusals.** Given which directions are ruled out, a rule is only found to have no order if none works. No order could supply a variable that's blamed, and every variable that was left without a value is blamed. Choosing the directions to rule out is only tested.
 
-These are only tested:
-- A rule is refused just when no order works, and the right variables are named. A model tries every order in every direction, on 10,000 generated files.
-- A search that finishes has found every answer. A model tries every value of every variable.
+**Values.** Two values are equal just when their terms are. Building one never changes another, and a value splits into just the parts that would build it. Comparisons and arithmetic are exact, and only a result beyond 64 bits overflows.
+
+**Limits and verdicts.**
+- The search for each answer ends, and an example takes at most the steps that it's allowed.
+- Backtracking only drops a call that has tried all of its rules, and a search only finishes when no call is left.
+- Each example is run once. It's undecided just when it was stopped before any answer, and otherwise passes or fails by whether it had one.
+- An example's summary gives its verdict, and says "then stopped" whenever its search was cut short. A search also counts as complete at an answer that has no values, since there can be no other.
+- The exit code for those verdicts is 0 just when all passed, and 1 just when one failed. That the command prints each summary and exits with that code is only tested.
+
+### Checked as it runs
+If one of these failed, rulefn would panic.
+- Each line of an answer's derivation is an instance of the rule that it names, or a side condition that holds, and the answer has the values that were derived. It's proved that no answer is shown until this check has passed. The check itself is only tested, on wrong derivations that come of pairing rules with other rules' code.
+- Each direction that's called has a function.
+- A value is only built from, or split in, the store that has it.
+
+### Only tested
+- A file is refused just when no order works in any direction, and the message names the right variables. A model tries every order in every direction, on 10,000 generated files.
+- The search carries out each statement correctly, so one that finishes has found every answer, and each derivation is shown with the right rules and nesting. A model tries every value of every variable, on those of 15,000 generated files that are accepted. The files for both models have every kind of term and side condition, several marks for a relation and several goals in an example.
 - The printed Python gives the answers that `run` does. A script runs both, on the examples and on 1,000 generated files with recursion and unmarked directions. An example that a limit stops is compared on the answers that it found.
-- Reading files, and the verdicts and wording of reports.
+- Reading files, showing values, and the rest of a report's wording.
