@@ -68,6 +68,19 @@ test "a stray or a missing line never joins two rules" {
     == "4:1: expected a blank line after the conclusion"
 }
 
+test "a comma doesn't reach across a blank line" {
+  expect error_of("example p(a),\n\np(X)\n--- A\np(f(X))")
+    == "3:1: expected a premise after the comma"
+  expect error_of("p(a),\n\np(X)\n--- A\np(f(X))") == "3:1: expected a premise after the comma"
+}
+
+test "an example's last line can't be mistaken for a rule's first" {
+  expect error_of("example p(a),\np(X)\n--- A\np(f(X))")
+    == "4:1: expected a blank line after an example of several lines"
+  expect error_of("example p(a)\np(X)\n--- A\np(f(X))") == "no error"
+  expect error_of("example p(a),\np(b)\nexample p(c),\np(d)\nrelation q(in)") == "no error"
+}
+
 test "a rule needs a name of its own, and a relation as its conclusion" {
   expect error_of("---\np(a)") == "2:4: expected the rule's name after the bar"
   expect error_of("--- A\np(a)\n\n--- A\np(b)") == "5:5: p already has a rule named A"
