@@ -39,6 +39,11 @@ fn Parser.parse_item(edit self) {
 
 fn Parser.position(self) -> Position { @lines.position(@input.offset()) }
 
+fn Parser.next_name(self) -> Text {
+  var ahead = copy @input
+  parse_name(edit ahead)
+}
+
 fn Parser.end_line(edit self) {
   skip_spaces(edit @input)
   if not @input.eat("\n") and not @input.is_at_end() {
@@ -91,9 +96,16 @@ fn wrong_arity(name: Str, relation: Relation, found: Int) -> Text {
 
 fn Parser.parse_example(edit self, should_hold: Bool) {
   skip_spaces(edit @input)
+  start = @input.offset()
   position = @position()
   var scope = Scope.new()
   premises = @parse_premise_line(edit scope)
+
+  // If a rule came next, a stray comma might have taken that rule's first line.
+  has_several_lines = @input.text_since(start).trim_end().has('\n')
+  if has_several_lines and @continues() and not keywords.has(@next_name()) {
+    fail @input.error("expected a blank line after an example of several lines")
+  }
 
   var conclusion = List<Term>()
   for variable, name in scope.names {
@@ -156,13 +168,16 @@ fn Parser.parse_conclusion(edit self, edit scope: Scope) -> (Text, List<Term>) {
   (name, arguments)
 }
 
-// Reads premises that have commas between them. After a comma, they may go on to the next line.
+// Reads premises that have commas between them. After a comma, they may go on to the next line,
+// but not past a blank one.
 fn Parser.parse_premise_line(edit self, edit scope: Scope) -> List<Premise> {
   var premises = List<Premise>()
   loop {
     premises.push(@parse_premise(edit scope))
     if not @input.eat(",") { break }
-    _ = @input.skip_to_token()
+    skip_spaces(edit @input)
+    _ = @input.eat("\n")
+    if not @continues() { fail @input.error("expected a premise after the comma") }
   }
 
   @end_line()
