@@ -141,6 +141,31 @@ test "a search that's cut short after an answer says so" with scenarios {
   })
 }
 
+test "an example finishes if it would in the directions that were marked" with scenarios {
+  with_tool(() => {
+    rules = """
+      relation bit(out)
+      relation less(in, in)
+
+      --- Off
+      bit(z)
+
+      --- On
+      bit(s(z))
+
+      --- Next
+      less(A, s(A))
+
+      less(A, B)
+      --- Later
+      less(A, s(B))
+      """
+    goals = each("bit(N), less(s(z), N)", "less(s(z), N), bit(N)")
+    ran = run_command("run -", input: "{rules}\n\ncounterexample {goals}")
+    expect ran.stdout.lines().last() == "1 passed, 0 failed, 0 undecided"
+  })
+}
+
 test "an answer that has many derivations is shown once" with scenarios {
   with_tool(() => {
     (_, lines) = run_one("example nat(_), X = a")
