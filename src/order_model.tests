@@ -1,5 +1,5 @@
 // Compares what's refused with a model that tries every order of every rule in every direction.
-import ./compiler { Rejected }
+import ./compiler { Case, Program, Rejected }
 import ./drafts { Atom, Draft, DraftRule, direction_text, new_draft, relations, variables_in }
 
 type Mode = (Text, List<Bool>)
@@ -121,4 +121,36 @@ test "a file is refused just when no order works, and names what no order suppli
   }
 
   expect 1000 < accepted < 9000
+}
+
+// Returns the directions that the case's code calls.
+fn modes_called(case: Case, program: Program) -> List<Mode> {
+  case.body.statements.filter_map(statement => {
+    :call(function, _) = statement.operation else return none
+    :direction(direction) = program.functions[function].target else panic("an example was called")
+    (direction.relation, direction.is_input)
+  })
+}
+
+test "where the marks allow an order, every call has the inputs of a mark" {
+  set_time_limit(120s)
+  var calls = 0
+  for seed in 0..5000 {
+    draft = new_draft(seed, is_bounded: false)
+    program = compiler.compile(draft.text()) catch Rejected(_) { continue }
+    for function in program.functions {
+      is_input: List<Bool> = if function.target is :direction(each) { each.is_input } else { [] }
+      for case in function.cases {
+        rule = draft.rules.first_where(each => each.name == case.rule.name) else draft.example
+        if unsupplied(rule, is_input, draft.marks) is not none { continue }
+        for (name, has) in modes_called(case, program) {
+          is_marked = draft.marks.any(mark => mark.0 == name and includes(has, mark.1))
+          expect (draft.text(), rule.name, is_marked) == (draft.text(), rule.name, true)
+          calls += 1
+        }
+      }
+    }
+  }
+
+  expect calls > 5000
 }
