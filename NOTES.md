@@ -2,7 +2,7 @@
 
 ## Open questions about the spec
 - **Which language is the generated code in?** The spec doesn't say. It's Python, so that editors can read it and run it as it is.
-- **May a premise use a direction that nobody marked?** The spec asks for a function for each *needed* direction, so yes: the command works one out if the relation's rules allow it. It tries the marked directions first.
+- **May a premise use a direction that nobody marked?** The spec asks for a function for each *needed* direction, so yes: the command works one out if the relation's rules allow it. It only does so when no premise is ready in a marked direction. So with `nat(out)` marked, `nat(N), add(N, M, s(z))` counts up without end, until `add(out, out, in)` is marked too. The alternative is to put off every call with no inputs, but then no mark could keep a relation out of a direction that never ends.
 - **Does one refused rule stop the whole file?** Yes. Without that rule, an example could be reported as having no answer when it has one.
 
 ## Rules that must always hold
@@ -15,7 +15,7 @@
 7. The code that's printed gives the same answers as the examples that the command runs.
 
 ## Other rules that a user would notice
-- Of the premises that are ready, comparisons go first. Then come arithmetic and calls that have a marked direction's inputs, then other calls, and last those with no inputs. Ties go in the order written.
+- Of the premises that are ready, comparisons go first. Then come arithmetic and calls that have a marked direction's inputs, and last other calls. Within each of those two, a call with no inputs comes last. Ties go in the order written.
 - A call is passed every argument whose variables are all known, even in a position that's marked `out`. An argument that's only partly known is an output, and is matched afterward.
 - A refusal blames only the rule that's at fault, and not the rules that call it. Every refusal is reported, but only the first syntax error.
 - `<`, `<=`, `>`, `>=` and arithmetic don't hold of anything but numbers. A result that doesn't fit in 64 bits stops that example, and the report says so.

@@ -109,11 +109,13 @@ spec fn can_take(steps: [Step], rule: Rule, is_input: [Bool], ruled_out: Set<Dir
 }
 
 // Of the premises that are ready, one of the earliest kind goes next, and then the first written.
+// A call with no inputs may well have answers without end, so it waits for others of its kind.
 type Priority =
   | test      // A comparison, which is cheap and can only narrow the search.
   | expected  // A direction that the editors had in mind, or arithmetic.
-  | derived   // A direction that they didn't mark.
-  | unguided  // A relation with no inputs, which may well have answers without end.
+  | expected_with_no_inputs
+  | derived  // A direction that they didn't mark.
+  | derived_with_no_inputs
 
 // Orders the premises for a call that has these inputs. No premise will be computed in a direction
 // that's in `ruled_out`. Fails with Stuck if there's no such order.
@@ -254,8 +256,12 @@ fn priority(
     :relation(relation) => {
       direction = Direction { relation, is_input }
       if ruled_out.has(direction) { return none }
-      if input_count == 0 { return :unguided }
-      if standard.is_expected(direction) { :expected } else { :derived }
+      match (standard.is_expected(direction), input_count > 0) {
+        (true, true) => :expected
+        (true, false) => :expected_with_no_inputs
+        (false, true) => :derived
+        (false, false) => :derived_with_no_inputs
+      }
     }
   }
 }

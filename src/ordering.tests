@@ -4,6 +4,7 @@ const declarations = """
   relation goal(in, out)
   relation edge(in, out)
   relation node(out)
+  relation check(in)
   """
 
 // Plans a rule for goal(in, out), in which edge can't run without any input. Returns its premises
@@ -29,9 +30,9 @@ test "premises that are equally ready stay as they were written" {
   expect order_of("edge(A, B), X = A * A, edge(A, _)") == "edge(A, B), X = A * A, edge(A, _)"
 }
 
-test "tests go first, then marked directions, then other ones, and then those with no input" {
-  expect order_of("node(Y), edge(X, A), edge(A, B), A > 0")
-    == "A > 0, edge(A, B), edge(X, A), node(Y)"
+test "tests go first, then marked directions, then other ones, and in each, no inputs come last" {
+  expect order_of("check(Z), edge(X, A), node(Y), edge(A, B), A > 0")
+    == "A > 0, edge(A, B), node(Y), edge(X, A), check(Z)"
 }
 
 test "an equation runs either way, and so does a sum, but a product doesn't" {
