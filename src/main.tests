@@ -141,6 +141,27 @@ test "a search that's cut short after an answer says so" with scenarios {
   })
 }
 
+test "the step limit isn't blamed on a rule that had finished" with scenarios {
+  with_tool(() => {
+    rules = """
+      relation pick(in, out)
+      relation wide(in)
+
+      --- Same
+      pick(X, X)
+
+      --- Other
+      pick(_, other)
+
+      {"pick(X, _), ".repeat(20)}pick(X, none)
+      --- Wide
+      wide(X)
+      """
+    (_, lines) = run_one("{rules}\n\nexample nat(45), wide(a)", "--brief")
+    expect lines[0].ends_with("at the step limit, mostly in rule Wide (line 25)")
+  })
+}
+
 test "an example finishes if it would in the directions that were marked" with scenarios {
   with_tool(() => {
     rules = """
