@@ -39,3 +39,53 @@ test "wherever a limit falls, the report is the whole one, or says that it was s
 
   expect stopped_with_answers > 500 and stopped_with_none > 500
 }
+
+// `count(N)` finishes, and each of the other relations uses up any limit in its own way.
+const time_wasters = """
+  relation count(in)
+  relation sub(in, out)
+  relation nat(out)
+  relation bit(out)
+  relation wide(in)
+
+  --- Done
+  count(0)
+
+  N > 0, M = N - 1, count(M)
+  --- Count
+  count(N)
+
+  --- Pair
+  sub([_, _, b], top)
+
+  sub(A, B), sub(B, C)
+  --- Trans
+  sub(A, C)
+
+  --- Zero
+  nat(0)
+
+  nat(M), N = M + 1
+  --- Next
+  nat(N)
+
+  --- Off
+  bit(0)
+
+  --- On
+  bit(1)
+  """
+  + "\n\n{"bit(_), ".repeat(20)}bit(B), B > X\n--- Wide\nwide(X)\n\n"
+
+test "the rule that's blamed for the step limit is the one that used it up" (work: u8) {
+  (goals, blamed) = each(
+    ("sub([a, a, a], T)", "Trans"),
+    ("nat(N), N < 0", "Next"),
+    ("wide(1)", "Wide"),
+    ("bit(_), ".repeat(20) + "bit(B), B > 1", ""),  // The example itself does the work.
+  )
+
+  program = compiler.compile("{time_wasters}example count({work}), {goals}")
+  (_, after) = printed(program, 10_000, 1).summary.cut_text(", mostly in rule ")
+  expect (after else "").cut(' ').0 == blamed
+}
