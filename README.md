@@ -50,7 +50,7 @@ A rule with no workable order is refused:
 | `--width N` | 1000 | A longer value is cut short with `...`. |
 | `--brief` | | Leaves out the derivations. |
 
-Rules are tried in the order that they're written, depth first. So a rule that calls itself with the same inputs, as transitivity does, uses up the steps and hides the rules below it. Put it last. An example that's stopped before its first answer is *undecided*, and at the step limit the report names the busiest rule.
+Rules are tried in the order that they're written, depth first. So a rule that calls itself with the same inputs, as transitivity does, uses up the steps and hides the rules below it. Put it last. An example that's stopped before its first answer is *undecided*, and at the step limit the report names the busiest rule, going by the calls that it made and the answers that it got from them. It names none if the example's own goals were busier.
 
 The exit code is 0 if every example passed, 1 if one failed, 2 if the file or the command line was rejected, 3 if none failed but one is undecided, and 4 if the output couldn't be written. A file named `-` is standard input.
 

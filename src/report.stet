@@ -209,16 +209,20 @@ fn show_ending(ending: Ending, search: Search, program: Program) -> Text {
   }
 }
 
-// Names the rule that the most calls were in, which is the likely cause of an endless recursion.
+// Names the rule that made the most calls and got the most answers, in all of its directions.
+// Steps would be a worse guide, since an endless recursion tries the rules above it just as often.
 fn busiest_rule(search: Search, program: Program) -> Text {
-  var counts = Map<(Int, Text), Int>()
-  for call in search.calls[1..] {
-    if call.rules_tried == 0 { continue }
-    rule = call.case(program).rule
-    counts.increment((rule.position.line, rule.name))
+  var totals = Map<Text, Int>()
+  for id, count in search.work {
+    function = program.functions[id.function]
+    rule = function.cases[id.case].rule
+    blame = match function.target {
+      :direction(_) => ", mostly in rule {rule.name} (line {rule.position.line})"
+      :example(_) => ""
+    }
+
+    totals.get_or_insert(blame, 0) += count
   }
 
-  busiest = counts.entry_list().max_by(entry => entry.value) else return ""
-  (line, name) = busiest.key
-  ", mostly in rule {name} (line {line})"
+  totals.entry_list().max_by(entry => entry.value)?.key else ""
 }

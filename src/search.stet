@@ -21,6 +21,9 @@ pub data Call {
   rules_tried: Size = 0,
 }
 
+// A rule in one direction, by the positions of its function and of its case.
+pub data CaseId { function: Size, case: Size }
+
 pub type Event =
   | answer(List<Value>)
   | finished  // There are no more answers.
@@ -31,7 +34,8 @@ pub type Search {
   pub store: Store,
   pub readonly calls: List<Call>,
   pub readonly steps_left: Int,
-  next: Place? = none,  // This is none when it's time to try another rule.
+  pub readonly work: Map<CaseId, Int> = Map(),  // The calls that each made, and the answers it got.
+  next: Place? = none,                          // This is none when it's time to try another rule.
 }
 
 // Starts a function that has no inputs, as an example's function has none.
@@ -111,6 +115,7 @@ fn Search.step(edit self, program: Program) -> Event? {
     :call(function, _) => {
       caller = Caller { place, filled: @calls[place.call].slots.size }
       @calls.push(Call { function, caller, slots: inputs })
+      @count_work(place.call)
       return none
     }
   }
@@ -131,8 +136,13 @@ fn Search.try_next_rule(edit self, program: Program) {
 fn Search.yield(edit self, call: Size, take outputs: List<Value>) -> Event? {
   caller = @calls[call].caller else return :answer(outputs)
   @calls[caller.place.call].slots.truncate(caller.filled)
+  @count_work(caller.place.call)
   @continue_after(caller.place, outputs)
   none
+}
+
+fn Search.count_work(edit self, call: Size) {
+  @work.increment(CaseId { function: @calls[call].function, case: @calls[call].rules_tried - 1 })
 }
 
 fn Search.continue_after(edit self, place: Place, outputs: [Value]) {
