@@ -36,6 +36,7 @@ test "a file's relations, rules and examples are read" {
 }
 
 expect parse("").relations.is_empty()
+expect parse("# A comment ends at a carriage return.\rexample 1 > 2\r").examples.size == 1
 
 // Returns the error for a text that follows the declaration of p, on line 1.
 fn error_of(text: Str) -> Text {
