@@ -89,6 +89,21 @@ test "a file says the same in any layout" {
   }
 }
 
+test "a file says the same, on the same lines, whatever its lines end with" {
+  for seed in 0..300 {
+    text = laid_out(new_draft(seed, is_bounded: false), seed)
+    var writer = Writer { rng: random.new(seed) }
+    for line in text.lines() {
+      // A CR and then an empty line's LF would be one ending.
+      is_after_cr = line.is_empty() and writer.text.ends_with("\r")
+      ending = writer.one_of(["\r", "\r\n", if is_after_cr { "\r" } else { "\n" }])
+      writer.text.add("{line}{ending}")
+    }
+
+    expect (writer.text, parser.parse(writer.text)) == (writer.text, parser.parse(text))
+  }
+}
+
 test "a stray comma at the end of any line is reported, or changes nothing" {
   var harmless = 0, reported = 0
   for seed in 0..200 {
