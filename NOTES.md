@@ -23,4 +23,5 @@
 - An example that has an answer passes even if a limit then stops it, and the report says that it was stopped.
 - A derivation shows premises in the order written. Past 40 levels, a line gives its depth as a number in place of more indentation.
 - Two rules of one relation can't share a name. A relation with no rules has no answers.
+- A line may end with LF, CR LF or CR.
 - Terms nest at most 1,000 deep in a file, so that reading one can't overflow the stack. A list's length doesn't count, and computed values have no such limit.

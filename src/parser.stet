@@ -16,7 +16,8 @@ type Parser {
   rule_names: Set<(Text, Text)> = Set(),  // Each has a relation's name, and then a rule's.
 }
 
-pub fn parse(text: Str) -> Standard {
+pub fn parse(contents: Str) -> Standard {
+  text = contents.replace("\r\n", "\n").replace("\r", "\n")
   var parser = Parser { input: term_parser.new_scanner(text), lines: scan.LineIndex.new(text) }
   while parser.input.skip_to_token() is not none {
     parser.parse_item() catch TooDeep(_) { fail parser.input.error("terms nest too deeply here") }

@@ -4,7 +4,7 @@ import ./terms { Term, Variable }
 
 pub const name_bytes = ascii_set_where(c => c is 'a'..='z' | 'A'..='Z' | '0'..='9' | '_')
 const digits = ascii_set("0123456789")
-pub const spaces = ascii_set(" \t\r")
+pub const spaces = ascii_set(" \t")
 
 // The variables of the rule that's being read, numbered in the order that they appear.
 pub type Scope { pub readonly names: List<Text>, by_name: Map<Text, Variable> }
