@@ -53,6 +53,8 @@ test "a mistake in a declaration is reported where it is" {
     == "2:10: expected a relation's name, which begins with a small letter"
 }
 
+expect error_of("relation example'(in)\nexample'(X)\n--- A\np(X)") == "no error"
+
 test "a mistake in a premise is reported where it is" {
   expect error_of("example q(a)") == "2:9: no relation named q is declared above this line"
   expect error_of("example p(a, b)") == "2:9: p has 1 position, not 2"
