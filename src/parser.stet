@@ -27,11 +27,11 @@ pub fn parse(contents: Str) -> Standard {
 }
 
 fn Parser.parse_item(edit self) {
-  if @input.eat_keyword("relation", name_bytes) {
+  if @eat_keyword("relation") {
     @parse_relation()
-  } else if @input.eat_keyword("example", name_bytes) {
+  } else if @eat_keyword("example") {
     @parse_example(should_hold: true)
-  } else if @input.eat_keyword("counterexample", name_bytes) {
+  } else if @eat_keyword("counterexample") {
     @parse_example(should_hold: false)
   } else {
     @parse_rule()
@@ -43,6 +43,10 @@ fn Parser.position(self) -> Position { @lines.position(@input.offset()) }
 fn Parser.next_name(self) -> Text {
   var ahead = copy @input
   parse_name(edit ahead)
+}
+
+fn Parser.eat_keyword(edit self, keyword: Str) -> Bool {
+  @next_name() == keyword and @input.eat(keyword)
 }
 
 fn Parser.end_line(edit self) {
