@@ -72,7 +72,7 @@ The printed Python needs version 3.8 or later. It yields the same answers in the
 
 **Limits and verdicts.**
 - The search for each answer ends, and an example takes at most the steps that it's allowed.
-- Backtracking only drops a call that has tried all of its rules, and a search only finishes when no call is left.
+- No step skips a rule or drops a call, backtracking only drops a call that has tried all of its rules, and a search only finishes when no call is left. That the search does nothing but step and backtrack is only tested.
 - Each example is run once. It's undecided just when it was stopped before any answer, and otherwise passes or fails by whether it had one.
 - An example's summary gives its verdict, and says "then stopped" whenever its search was cut short. A search also counts as complete at an answer that has no values, since there can be no other.
 - The exit code for those verdicts is 0 just when all passed, and 1 just when one failed. That the command prints each summary and exits with that code is only tested.

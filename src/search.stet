@@ -89,7 +89,13 @@ fn Search.drop_finished_calls(edit self, program: Program) {
 }
 
 fn Search.step(edit self, program: Program) -> Event? {
-  claim @calls.size >= old @calls.size  // No call is dropped here.
+  // No call is dropped here, and none gets past a rule without starting it.
+  claim @calls.size >= old @calls.size
+  claim every at, call in @calls {
+    tried_before = if (old @calls).get(at) is some(before) { before.rules_tried } else { 0 }
+    call.rules_tried == tried_before
+      or (call.rules_tried == tried_before + 1 and @next == Place { call: at, statement: 0 })
+  }
 
   place = @next.take() else {
     @try_next_rule(program)
