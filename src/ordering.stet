@@ -140,7 +140,13 @@ pub fn plan(rule: Rule, is_input: [Bool], standard: Standard, ruled_out: Set<Dir
     }
   }
 
-  // It names each variable that was left without a value.
+  // It names each variable that was left without a value, by steps that could really be taken.
+  claim if fails Stuck { steps: taken, .. } {
+    is_in_order(selected(rule.conclusion, is_input, true), taken) and every step in taken {
+      is_step_of(rule, step) and is_computable(step.predicate, step.is_input)
+    }
+  }
+
   claim if fails Stuck { steps: taken, unsupplied, .. } {
     every variable: Variable {
       if any_mentions(rule.conclusion, variable)
