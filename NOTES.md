@@ -4,6 +4,9 @@
 - **Which language is the generated code in?** The spec doesn't say. It's Python, so that editors can read it and run it as it is.
 - **May a premise use a direction that nobody marked?** The spec asks for a function for each *needed* direction, so yes: the command works one out if the relation's rules allow it. It only does so when no premise is ready in a marked direction. So with `nat(out)` marked, `nat(N), add(N, M, s(z))` counts up without end, until `add(out, out, in)` is marked too. The alternative is to put off every call with no inputs, but then no mark could keep a relation out of a direction that never ends.
 - **Does one refused rule stop the whole file?** Yes. Without that rule, an example could be reported as having no answer when it has one.
+- **Does the printed Python have to reach as deep as `run` does?** It doesn't now. At Python's default limit it raises RecursionError on a derivation that's about 500 rules deep, and on comparing lists of about 1,000 items. The alternative is code that keeps its own stack, which wouldn't read as ordinary functions.
+- **Should the step limit also bound time and memory?** A step builds all of its statement's terms, however long they are. An endless rule that adds 1,000 items to a list in each call takes 10 s and 3 GB to reach the default limit. The alternative is to charge a step for each part that's built.
+- **Should the number of directions be limited?** It isn't, so that no workable file is refused. But rules that shuffle a relation's positions can need exponentially many: with 20 positions, that took 10 s and 3.5 GB.
 
 ## Rules that must always hold
 1. Generated code never reads a variable before it has a value.
@@ -12,7 +15,7 @@
 4. My rule is refused only if no order works, and then I'm told which variables nothing can supply.
 5. Every answer follows from my rules, by the derivation that's shown with it.
 6. An example never runs past the step limit, and I'm never told "no answer" or "that's all" about a search that was cut short.
-7. The code that's printed gives the same answers as the examples that the command runs.
+7. The code that's printed gives the same answers as the examples that the command runs, unless Python stops it with a RecursionError.
 
 ## Other rules that a user would notice
 - Of the premises that are ready, comparisons go first. Then come arithmetic and calls that have a marked direction's inputs, and last other calls. Within each of those two, a call with no inputs comes last. Ties go in the order written.
@@ -23,5 +26,6 @@
 - An example that has an answer passes even if a limit then stops it, and the report says that it was stopped.
 - A derivation shows premises in the order written. Past 40 levels, a line gives its depth as a number in place of more indentation.
 - Two rules of one relation can't share a name. A relation with no rules has no answers.
+- `relation`, `example` and `counterexample` can't name a relation, or begin a rule.
 - A line may end with LF, CR LF or CR.
 - Terms nest at most 1,000 deep in a file, so that reading one can't overflow the stack. A list's length doesn't count, and computed values have no such limit.

@@ -87,4 +87,6 @@ If one of these failed, rulefn would panic.
 - A file is refused just when no order works in any direction, and the message names the right variables. A model tries every order in every direction, on 10,000 generated files.
 - The search carries out each statement correctly, so one that finishes has found every answer, and each derivation is shown with the right rules and nesting. A model tries every value of every variable, on those of 15,000 generated files that are accepted. The files for both models have every kind of term and side condition, several marks for a relation and several goals in an example.
 - The printed Python gives the answers that `run` does. A script runs both, on the examples and on 1,000 generated files with recursion and unmarked directions. An example that a limit stops is compared on the answers that it found.
-- Reading files, showing values, and the rest of a report's wording.
+- Where the marks allow an order, every call has the inputs of a mark. This is tried on those of 5,000 generated files that are accepted.
+- A file is read the same in any layout and with any line endings, and a stray comma at the end of a line is reported or changes nothing. These are tried on generated files.
+- The rest of reading files, showing values, naming the busiest rule, and the rest of a report's wording.

@@ -1,5 +1,5 @@
 // The values that examples compute. Each distinct value is stored once, so comparing two takes one
-// operation however large they are, and a limit on steps is a limit on time.
+// operation however large they are, and a step's cost only depends on its rule's own terms.
 import ./syntax { Comparison, Operator }
 import ./terms { Shape }
 import ./trees { Tree, can_have, compound, items_of, list_of, parts_of }
