@@ -1,12 +1,7 @@
 # Notes
 
 ## Open questions about the spec
-- **Which language is the generated code in?** The spec doesn't say. It's Python, so that editors can read it and run it as it is.
-- **May a premise use a direction that nobody marked?** The spec asks for a function for each *needed* direction, so yes: the command works one out if the relation's rules allow it. It only does so when no premise is ready in a marked direction. So with `nat(out)` marked, `nat(N), add(N, M, s(z))` counts up without end, until `add(out, out, in)` is marked too. The alternative is to put off every call with no inputs, but then no mark could keep a relation out of a direction that never ends.
-- **Does one refused rule stop the whole file?** Yes. Without that rule, an example could be reported as having no answer when it has one.
 - **Does the printed Python have to reach as deep as `run` does?** It doesn't now. At Python's default limit it raises RecursionError on a derivation that's about 500 rules deep, and on comparing lists of about 1,000 items. The alternative is code that keeps its own stack, which wouldn't read as ordinary functions.
-- **Should the step limit also bound time and memory?** A step builds all of its statement's terms, however long they are. An endless rule that adds 1,000 items to a list in each call takes 10 s and 3 GB to reach the default limit. The alternative is to charge a step for each part that's built.
-- **Should the number of directions be limited?** It isn't, so that no workable file is refused. But rules that shuffle a relation's positions can need exponentially many: with 20 positions, that took 10 s and 3.5 GB.
 
 ## Rules that must always hold
 1. Generated code never reads a variable before it has a value.
@@ -18,6 +13,9 @@
 7. The code that's printed gives the same answers as the examples that the command runs, unless Python stops it with a RecursionError.
 
 ## Other rules that a user would notice
+- The printed code is Python.
+- One refused rule stops the whole file, since without that rule an example could be reported as having no answer when it has one.
+- A premise may use a direction that nobody marked, if the relation's rules allow it, but only when no premise is ready in a marked direction. That's so even where an editor then has to mark another: with `nat(out)` marked, `nat(N), add(N, M, s(z))` counts up without end, until `add(out, out, in)` is marked too.
 - Of the premises that are ready, comparisons go first. Then come arithmetic and calls that have a marked direction's inputs, and last other calls. Within each of those two, a call with no inputs comes last. Ties go in the order written.
 - A call is passed every argument whose variables are all known, even in a position that's marked `out`. An argument that's only partly known is an output, and is matched afterward.
 - A refusal blames only the rule that's at fault, and not the rules that call it. Every refusal is reported, but only the first syntax error.

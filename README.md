@@ -35,6 +35,8 @@ The example needs `append(out, in, in)`, which wasn't marked, so rulefn works th
 - **A premise** is a relation or a side condition. `A = B` needs the whole of one side. `!=`, `<`, `<=`, `>` and `>=` need both. `A = B + C` and `A = B - C` need any two of the three, and `A = B * C` needs B and C.
 - **An `example`** is a line of premises that should have an answer, and **a `counterexample`** is one that should have none. After a comma, either may go on to the next line, and then needs a blank line between it and a rule.
 
+There's no limit on the number of directions. Rules that shuffle many positions can need very many: one relation with 20 positions took 10 s and 3.5 GB.
+
 A rule with no workable order is refused:
 
     $ out/rulefn run examples/refused.rules
@@ -51,6 +53,8 @@ A rule with no workable order is refused:
 | `--brief` | | Leaves out the derivations. |
 
 Rules are tried in the order that they're written, depth first. So a rule that calls itself with the same inputs, as transitivity does, uses up the steps and hides the rules below it. Put it last. An example that's stopped before its first answer is *undecided*, and at the step limit the report names the busiest rule, going by the calls that it made and the answers that it got from them. It names none if the example's own goals were busier.
+
+The step limit counts only steps. Time and memory also grow with the size of the terms that a step builds: an endless rule that adds 1,000 items to a list in each call took 10 s and 3 GB to reach the default limit.
 
 The exit code is 0 if every example passed, 1 if one failed, 2 if the file or the command line was rejected, 3 if none failed but one is undecided, and 4 if the output couldn't be written. A file named `-` is standard input.
 
