@@ -13,6 +13,15 @@ def rulefn(rules, *arguments):
     return subprocess.run(command, input=rules, capture_output=True, text=True)
 
 
+def load(rules):
+    """Returns the names that the printed code defines."""
+    code = rulefn(rules, "code")
+    assert code.returncode == 0, rules + code.stderr
+    functions = {}
+    exec(code.stdout, functions)
+    return functions
+
+
 def show(term):
     if type(term) is not tuple:
         return str(term)
@@ -38,11 +47,7 @@ def distinct_answers(generator):
 
 def check(rules, steps=2000, answers=2000):
     """Compares every example. Returns how many answers there were, by how their search ended."""
-    code = rulefn(rules, "code")
-    assert code.returncode == 0, rules + code.stderr
-    functions = {}
-    exec(code.stdout, functions)
-
+    functions = load(rules)
     ran = rulefn(rules, "run", "--brief", f"--steps={steps}", f"--answers={answers}", "--width=1000000")
     assert ran.returncode in (0, 1, 3), rules + ran.stderr
     counts = collections.Counter()
