@@ -1,10 +1,18 @@
 #!/usr/bin/env python3
 """Checks that the printed Python reaches as deep as `run` does, and says when it can't go on."""
+import gc
+import itertools
 import pathlib
+import random
+import re
+import sys
+import threading
+from concurrent.futures import ThreadPoolExecutor
 
-from printed import load, rulefn
+from printed import check, load, reports, rulefn
 
-WHILE = (pathlib.Path(__file__).parent.parent / "examples" / "while.rules").read_text()
+EXAMPLES = pathlib.Path(__file__).parent.parent / "examples"
+WHILE = (EXAMPLES / "while.rules").read_text()
 
 COUNT = """relation count(in, out)
 
@@ -85,6 +93,89 @@ def test_an_endless_rule_raises():
     assert until_too_deep(functions["example_1"]()) == []
     assert until_too_deep(functions["p_i"]("z")) == []
     assert list(functions["example_2"]()) == [(12000,)]
+
+
+def random_ring(rng):
+    """Returns relations r0, r1 and so on, which call one another until their input has counted down.
+    Each call may have other premises around it, and answers or dead ends beside it."""
+    def side_calls():
+        return rng.choice([[], [], ["ok(N)"], ["ok(N)"] * 20, ["pick(P)", "P = 1"]])
+
+    size = rng.randint(1, 3)
+    paragraphs = ["relation ok(in)", "--- Ok\nok(_)", "relation pick(out)"]
+    paragraphs += [f"--- Pick{number}\npick({number})" for number in range(3)]
+    paragraphs += [f"relation r{at}(in, out)" for at in range(size)]
+    for at in range(size):
+        result = rng.choice(["R = K", "R = K + 1", "R = K + N"])
+        recursion = ["N > 0", "M = N - 1", *side_calls(), f"r{(at + 1) % size}(M, K)", *side_calls(), result]
+        rules = [
+            f"{', '.join(recursion)}\n--- Down\nr{at}(N, R)",
+            f"N < {rng.choice([0, 1, 1, 4])}\n--- Base\nr{at}(N, N)",
+        ]
+        paragraphs += rng.sample(rules, 2)
+    return "\n\n".join(paragraphs)
+
+
+def test_any_recursion_goes_as_deep_as_run_can_finish():
+    for seed in range(40):
+        ring, depth = random_ring(random.Random(seed)), 30_000
+        while (report := reports(f"{ring}\n\nexample r0({depth}, R)")[0]).stop:
+            depth = depth * 9 // 10
+        functions = load(f"{ring}\n\nexample r0({depth}, R)")
+        report.check(functions["example_1"]())
+        report.check(functions["r0_io"](depth))
+
+
+def test_a_long_list_is_walked_to_its_end():
+    items = ", ".join(["a"] * 16_000)
+    lists = re.sub(r"(?m)^(counter)?example.*", "", (EXAMPLES / "lists.rules").read_text())
+    assert check(f"{lists}\nexample append([{items}], [b], L)", steps=100_000) == {"finished": 1}
+
+
+def test_a_long_rule_needs_no_more_of_the_stack():
+    goals = ", ".join(["ok(a)"] * 2000)
+    functions = load(f"relation ok(in)\n--- Ok\nok(_)\n\nexample X = 1, {goals}")
+    recursion_limit = sys.getrecursionlimit()
+    sys.setrecursionlimit(50)
+    try:
+        assert list(functions["example_1"]()) == [(1,)]
+    finally:
+        sys.setrecursionlimit(recursion_limit)
+
+
+def test_the_limit_is_exact_and_can_be_raised():
+    # Every call takes a step, so `run` can't get deeper than its steps.
+    steps = int(re.search(r"in ([\d,]+) steps", outcomes(ENDLESS)[0])[1].replace(",", ""))
+    functions = load(COUNT)
+    assert list(functions["count_io"](steps - 1)) == [(steps - 1,)]
+    assert until_too_deep(functions["count_io"](steps)) == []
+    functions["max_depth"] = 2 * steps
+    assert list(functions["count_io"](2 * steps - 1)) == [(2 * steps - 1,)]
+    assert until_too_deep(functions["count_io"](2 * steps)) == []
+
+
+def test_answers_come_before_the_limit_is_met():
+    functions = load(ENDLESS + "relation q(out)\n--- A\nq(a)\n\np(z)\n--- B\nq(b)\n\n--- C\nq(c)")
+    assert until_too_deep(functions["q_o"]()) == [("a",)]
+
+
+def test_callers_on_small_stacks_may_stop_after_any_answer():
+    functions = load(BELOW)
+
+    def caller(count, should_close):
+        first, second = functions["below_io"](20_000), functions["example_1"]()
+        found = list(itertools.islice(zip(first, second), count))
+        if should_close:
+            first.close()
+        del first, second
+        gc.collect()
+        return found == [((number,), (number,)) for number in (3, 2, 1)[:count]]
+
+    recursion_limit = sys.getrecursionlimit()
+    threading.stack_size(256 * 1024)
+    with ThreadPoolExecutor(4) as pool:
+        assert all(pool.map(caller, [0, 1, 2, 3, 4] * 2, [False] * 5 + [True] * 5))
+    assert sys.getrecursionlimit() == recursion_limit
 
 
 for name, test in list(globals().items()):

@@ -45,22 +45,43 @@ def distinct_answers(generator):
             return
 
 
+class Report:
+    """What `run` printed about one example. `stop` names the limit that it met, if it met one."""
+
+    def __init__(self, rules, text):
+        self.context = (rules[:5000], text[-5000:])
+        self.answers = [re.sub(r"[\w']+ = ", "", line) for line in re.findall(r"answer \d+: (.*)", text)]
+        self.stop = (stop := re.search(r"then stopped at (?:the|a) (\w+)", text)) and stop[1]
+
+    def check(self, generator, may_be_too_deep=False):
+        """Compares the Python's answers with these. Returns whether it said that it was too deep."""
+        # Python has no step limit, so where `run` was stopped, it's only asked for as many answers.
+        wanted = len(self.answers) if self.stop else len(self.answers) + 1
+        found = []
+        try:
+            with time_limit(*self.context):
+                for answer in itertools.islice(distinct_answers(generator), wanted):
+                    found.append(answer)
+        except RecursionError:
+            assert may_be_too_deep and found == self.answers[:len(found)], (*self.context, found)
+            return True
+        assert found == self.answers, (*self.context, found)
+        return False
+
+
+def reports(rules, *options):
+    ran = rulefn(rules, "run", "--brief", "--width=1000000", *options)
+    assert ran.returncode in (0, 1, 3), rules + ran.stderr
+    return [Report(rules, text) for text in ran.stdout.split("\n\n")[:-1]]
+
+
 def check(rules, steps=2000, answers=2000):
     """Compares every example. Returns how many answers there were, by how their search ended."""
     functions = load(rules)
-    ran = rulefn(rules, "run", "--brief", f"--steps={steps}", f"--answers={answers}", "--width=1000000")
-    assert ran.returncode in (0, 1, 3), rules + ran.stderr
     counts = collections.Counter()
-    for number, report in enumerate(ran.stdout.split("\n\n")[:-1], 1):
-        expected = [re.sub(r"[\w']+ = ", "", line) for line in re.findall(r"answer \d+: (.*)", report)]
-        stop = re.search(r"then stopped at (?:the|a) (\w+)", report)
-
-        # Python has no limits, so where `run` was stopped, it's only asked for as many answers.
-        with time_limit(rules, report):
-            found = distinct_answers(functions[f"example_{number}"]())
-            found = list(itertools.islice(found, len(expected) if stop else len(expected) + 1))
-        assert found == expected, (rules, report, found)
-        counts[stop[1] if stop else "finished"] += len(expected)
+    for number, report in enumerate(reports(rules, f"--steps={steps}", f"--answers={answers}"), 1):
+        report.check(functions[f"example_{number}"]())
+        counts[report.stop or "finished"] += len(report.answers)
     return +counts
 
 
@@ -72,5 +93,7 @@ def time_limit(*context):
 
     signal.signal(signal.SIGALRM, give_up)
     signal.alarm(30)
-    yield
-    signal.alarm(0)
+    try:
+        yield
+    finally:
+        signal.alarm(0)

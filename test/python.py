@@ -5,7 +5,7 @@ import pathlib
 import random
 import re
 
-from printed import check, rulefn
+from printed import check, load, reports, rulefn
 
 
 def random_paragraphs(rng):
@@ -78,6 +78,16 @@ def without_refused(paragraphs):
         paragraphs = [each for at, each in enumerate(paragraphs) if at not in refused]
 
 
+def count_too_deep(rules, max_depth):
+    """Checks that under a low limit, each example either gives its answers or says that it can't."""
+    functions = load(rules)
+    functions["max_depth"] = max_depth
+    return sum(
+        report.check(functions[f"example_{number}"](), may_be_too_deep=True)
+        for number, report in enumerate(reports(rules, "--steps=300", "--answers=6"), 1)
+    )
+
+
 examples = pathlib.Path(__file__).parent.parent / "examples"
 assert check((examples / "lists.rules").read_text()) == {"finished": 5}
 assert check((examples / "lambda.rules").read_text()) == {"finished": 3}
@@ -102,9 +112,11 @@ counts = collections.Counter()
 for seed in range(1000):
     rules, code = without_refused(random_paragraphs(random.Random(seed)))
     counts += check(rules, steps=300, answers=6)
+    counts["too deep"] += count_too_deep(rules, max_depth=2 + seed % 3)
     counts["unmarked direction"] += len(re.findall(r"^# p\d\(", code, re.M)) > rules.count("relation")
     counts["recursion"] += bool(re.search(r"^def (p\d_[io]+)_R.*\n( .*\n)* +for .* in \1\(", code, re.M))
 
 # The files have to go on reaching each of these.
 assert counts["finished"] > 2000 and counts["step"] > 200 and counts["answer"] > 200, counts
 assert counts["unmarked direction"] > 300 and counts["recursion"] > 100, counts
+assert counts["too deep"] > 200, counts
