@@ -1,7 +1,7 @@
 # Notes
 
 ## Open questions about the spec
-- **Does the printed Python have to reach as deep as `run` does?** It doesn't now. At Python's default limit it raises RecursionError on a derivation that's about 500 rules deep, and on comparing lists of about 1,000 items. The alternative is code that keeps its own stack, which wouldn't read as ordinary functions.
+None.
 
 ## Rules that must always hold
 1. Generated code never reads a variable before it has a value.
@@ -10,10 +10,11 @@
 4. My rule is refused only if no order works, and then I'm told which variables nothing can supply.
 5. Every answer follows from my rules, by the derivation that's shown with it.
 6. An example never runs past the step limit, and I'm never told "no answer" or "that's all" about a search that was cut short.
-7. The code that's printed gives the same answers as the examples that the command runs, unless Python stops it with a RecursionError.
+7. The code that's printed gives the same answers as the examples that the command runs. At the default step limit, that's so however deep the derivation.
+8. When the printed code can't go deeper, it tells me so. It never crashes, and never passes that off as "no answer".
 
 ## Other rules that a user would notice
-- The printed code is Python.
+- The printed code is Python. A rule with more than 16 calls goes on in a further function after each 16, since Python limits how loops nest, and that counts as a call toward `max_depth`.
 - One refused rule stops the whole file, since without that rule an example could be reported as having no answer when it has one.
 - A premise may use a direction that nobody marked, if the relation's rules allow it, but only when no premise is ready in a marked direction. That's so even where an editor then has to mark another: with `nat(out)` marked, `nat(N), add(N, M, s(z))` counts up without end, until `add(out, out, in)` is marked too.
 - Of the premises that are ready, comparisons go first. Then come arithmetic and calls that have a marked direction's inputs, and last other calls. Within each of those two, a call with no inputs comes last. Ties go in the order written.

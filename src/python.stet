@@ -1,5 +1,6 @@
 // Prints the generated code as Python. Each function is a generator, and each statement of the code
-// is a line or two of it.
+// is a few lines of it. No function runs a premise on Python's stack: it yields the call to
+// `search` in prelude.py, which keeps a stack of its own.
 import ./code { Expression }
 import ./compiler { Case, Function, Program }
 import ./syntax { Comparison, Direction }
@@ -67,8 +68,8 @@ fn wanted_name(function: Function) -> Text {
 
 fn dispatcher(name: Str, direction: Direction, case_names: [Text]) -> Text {
   inputs = List.filled_by(direction.is_input.count(each => each), at => "in{at + 1}").join(", ")
-  var text = "\n\n# {direction.show()}\ndef {name}({inputs}):\n"
-  for case_name in case_names { text.add("    yield from {case_name}({inputs})\n") }
+  var text = "\n\n# {direction.show()}\n@searched\ndef {name}({inputs}):\n"
+  for case_name in case_names { text.add("    yield from {case_name}.body({inputs})\n") }
   if case_names.is_empty() { text.add("    yield from ()\n") }
   text
 }
@@ -93,7 +94,9 @@ fn print_case(
   for statement in case.body.statements {
     if writer.loops == max_loops {
       rest = namer.name("{name}_rest")
-      writer.line("yield from {rest}({writer.slot_names[..filled].join(", ")})")
+      known = copy writer.slot_names[..filled]
+      answer = writer.start_loop(rest, known, "The remaining premises")
+      writer.line("yield {answer}")
       writer.start_function(rest, "The rest of {name}", filled)
     }
 
@@ -109,10 +112,9 @@ fn print_case(
         writer.line("{outputs[0]} = {inputs[0]} {operator.symbol} {inputs[1]}")
       }
       :call(function, premise) => {
-        call = "{function_names[function]}({inputs.join(", ")})"
         comment = case.rule.show_premise(case.rule.premises[premise])
-        writer.line("for {tuple(outputs)} in {call}:  # {comment}")
-        writer.loops += 1
+        answer = writer.start_loop(function_names[function], inputs, comment)
+        if not outputs.is_empty() { writer.line("{tuple(outputs)} = {answer}") }
       }
     }
   }
@@ -150,8 +152,19 @@ fn violation(comparison: Comparison, left: Str, right: Str) -> Text {
 }
 
 fn Writer.start_function(edit self, name: Str, title: Str, parameter_count: Size) {
-  @text.add("\n\n# {title}\ndef {name}({@slot_names[..parameter_count].join(", ")}):\n")
+  parameters = @slot_names[..parameter_count].join(", ")
+  @text.add("\n\n# {title}\n@searched\ndef {name}({parameters}):\n")
   @loops = 0
+}
+
+// Starts a loop over the function's answers, and returns the expression for the current one.
+fn Writer.start_loop(edit self, function: Str, inputs: [Text], comment: Str) -> Text {
+  premise = "premise{@loops + 1}"
+  arguments = inputs.map(input => ", {input}").join("")
+  @line("{premise} = call({function}{arguments})  # {comment}")
+  @line("while (yield {premise}):")
+  @loops += 1
+  "{premise}.outputs"
 }
 
 fn Writer.line(edit self, line: Str) { @text.add("{"    ".repeat(@loops + 1)}{line}\n") }

@@ -5,28 +5,36 @@ fn python_for(text: Str) -> Text { print(compiler.compile(text)).trim_prefix(pre
 test "a direction is a function that tries each rule" {
   expect python_for(addition + "example add(z, z, X)") == """
     # add(in, in, out)
+    @searched
     def add_iio(in1, in2):
-        yield from add_iio_Zero(in1, in2)
-        yield from add_iio_Succ(in1, in2)
+        yield from add_iio_Zero.body(in1, in2)
+        yield from add_iio_Succ.body(in1, in2)
 
 
     # Rule Zero, on line 3: add(z, N, N)
+    @searched
     def add_iio_Zero(t0, N):
         if t0 != "z": return
         yield (N,)
 
 
     # Rule Succ, on line 7: add(s(M), N, s(P))
+    @searched
     def add_iio_Succ(t0, N):
         if not is_a(t0, "s", 1): return
         _, M = t0
-        for (P,) in add_iio(M, N):  # add(M, N, P)
+        premise1 = call(add_iio, M, N)  # add(M, N, P)
+        while (yield premise1):
+            (P,) = premise1.outputs
             yield (("s", P),)
 
 
     # example add(z, z, X)
+    @searched
     def example_1():
-        for (X,) in add_iio("z", "z"):  # add(z, z, X)
+        premise1 = call(add_iio, "z", "z")  # add(z, z, X)
+        while (yield premise1):
+            (X,) = premise1.outputs
             yield (X,)
     """
 }
@@ -34,7 +42,9 @@ test "a direction is a function that tries each rule" {
 test "a failed test in a loop goes on to the next answer" {
   expect python_for("relation p(out)\nexample p([A, A | _]), B = A + 1, B < 9").ends_with("""
     def example_1():
-        for (t0,) in p_o():  # p([A, A | _])
+        premise1 = call(p_o)  # p([A, A | _])
+        while (yield premise1):
+            (t0,) = premise1.outputs
             if not (parts := uncons(t0, 2)): continue
             A, t2, _3 = parts
             if t2 != A: continue

@@ -114,7 +114,7 @@ for seed in range(1000):
     counts += check(rules, steps=300, answers=6)
     counts["too deep"] += count_too_deep(rules, max_depth=2 + seed % 3)
     counts["unmarked direction"] += len(re.findall(r"^# p\d\(", code, re.M)) > rules.count("relation")
-    counts["recursion"] += bool(re.search(r"^def (p\d_[io]+)_R.*\n( .*\n)* +for .* in \1\(", code, re.M))
+    counts["recursion"] += bool(re.search(r"^def (p\d_[io]+)_R.*\n( .*\n)* +\w+ = call\(\1\b", code, re.M))
 
 # The files have to go on reaching each of these.
 assert counts["finished"] > 2000 and counts["step"] > 200 and counts["answer"] > 200, counts
