@@ -39,6 +39,36 @@ below(N, X)
 example below(3000, X)
 """
 
+SAME = """relation same(in, in)
+
+--- Same
+same(X, X)
+"""
+
+WRAP = """relation wrap(in, in, out)
+relation agree(in, in, in)
+relation differ(in, in, in)
+
+--- Done
+wrap(0, X, X)
+
+N > 0, M = N - 1, wrap(M, s(X), Y)
+--- Again
+wrap(N, X, Y)
+
+wrap(N, A, X), wrap(N, B, Y), X = Y
+--- Agree
+agree(N, A, B)
+
+wrap(N, A, X), wrap(N, B, Y), X != Y
+--- Differ
+differ(N, A, B)
+
+example agree(1200, z, z)
+example differ(1200, z, y)
+counterexample differ(1200, z, z)
+"""
+
 ENDLESS = """relation p(in)
 
 p(s(X))
@@ -176,6 +206,22 @@ def test_callers_on_small_stacks_may_stop_after_any_answer():
     with ThreadPoolExecutor(4) as pool:
         assert all(pool.map(caller, [0, 1, 2, 3, 4] * 2, [False] * 5 + [True] * 5))
     assert sys.getrecursionlimit() == recursion_limit
+
+
+def test_long_values_are_compared():
+    start = "a, " * 1499
+    rules = f"{SAME}\nexample same([{start}a], [{start}a])\ncounterexample same([{start}a], [{start}b])"
+    assert outcomes(rules) == ["answer 1: it holds", "passed: 1 answer in 6 steps", "passed: no answer in 4 steps"]
+    functions = load(rules)
+    assert [list(functions[f"example_{number}"]()) for number in (1, 2)] == [[()], []]
+
+    assert outcomes(WRAP) == [
+        "answer 1: it holds", "passed: 1 answer in 16,815 steps",
+        "answer 1: it holds", "passed: 1 answer in 16,814 steps",
+        "passed: no answer in 16,816 steps",
+    ]
+    functions = load(WRAP)
+    assert [list(functions[f"example_{number}"]()) for number in (1, 2, 3)] == [[()], [()], []]
 
 
 for name, test in list(globals().items()):
