@@ -224,6 +224,59 @@ def test_long_values_are_compared():
     assert [list(functions[f"example_{number}"]()) for number in (1, 2, 3)] == [[()], [()], []]
 
 
+# Each way that a rule can compare X with Y.
+COMPARISONS = [
+    "X = Y", "X != Y", "same(X, Y)", "f(X, 1) = f(Y, 1)", "[a, X] != [a, Y]", "pair(Z, Z) = pair(X, Y)",
+    "[Y, Z] = [X, a]", "X = z", "0 != X", "X != []", "X = f(a)",
+]
+
+# Ways to make a value of one that's smaller. The last ones double the number of leaves.
+LAYERS = [
+    "s(X)", "[N | X]", "[X]", "f(X, N)", "f(g(a), X)", "[a, [b], c | X]",
+    "pair(X, X)", "[X, s(X) | X]",
+]
+
+# Two of these may differ in kind, name, number of parts or a part.
+CORES = ["z", "y", "0", "1", "[]", "[z]", "f", "f(z)", "g(z)", "f(z, z)", "f(0)"]
+
+
+def test_any_comparison_of_any_values_agrees_with_run():
+    outcomes_seen = set()
+    for seed, layer in enumerate(LAYERS * 2):
+        rng = random.Random(seed)
+        paragraphs = [
+            SAME, "relation grow(in, in, out)\nrelation holds(in, in, in, in, in)", "--- Done\ngrow(0, X, X)",
+            f"N > 0, M = N - 1, grow(M, {layer}, Y)\n--- Again\ngrow(N, X, Y)",
+        ]
+        for at, comparison in enumerate(COMPARISONS):
+            paragraphs.append(f"grow(M, A, X), grow(N, B, Y), {comparison}\n--- C{at}\nholds({at}, M, A, N, B)")
+            size, core = rng.choice([0, 2, 60, 1100, 1100, 3000]), rng.choice(CORES)
+            other_size, other_core = rng.choice([(size, core), (size + 1, core), (size, rng.choice(CORES))])
+            paragraphs.append(f"example holds({at}, {size}, {core}, {other_size}, {other_core})")
+        rules = "\n\n".join(paragraphs)
+        functions = load(rules)
+        for number, report in enumerate(reports(rules), 1):
+            assert not report.stop
+            report.check(functions[f"example_{number}"]())
+            outcomes_seen.add((number, bool(report.answers)))
+    assert outcomes_seen >= set(itertools.product(range(1, 8), [True, False])), outcomes_seen
+
+
+def test_a_callers_values_may_be_far_deeper_than_calls():
+    functions = load(SAME)
+    first, second, third = (functions["cons"](*["a"] * 300_000, last, "[]") for last in "aab")
+    assert list(functions["same_ii"](first, second)) == [()]
+    assert list(functions["same_ii"](first, third)) == []
+
+
+def test_a_shared_part_is_compared_with_each_part_that_it_meets():
+    same = load(SAME)["same_ii"]
+    shared = ("s", ("s", "z"))
+    for parts in itertools.product(["z", "y"], repeat=3):
+        left, right = ("f", shared, shared, shared), ("f", *(("s", ("s", part)) for part in parts))
+        assert list(same(left, right)) == list(same(right, left)) == [()] * (left == right)
+
+
 for name, test in list(globals().items()):
     if name.startswith("test_"):
         test()
