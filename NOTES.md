@@ -10,7 +10,7 @@ None.
 4. My rule is refused only if no order works, and then I'm told which variables nothing can supply.
 5. Every answer follows from my rules, by the derivation that's shown with it.
 6. An example never runs past the step limit, and I'm never told "no answer" or "that's all" about a search that was cut short.
-7. The code that's printed gives the same answers as the examples that the command runs. At the default step limit, that's so however deep the derivation.
+7. The code that's printed gives the same answers as the examples that the command runs. At the default step limit, that's so however deep the derivation or long the value.
 8. When the printed code can't go deeper, it tells me so. It never crashes, and never passes that off as "no answer".
 
 ## Other rules that a user would notice

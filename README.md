@@ -68,6 +68,8 @@ The printed Python needs version 3.8 or later. Each function returns a generator
     lists.max_depth = 1_000_000
     print(next(lists.append_iio(lists.cons("a", "[]"), "[]")))
 
+**Values of any length or depth can be compared.** That takes time for each of their parts, where `run` takes one step. Python's own `==`, `hash` and `repr` recurse, so compare deep answers with the module's `are_equal`.
+
 ## What's proved, and what's tested
 
 ### Proved
@@ -100,6 +102,7 @@ If one of these failed, rulefn would panic.
 - The search carries out each statement correctly, so one that finishes has found every answer, and each derivation is shown with the right rules and nesting. A model tries every value of every variable, on those of 15,000 generated files that are accepted. The files for both models have every kind of term and side condition, several marks for a relation and several goals in an example.
 - The printed Python gives the answers that `run` does. A script runs both, on the examples and on 1,000 generated files with recursion and unmarked directions. An example that a limit stops is compared on the answers that it found.
 - The printed Python reaches as deep as `run` does. That's tried on 40 generated recursions, each about as deep as the default steps allow, and on threads with small stacks that stop after each answer. Past its limit it raises, and never just ends, which is tried on the 1,000 files under a low limit.
+- The printed Python compares values as `run` does. Each way of comparing is tried on generated values that are up to thousands deep, some with shared parts.
 - Where the marks allow an order, every call has the inputs of a mark. This is tried on those of 5,000 generated files that are accepted.
 - A file is read the same in any layout and with any line endings, and a stray comma at the end of a line is reported or changes nothing. These are tried on generated files.
 - The rest of reading files, showing values, naming the busiest rule, and the rest of a report's wording.

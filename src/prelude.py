@@ -74,6 +74,26 @@ def are_numbers(left, right):
     return type(left) is int and type(right) is int
 
 
+def are_equal(left, right):
+    """Unlike ==, this doesn't recurse, and only compares two parts once however often they appear."""
+    if type(left) is not tuple or type(right) is not tuple:
+        return left == right
+    pairs, seen = [(left, right)], set()
+    for left, right in pairs:  # This grows as the loop goes.
+        if len(left) != len(right):
+            return False
+        for one, other in zip(left, right):
+            if one is other:
+                continue
+            if type(one) is not tuple or type(other) is not tuple:
+                if one != other:
+                    return False
+            elif (ids := (id(one), id(other))) not in seen:
+                seen.add(ids)
+                pairs.append((one, other))
+    return True
+
+
 def cons(*parts):
     *items, term = parts
     for item in reversed(items):

@@ -105,7 +105,10 @@ fn print_case(
     filled += statement.output_count
     match statement.operation {
       :split(shape) => writer.split(inputs[0], shape, outputs)
-      :compare(comparison) => writer.give_up_if(violation(comparison, inputs[0], inputs[1]))
+      :compare(comparison) => {
+        has_atom = statement.inputs.any(input => input is :number(_) | :compound(_, []))
+        writer.give_up_if(violation(comparison, inputs[0], inputs[1], has_atom))
+      }
       :bind => writer.line("{outputs[0]} = {inputs[0]}")
       :calculate(operator) => {
         writer.give_up_if("not are_numbers({inputs[0]}, {inputs[1]})")
@@ -141,11 +144,14 @@ fn tuple(items: [Text]) -> Text {
   if items is [only] { "({only},)" } else { "({items.join(", ")})" }
 }
 
-// Returns the condition under which the comparison doesn't hold.
-fn violation(comparison: Comparison, left: Str, right: Str) -> Text {
+// Returns the condition under which the comparison doesn't hold. Python's == and != recurse, so
+// they're only used where one side is an atom: a number, a bare name or [].
+fn violation(comparison: Comparison, left: Str, right: Str, has_atom: Bool) -> Text {
   match comparison {
-    :equal => "{left} != {right}"
-    :different => "{left} == {right}"
+    :equal if has_atom => "{left} != {right}"
+    :equal => "not are_equal({left}, {right})"
+    :different if has_atom => "{left} == {right}"
+    :different => "are_equal({left}, {right})"
     :at_most | :less | :at_least | :greater =>
       "not (are_numbers({left}, {right}) and {left} {comparison.symbol} {right})"
   }

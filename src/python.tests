@@ -47,7 +47,7 @@ test "a failed test in a loop goes on to the next answer" {
             (t0,) = premise1.outputs
             if not (parts := uncons(t0, 2)): continue
             A, t2, _3 = parts
-            if t2 != A: continue
+            if not are_equal(t2, A): continue
             if not are_numbers(A, 1): continue
             B = A + 1
             if not (are_numbers(B, 9) and B < 9): continue
