@@ -148,9 +148,10 @@ def random_ring(rng):
 
 def test_any_recursion_goes_as_deep_as_run_can_finish():
     for seed in range(40):
-        ring, depth = random_ring(random.Random(seed)), 30_000
+        ring = random_ring(random.Random(seed))
+        depth = 100 * 100_000 // reports(f"{ring}\n\nexample r0(100, R)")[0].steps
         while (report := reports(f"{ring}\n\nexample r0({depth}, R)")[0]).stop:
-            depth = depth * 9 // 10
+            depth = depth * 49 // 50
         functions = load(f"{ring}\n\nexample r0({depth}, R)")
         report.check(functions["example_1"]())
         report.check(functions["r0_io"](depth))
@@ -175,7 +176,7 @@ def test_a_long_rule_needs_no_more_of_the_stack():
 
 def test_the_limit_is_exact_and_can_be_raised():
     # Every call takes a step, so `run` can't get deeper than its steps.
-    steps = int(re.search(r"in ([\d,]+) steps", outcomes(ENDLESS)[0])[1].replace(",", ""))
+    steps = reports(ENDLESS)[0].steps
     functions = load(COUNT)
     assert list(functions["count_io"](steps - 1)) == [(steps - 1,)]
     assert until_too_deep(functions["count_io"](steps)) == []

@@ -51,6 +51,7 @@ class Report:
     def __init__(self, rules, text):
         self.context = (rules[:5000], text[-5000:])
         self.answers = [re.sub(r"[\w']+ = ", "", line) for line in re.findall(r"answer \d+: (.*)", text)]
+        self.steps = int(re.search(r"in ([\d,]+) step", text)[1].replace(",", ""))
         self.stop = (stop := re.search(r"then stopped at (?:the|a) (\w+)", text)) and stop[1]
 
     def check(self, generator, may_be_too_deep=False):
