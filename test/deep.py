@@ -125,6 +125,15 @@ def test_an_endless_rule_raises():
     assert list(functions["example_2"]()) == [(12000,)]
 
 
+def test_an_example_without_variables_ends_at_its_answer():
+    rules = "relation sub(in, out)\n--- Int\nsub(int, top)\n\nsub(A, B), sub(B, C)\n--- Trans\nsub(A, C)\n\n"
+    rules += "example sub(int, top)"
+    assert re.fullmatch(r"passed: 1 answer in \d+ steps", outcomes(rules)[-1])
+    functions = load(rules)
+    assert list(functions["example_1"]()) == [()]
+    assert list(functions["sub_ii"]("int", "top")) == [()]
+
+
 def random_ring(rng):
     """Returns relations r0, r1 and so on, which call one another until their input has counted down.
     Each call may have other premises around it, and answers or dead ends beside it."""
