@@ -41,8 +41,6 @@ def distinct_answers(generator):
         if answer not in seen:
             seen.add(answer)
             yield answer
-        if not outputs:
-            return
 
 
 class Report:
