@@ -1,7 +1,7 @@
 # Notes
 
 ## Open questions about the spec
-None.
+- **Should the printed code yield an answer once for each derivation?** It does, where `run` shows it once. The exception is a function with no outputs, which has to end at its first answer as `run` does. The alternative is to remember every answer, and skip repeats.
 
 ## Rules that must always hold
 1. Generated code never reads a variable before it has a value.

@@ -60,7 +60,7 @@ The exit code is 0 if every example passed, 1 if one failed, 2 if the file or th
 
 ## The printed code
 
-The printed Python needs version 3.8 or later. Each function returns a generator, which yields the answers that `run` finds in the same order, but once for each derivation. You needn't set anything up, and may stop after any answer. There's no step limit, and no limit on numbers.
+The printed Python needs version 3.8 or later. Each function returns a generator, which yields the answers that `run` finds in the same order, but once for each derivation. It ends where `run` finishes, so a function with no outputs ends at its first answer. You needn't set anything up, and may stop after any answer. There's no step limit, and no limit on numbers.
 
 **Calls may nest 100,000 deep,** counting the one that you make. That's deeper than `run` can get in its default steps, and Python's own limit on recursion plays no part. A call that would go deeper raises `RecursionError`. As any exception does, that ends the generator, so to try again, call the function again. To raise the limit, set the module's `max_depth`. To keep up with `run --steps N`, N is enough:
 
@@ -100,7 +100,7 @@ If one of these failed, rulefn would panic.
 ### Only tested
 - A file is refused just when no order works in any direction, and the message names the right variables. A model tries every order in every direction, on 10,000 generated files.
 - The search carries out each statement correctly, so one that finishes has found every answer, and each derivation is shown with the right rules and nesting. A model tries every value of every variable, on those of 15,000 generated files that are accepted. The files for both models have every kind of term and side condition, several marks for a relation and several goals in an example.
-- The printed Python gives the answers that `run` does. A script runs both, on the examples and on 1,000 generated files with recursion and unmarked directions. An example that a limit stops is compared on the answers that it found.
+- The printed Python gives the answers that `run` does, and ends where it finishes. A script runs both, on the examples and on 1,000 generated files with recursion and unmarked directions. An example that a limit stops is compared on the answers that it found.
 - The printed Python reaches as deep as `run` does. That's tried on 40 generated recursions, each about as deep as the default steps allow, and on threads with small stacks that stop after each answer. Past its limit it raises, and never just ends, which is tried on the 1,000 files under a low limit.
 - The printed Python compares values as `run` does. Each way of comparing is tried on generated values that are up to thousands deep, some with shared parts.
 - Where the marks allow an order, every call has the inputs of a mark. This is tried on those of 5,000 generated files that are accepted.

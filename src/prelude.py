@@ -63,6 +63,8 @@ def search(running):
             premise.outputs, reply = yielded, True
         else:
             yield yielded
+            if not yielded:
+                return  # An answer with no values is the only one that there can be.
             reply = None
 
 

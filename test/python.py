@@ -102,6 +102,10 @@ assert check("example None = 1, True = None + 1, E' = 3, E_ = 4, __debug__ = if(
 assert check("relation p(in)\n--- a-b\np(1)\n\n--- a+b\np(2)\n\nexample p(1), p(2)") == {"finished": 1}
 assert check("relation p(out)\ncounterexample p(_)") == {}
 
+# An answer comes once for each derivation, unless it has no values.
+twice = load("relation p(in)\n--- A\np(_)\n\n--- B\np(_)\n\nexample X = 1, p(X)")
+assert list(twice["example_1"]()) == [(1,), (1,)] and list(twice["p_i"](1)) == [()]
+
 # The answers that come before each kind of stop.
 naturals = "relation nat(out)\n--- Zero\nnat(0)\n\nnat(M), N = M + 1\n--- Next\nnat(N)\n\n"
 assert check(naturals + "example nat(N)", answers=7) == {"answer": 7}
