@@ -1,7 +1,8 @@
 # Notes
 
 ## Open questions about the spec
-- **Should the printed code yield an answer once for each derivation?** It does, where `run` shows it once. The exception is a function with no outputs, which has to end at its first answer as `run` does. The alternative is to remember every answer, and skip repeats.
+- **May a judgment appear below itself in a file with no remembered relation?** It may, with another derivation, since such a file's report mustn't change. No line there rests on itself, but `sub(a, b)` by transitivity can rest on `sub(a, b)` by a rule of its own. A file with a remembered relation never shows that.
+- **Is an example in the middle of a loop that has given an answer, and is waiting to be asked for another?** Only if the search was in that loop during the last half of its steps. So `nat(N), N < 0` gets the note wherever the limit falls, but a loop that answered early isn't blamed for a later goal that never ends.
 
 ## Rules that must always hold
 1. Generated code never reads a variable before it has a value.
@@ -12,6 +13,9 @@
 6. An example never runs past the step limit, and I'm never told "no answer" or "that's all" about a search that was cut short.
 7. The code that's printed gives the same answers as the examples that the command runs. At the default step limit, that's so however deep the derivation or long the value.
 8. When the printed code can't go deeper, it tells me so. It never crashes, and never passes that off as "no answer".
+9. Remembering never loses or invents an answer. A search that finishes has found just the answers that follow from my rules.
+10. If an example leads to finitely many different calls and answers, and every loop has a remembered relation, then it finishes, given enough steps, in whatever order I wrote the rules.
+11. No line of a derivation rests on itself, even by way of "as above".
 
 ## Other rules that a user would notice
 - The printed code is Python. A rule with more than 16 calls goes on in a further function after each 16, since Python limits how loops nest, and that counts as a call toward `max_depth`.
@@ -22,6 +26,9 @@
 - A refusal blames only the rule that's at fault, and not the rules that call it. Every refusal is reported, but only the first syntax error.
 - `<`, `<=`, `>`, `>=` and arithmetic don't hold of anything but numbers. A result that doesn't fit in 64 bits stops that example, and the report says so.
 - An answer with several derivations is shown once, with the first. An example with no named variables stops at its first answer.
+- A remembered call is only worked on while a caller is asking it for another answer. So where there's no loop, remembering doesn't change the order of answers. In a loop, a premise that has run out of answers waits, and goes on once the call that it's in has tried all of its rules.
+- A remembered call with no outputs ends at its first answer, since it can have no other.
+- In a file with a remembered relation, a judgment has one derivation throughout an example, which is the first that an answer completed for it.
 - An example that has an answer passes even if a limit then stops it, and the report says that it was stopped.
 - A derivation shows premises in the order written. Past 40 levels, a line gives its depth as a number in place of more indentation.
 - Two rules of one relation can't share a name. A relation with no rules has no answers.
