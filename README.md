@@ -51,6 +51,7 @@ A rule with no workable order is refused:
 | `--answers N` | 10 | The most distinct answers to find for one example. |
 | `--width N` | 1000 | A longer value is cut short with `...`. |
 | `--brief` | | Leaves out the derivations. |
+| `--plain` | | Leaves ` in N steps` out of each summary, so that two drafts' reports can be compared. |
 
 Rules are tried in the order that they're written, depth first. So a rule that calls itself with the same inputs, as transitivity does, uses up the steps and hides the rules below it. Put it last. An example that's stopped before its first answer is *undecided*, and at the step limit the report names the busiest rule, going by the calls that it made and the answers that it got from them. It names none if the example's own goals were busier.
 

@@ -201,6 +201,21 @@ test "a deep derivation gives its depth, and a wide value is cut short" with sce
   })
 }
 
+test "--plain leaves the steps out of each summary, and changes nothing else" with scenarios {
+  with_tool(() => {
+    (example, limit, steps) = each(
+      ("example nat(2)", 50, " in 18 steps"),
+      ("example 1 > 2", 50, " in 2 steps"),
+      ("example nat(2)", 1, " in 1 step"),
+      ("counterexample loop(a)", 1000, " in 1,000 steps"),
+    )
+    usual = run_command("run - --steps {limit}", input: endless + example)
+    expect usual.stdout.contains(steps)
+    expect run_command("run - --steps {limit} --plain", input: endless + example)
+      == CommandResult { ..usual, stdout: usual.stdout.replace(steps, "") }
+  })
+}
+
 test "a limit has to be positive" with scenarios {
   with_tool(() => {
     expect run_command("run - {each("--steps", "--answers", "--width")} 0").exit_code == 2

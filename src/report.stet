@@ -13,6 +13,7 @@ pub data Options {
   answers: Positive = 10,     // the most answers to find for one example
   width: Positive = 1000,     // cut a value short after this many characters
   brief: Bool = false,        // leave out the derivations
+  plain: Bool = false,        // leave the number of steps out of each summary
 }
 
 Options is cli.Cli
@@ -137,7 +138,8 @@ fn run_example<E>(
   verdict = verdict_of(entry.example.should_hold, count > 0, ending == :complete)
   found = if count == 0 { "no answer" } else { count.with_noun("answer", "answers") }
   steps = (options.steps - search.steps_left).with_noun("step", "steps")
-  summary = "  {verdict.label}: {found} in {steps}{show_ending(ending, search, program)}"
+  cost: Text = if options.plain { "" } else { " in {steps}" }
+  summary = "  {verdict.label}: {found}{cost}{show_ending(ending, search, program)}"
   Outcome { verdict, summary }
 }
 
