@@ -13,7 +13,7 @@ import ./syntax { Example, Rule, Standard }
 pub data Case { rule: Rule, body: Body }
 
 // A function tries each of its cases, in the order that the rules were written.
-pub data Function { target: Target, cases: List<Case> }
+pub data Function { target: Target, is_remembered: Bool, cases: List<Case> }
 
 // An example, and the position of the function that runs it.
 pub data Entry { example: Example, function: Size }
@@ -102,5 +102,7 @@ fn function_for(target: Target, plans: [Plan], standard: Standard, schedule: Sch
     cases.push(Case { rule, body })
   }
 
-  Function { target, cases }
+  is_remembered =
+    target is :direction(direction) and standard.relations[direction.relation].is_remembered
+  Function { target, is_remembered, cases }
 }

@@ -56,7 +56,8 @@ fn Parser.end_line(edit self) {
   }
 }
 
-// Reads `typeof(in, in, out)`. A relation is declared once for each direction that's marked.
+// Reads `typeof(in, in, out)`, and perhaps `remembered`. A relation is declared once for each
+// direction that's marked.
 fn Parser.parse_relation(edit self) {
   skip_spaces(edit @input)
   start = @input.offset()
@@ -67,6 +68,8 @@ fn Parser.parse_relation(edit self) {
   name = parse_name(edit @input)
   if keywords.has(name) { fail @input.error_at(start, "{name} is a keyword") }
   is_input = @parse_marks()
+  skip_spaces(edit @input)
+  is_remembered = @eat_keyword("remembered")
   @end_line()
 
   arity = is_input.size
@@ -75,6 +78,7 @@ fn Parser.parse_relation(edit self) {
     fail @input.error_at(start, wrong_arity(name, relation, arity))
   }
 
+  if is_remembered { relation.is_remembered = true }
   _ = relation.marked.push_unique(Direction { relation: name, is_input })
 }
 

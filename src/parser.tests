@@ -55,6 +55,23 @@ test "a mistake in a declaration is reported where it is" {
 
 expect error_of("relation example'(in)\nexample'(X)\n--- A\np(X)") == "no error"
 
+test "any one declaration makes a relation remembered" {
+  (first, last) = (each("", " remembered"), each("", "remembered  # Why?"))
+  standard = parse("relation p(in){first}\nrelation q(in)\n--- P\np(a)\n\nrelation p(out){last}")
+  expect standard.relations["p"].is_remembered == (first != "" or last != "")
+  expect not standard.relations["q"].is_remembered
+}
+
+test "remembered is only special at the end of a declaration" {
+  standard = parse("relation remembered(in)\nremembered(X)\n--- remembered\nremembered(remembered)")
+  expect not standard.relations["remembered"].is_remembered
+  expect standard.relations["remembered"].rules[0].premises.size == 1
+  expect error_of("relation remembered(in) remembered") == "no error"
+  expect error_of("relation q(in) remembered{each("s", "'", "_")}")
+    == "2:16: expected the end of the line"
+  expect error_of("relation q(in) remembered remembered") == "2:27: expected the end of the line"
+}
+
 test "a mistake in a premise is reported where it is" {
   expect error_of("example q(a)") == "2:9: no relation named q is declared above this line"
   expect error_of("example p(a, b)") == "2:9: p has 1 position, not 2"

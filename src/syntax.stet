@@ -52,7 +52,12 @@ pub data Rule {
 // A relation, and which of its positions are inputs. Each direction becomes one function.
 pub data Direction { relation: Text, is_input: List<Bool> }
 
-pub data Relation { arity: Size, marked: List<Direction>, rules: List<Rule> = [] }
+pub data Relation {
+  arity: Size,
+  marked: List<Direction>,
+  is_remembered: Bool = false,  // In all of its directions.
+  rules: List<Rule> = [],
+}
 
 // An example is run as a rule with no inputs. Its premises are the example's goals, and its
 // conclusion lists the variables to report.
