@@ -1,12 +1,11 @@
 // Compares an example's answers with a model that knows nothing of orders or directions. It tries
 // every value for every variable of every rule, until no new fact follows.
-import ./derivation { Judgment }
+import ./derivation { Ledger }
 import ./drafts {
   Atom, Draft, box_variable, boxes_of, new_draft, relations, rest_variable, scalars, variables_in,
 }
 import ./compiler { Rejected }
 import ./search { Search }
-import ./values { Store }
 
 // Pairs each variable with a value.
 type Assignment = List<(Char, Text)>
@@ -98,10 +97,9 @@ fn named_values(draft: Draft, assignment: Assignment) -> List<Text> {
 // A line of a derivation, as it's shown.
 data Line { depth: Int, statement: Text, rule: Text? }
 
-fn Line.of(judgment: Judgment, store: Store) -> Line {
-  shown = judgment.show(store, 80)
-  (statement, rule) = shown.cut_text("  by ")
-  Line { depth: judgment.depth, statement, rule }
+fn Line.of(shown: derivation.Line) -> Line {
+  (statement, rule) = shown.text.cut_text("  by ")
+  Line { depth: shown.depth, statement, rule }
 }
 
 // Returns the statements that are just below the line at `parent`. The example's goals are
@@ -162,12 +160,13 @@ test "every answer follows by its derivation, and a search that finishes has fou
     program = compiler.compile(draft.text()) catch Rejected(_) { continue }
     facts = facts_of(draft)
     var search = Search.new(program.entries[0].function, 2000), answers = Set<List<Text>>()
-    var event = search.resume(program)
+    var event = search.resume(program), ledger = Ledger.new()
     while event is :answer(outputs) {
       answer = outputs.map(each => search.store.show(each, 80))
-      judgments = derivation.derive(outputs, edit search, program)
+      goals = derivation.derive(outputs, edit search, program, edit ledger)
       if answers.add(answer) {
-        lines = judgments.map(each => Line.of(each, search.store))
+        var lines = List<Line>()
+        ledger.each_line(goals, search.store, 80, line => lines.push(Line.of(line)))
         expect (draft.text(), is_derived(answer, lines, draft, facts)) == (draft.text(), true)
       }
 

@@ -8,90 +8,109 @@ import ./syntax { Predicate }
 import ./terms { Term }
 import ./values { Overflow, Store, Value, calculate, compare }
 
-// A premise with values for its variables. Its own premises follow it, one level deeper.
-pub data Judgment {
-  depth: Size,
-  predicate: Predicate,
-  arguments: List<Value>,
-  rule: Text?,  // A side condition needs no rule.
-}
+// A premise with values for its variables.
+data Judgment { predicate: Predicate, arguments: List<Value> }
 
-// A premise, by the call whose rule it's in and its position in that rule.
-data Goal { call: Size, premise: Size }
+// A judgment that's been checked. A side condition needs no rule.
+data Fact { judgment: Judgment, rule: Text?, premises: List<Size> }
+
+// Facts refer to their premises by their positions here.
+pub type Ledger { facts: List<Fact> = [] }
+
+// A call whose premises are being checked. `premises` has a fact for each that's done.
+data Pending { call: Size, callees: List<Size?>, premises: List<Size> = [] }
+
+// A line of a derivation. The lines for its premises follow it, one level deeper.
+pub data Line { depth: Size, text: Text }
 
 // Only a fault in the compiler or in the search can cause one of these.
 pub type Unjustified =
   | answer  // The derivation is about other values than the answer's.
   | judgment(Predicate)
 
-// Returns the derivation of the answer that the search has just given, or fails with Unjustified.
-// Premises come in the order that they were written, whatever order they were computed in.
-pub fn derive(answer: [Value], edit search: Search, program: Program) -> List<Judgment> {
+pub fn Ledger.new() -> Ledger { Ledger {} }
+
+// Checks the derivation of the answer that the search has just given, and puts it in the ledger.
+// Returns the facts for the example's goals, or fails with Unjustified.
+pub fn derive(
+  answer: [Value],
+  edit search: Search,
+  program: Program,
+  edit ledger: Ledger,
+) -> List<Size> {
   claim search.steps_left == old search.steps_left
 
-  example = search.calls[0]
-  if instantiate(example.case(program).rule.conclusion, example, program, edit search.store)
-      != answer {
-    fail Unjustified.answer
-  }
+  if conclusion(search.calls[0], program, edit search.store) != answer { fail Unjustified.answer }
 
-  callee_of = callees(search.calls, program)
-  var judgments = List<Judgment>(), pending = List<(Goal, Size)>()
-  push_goals(edit pending, 0, 0, search.calls, program)
-
-  while pending.pop() is some((goal, depth)) {
-    call = search.calls[goal.call]
-    premise = call.case(program).rule.premises[goal.premise]
-    arguments = instantiate(premise.arguments, call, program, edit search.store)
-    var judgment = Judgment { depth, predicate: premise.predicate, arguments, rule: none }
-
-    is_justified = match premise.predicate {
-      :comparison(comparison) => compare(comparison, arguments[0], arguments[1])
-      :arithmetic(operator) =>
-        (calculate(operator, arguments[1], arguments[2]) catch Overflow(_) { none }) == arguments[0]
-      :relation(relation) => {
-        at = callee_of.get(goal) else fail Unjustified.judgment(premise.predicate)
-        callee = search.calls[at]
-        rule = callee.case(program).rule
-        judgment.rule = rule.name
-        push_goals(edit pending, at, depth + 1, search.calls, program)
-        program.functions[callee.function].target is :direction(direction)
-          and direction.relation == relation
-          and instantiate(rule.conclusion, callee, program, edit search.store) == arguments
-      }
+  ledger.facts.clear()
+  var current = start(0, search.calls, program), waiting = List<(Pending, Judgment)>()
+  loop {
+    call = search.calls[current.call]
+    rule = call.case(program).rule
+    premise = rule.premises.get(current.premises.size) else {
+      (caller, judgment) = waiting.pop() else return take current.premises
+      done = replace(edit current, caller)
+      current.premises.push(ledger.add(Fact { judgment, rule: rule.name, premises: done.premises }))
+      continue
     }
 
-    if not is_justified { fail Unjustified.judgment(premise.predicate) }
-    judgments.push(judgment)
-  }
+    arguments = instantiate(premise.arguments, call, program, edit search.store)
+    judgment = Judgment { predicate: premise.predicate, arguments }
+    callee = current.callees[current.premises.size]
+    if not is_justified(judgment, callee, search.calls, program, edit search.store) {
+      fail Unjustified.judgment(premise.predicate)
+    }
 
-  judgments
+    if callee is some(at) {
+      waiting.push((replace(edit current, start(at, search.calls, program)), judgment))
+    } else {
+      current.premises.push(ledger.add(Fact { judgment, rule: none, premises: [] }))
+    }
+  }
 }
 
-// Returns the call that was made for each premise that isn't a side condition.
-fn callees(calls: [Call], program: Program) -> Map<Goal, Size> {
-  var callee_of = Map<Goal, Size>()
-  for at, call in calls {
-    caller = call.caller else continue
-    statement = calls[caller.place.call].case(program).body.statements[caller.place.statement]
-    :call(_, premise) = statement.operation else panic("only a call statement makes a call")
-    callee_of[Goal { call: caller.place.call, premise }] = at
-  }
-
-  callee_of
+fn Ledger.add(edit self, take fact: Fact) -> Size {
+  @facts.push(fact)
+  @facts.size - 1
 }
 
-// Pushes the premises of the call's rule, so that the first one is on top.
-fn push_goals(
-  edit pending: List<(Goal, Size)>,
-  call: Size,
-  depth: Size,
+// Finds the callee for each premise that isn't a side condition.
+fn start(call: Size, calls: [Call], program: Program) -> Pending {
+  case = calls[call].case(program)
+  var callees = List<Size?>.filled(case.rule.premises.size, none), next = calls[call].last_callee
+  while next is some(callee) {
+    caller = calls[callee].caller else panic("a callee has a caller")
+    :call(_, premise) = case.body.statements[caller.place.statement].operation
+      else panic("only a call statement makes a call")
+    callees[premise] = callee
+    next = caller.last_callee
+  }
+
+  Pending { call, callees }
+}
+
+// Returns whether the judgment is a side condition that holds, or is what the callee concluded.
+fn is_justified(
+  judgment: Judgment,
+  callee: Size?,
   calls: [Call],
   program: Program,
-) {
-  for premise in reverse 0..calls[call].case(program).rule.premises.size {
-    pending.push((Goal { call, premise }, depth))
+  edit store: Store,
+) -> Bool {
+  arguments = judgment.arguments
+  match judgment.predicate {
+    :comparison(comparison) => compare(comparison, arguments[0], arguments[1])
+    :arithmetic(operator) =>
+      (calculate(operator, arguments[1], arguments[2]) catch Overflow(_) { none }) == arguments[0]
+    :relation(relation) => callee is some(at)
+      and program.functions[calls[at].function].target is :direction(direction)
+      and direction.relation == relation
+      and conclusion(calls[at], program, edit store) == arguments
   }
+}
+
+fn conclusion(call: Call, program: Program, edit store: Store) -> List<Value> {
+  instantiate(call.case(program).rule.conclusion, call, program, edit store)
 }
 
 // Replaces each variable in the terms by the value that it has in this call.
@@ -108,8 +127,23 @@ fn instantiate(terms: [Term], call: Call, program: Program, edit store: Store) -
   })
 }
 
-// Each argument is cut short after `width` characters.
-pub fn Judgment.show(self, store: Store, width: Int) -> Text {
-  statement = @predicate.show(@arguments.map(argument => store.show(argument, width)))
-  if @rule is some(rule) { "{statement}  by {rule}" } else { statement }
+// Passes on each line of the goals' derivation. Premises come in the order that they were written,
+// whatever order they were computed in. Each argument is cut short after `width` characters.
+pub fn Ledger.each_line<E>(
+  self,
+  goals: [Size],
+  store: Store,
+  width: Int,
+  handle: fn(Line) fails E,
+) {
+  var pending = List<(Size, Size)>()
+  for goal in reverse goals { pending.push((goal, 0)) }
+  while pending.pop() is some((at, depth)) {
+    fact = @facts[at]
+    arguments = fact.judgment.arguments.map(argument => store.show(argument, width))
+    var text = fact.judgment.predicate.show(arguments)
+    if fact.rule is some(rule) { text.add("  by {rule}") }
+    for premise in reverse fact.premises { pending.push((premise, depth + 1)) }
+    handle(Line { depth, text })
+  }
 }

@@ -6,9 +6,17 @@ fn derivations(text: Str) -> List<List<Text>> { derivations_in(compiler.compile(
 
 fn derivations_in(program: Program) -> List<List<Text>> {
   var search = Search.new(program.entries[0].function, 1000), found = List<List<Text>>()
+  var ledger = Ledger.new()
   while search.resume(program) is :answer(answer) {
-    judgments = derive(answer, edit search, program)
-    found.push(judgments.map(each => " ".repeat(each.depth) + each.show(search.store, 80)))
+    goals = derive(answer, edit search, program, edit ledger)
+    var lines = List<Text>()
+    ledger.each_line(
+      goals,
+      search.store,
+      80,
+      line => lines.push(" ".repeat(line.depth) + line.text),
+    )
+    found.push(lines)
   }
 
   found
@@ -116,9 +124,14 @@ test "a premise that was never computed is caught" {
 
 test "an answer that isn't the one that was derived is caught" {
   program = compiler.compile("example X = 1, Y = 2")
-  var search = Search.new(program.entries[0].function, 10)
+  var search = Search.new(program.entries[0].function, 10), ledger = Ledger.new()
   expect search.resume(program) == :answer([:number(1), :number(2)])
-  expect derive([:number(1), :number(2)], edit search, program).size == 2
-  expect derive([:number(2), :number(1)], edit search, program) fails Unjustified.answer
-  expect derive([:number(1)], edit search, program) fails Unjustified.answer
+  expect derive([:number(1), :number(2)], edit search, program, edit ledger).size == 2
+  expect derive(
+    [:number(2), :number(1)],
+    edit search,
+    program,
+    edit ledger,
+  ) fails Unjustified.answer
+  expect derive([:number(1)], edit search, program, edit ledger) fails Unjustified.answer
 }

@@ -1,7 +1,7 @@
 // Runs the examples, and words what came of each.
 import cli
 import ./compiler { Entry, Program }
-import ./derivation { Judgment, Unjustified }
+import ./derivation { Ledger, Line, Unjustified }
 import ./search { Search }
 import ./syntax { Rule }
 import ./values { Store, Value }
@@ -100,7 +100,7 @@ fn run_example<E>(
 
   // An answer is only shown once its derivation has passed the check.
   claim before show_answer(_, shown, _, _) {
-    last derivation.derive(checked, _, _) returned _ and checked == shown
+    last derivation.derive(checked, _, _, _) returned _ and checked == shown
   }
 
   // The verdict goes by how the search really ended.
@@ -126,12 +126,10 @@ fn run_example<E>(
     edit search,
     program,
     options.answers,
-    (number, outputs, judgments, store) => {
+    (number, outputs, goals, ledger, store) => {
       print("  answer {number}: {show_answer(rule, outputs, store, options.width)}")
       if options.brief { return }
-      for judgment in judgments {
-        print(indent(judgment) + judgment.show(store, options.width))
-      }
+      ledger.each_line(goals, store, options.width, line => print(indent(line) + line.text))
     },
   )
 
@@ -143,13 +141,14 @@ fn run_example<E>(
   Outcome { verdict, summary }
 }
 
-// Passes on each distinct answer, with its number and the first derivation that's found for it.
-// Returns how many there were, and why the search ended.
+// Passes on each distinct answer, with its number and the first derivation that's found for it,
+// which is given by its goals' facts in a ledger. Returns how many there were, and why the search
+// ended.
 fn each_answer<E>(
   edit search: Search,
   program: Program,
   limit: Positive,
-  handle: fn(Int, [Value], [Judgment], Store) fails E,
+  handle: fn(Int, [Value], [Size], Ledger, Store) fails E,
 ) -> (Size, Ending) {
   proved require search.steps_left >= 0
   claim Search.step.calls.size == old search.steps_left - search.steps_left
@@ -157,7 +156,7 @@ fn each_answer<E>(
   claim if succeeds { (result.0 > 0) == found_an_answer() }
   claim if succeeds { (result.1 == :complete) == found_every_answer() }
 
-  var answers = Set<List<Value>>()
+  var answers = Set<List<Value>>(), ledger = Ledger.new()
   while answers.size < limit {
     invariant Search.step.calls.size == old search.steps_left - search.steps_left
       and search.steps_left >= 0
@@ -171,11 +170,11 @@ fn each_answer<E>(
       :out_of_steps => return (answers.size, :out_of_steps)
       :overflow(call) => return (answers.size, :overflow(call))
       :answer(outputs) => if answers.add(outputs) {
-        judgments = derivation.derive(outputs, edit search, program) catch Unjustified(_) {
+        goals = derivation.derive(outputs, edit search, program, edit ledger) catch Unjustified(_) {
           panic("the generated code gave an answer that the rules don't justify")
         }
 
-        handle(answers.size, outputs, judgments, search.store)
+        handle(answers.size, outputs, goals, ledger, search.store)
 
         // An example with no variables can't have a different answer.
         if outputs.is_empty() { return (answers.size, :complete) }
@@ -192,9 +191,9 @@ fn show_answer(rule: Rule, outputs: [Value], store: Store, width: Int) -> Text {
   List.filled_by(names.size, at => "{names[at]} = {store.show(outputs[at], width)}").join(", ")
 }
 
-fn indent(judgment: Judgment) -> Text {
-  spaces = "  ".repeat(2 + min(judgment.depth, max_indent))
-  if judgment.depth <= max_indent { spaces } else { "{spaces}({judgment.depth} deep) " }
+fn indent(line: Line) -> Text {
+  spaces = "  ".repeat(2 + min(line.depth, max_indent))
+  if line.depth <= max_indent { spaces } else { "{spaces}({line.depth} deep) " }
 }
 
 fn show_ending(ending: Ending, search: Search, program: Program) -> Text {

@@ -3,7 +3,8 @@
 //
 // Calls are kept in a list, and not on the stack, so only the step limit bounds their depth. A call
 // stays in that list after it has yielded, since it may have more answers. So to backtrack is to
-// move the last call on to its next rule, and at each answer the list is that answer's derivation.
+// move the last call on to its next rule. Each call links to those that answered its premises,
+// which gives an answer's derivation.
 import ./code { Expression }
 import ./compiler { Case, Program }
 import ./values { Overflow, Store, Value, calculate, compare }
@@ -11,14 +12,15 @@ import ./values { Overflow, Store, Value, calculate, compare }
 // A statement of a call's current rule. Past its last statement, the rule yields.
 pub data Place { call: Size, statement: Size }
 
-// Where a call was made, and how many of the caller's slots were filled then.
-pub data Caller { place: Place, filled: Size }
+// Where a call was made, and how far the caller had got by then.
+pub data Caller { place: Place, filled: Size, last_callee: Size? }
 
 pub data Call {
   function: Size,
   caller: Caller?,  // The example itself has none.
   slots: List<Value>,
   rules_tried: Size = 0,
+  last_callee: Size? = none,  // The call that answered the latest premise of the current rule.
 }
 
 // A rule in one direction, by the positions of its function and of its case.
@@ -119,7 +121,8 @@ fn Search.step(edit self, program: Program) -> Event? {
       [try number]
     }
     :call(function, _) => {
-      caller = Caller { place, filled: @calls[place.call].slots.size }
+      call = @calls[place.call]
+      caller = Caller { place, filled: call.slots.size, last_callee: call.last_callee }
       @calls.push(Call { function, caller, slots: inputs })
       @count_work(place.call)
       return none
@@ -134,6 +137,7 @@ fn Search.try_next_rule(edit self, program: Program) {
   last = @calls.size - 1
   edit call = @calls[last]
   call.rules_tried += 1
+  call.last_callee = none
   call.slots.truncate(call.case(program).body.parameter_count)
   @next = Place { call: last, statement: 0 }
 }
@@ -142,6 +146,7 @@ fn Search.try_next_rule(edit self, program: Program) {
 fn Search.yield(edit self, call: Size, take outputs: List<Value>) -> Event? {
   caller = @calls[call].caller else return :answer(outputs)
   @calls[caller.place.call].slots.truncate(caller.filled)
+  @calls[caller.place.call].last_callee = call
   @count_work(caller.place.call)
   @continue_after(caller.place, outputs)
   none
