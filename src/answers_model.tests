@@ -2,9 +2,10 @@
 // every value for every variable of every rule, until no new fact follows.
 import ./derivation { Ledger }
 import ./drafts {
-  Atom, Draft, box_variable, boxes_of, new_draft, relations, rest_variable, scalars, variables_in,
+  Atom, Draft, box_variable, boxes_of, new_draft, new_looping_draft, relations, rest_variable,
+  scalars, variables_in,
 }
-import ./compiler { Rejected }
+import ./compiler { Program, Rejected }
 import ./search { Search }
 
 // Pairs each variable with a value.
@@ -117,7 +118,16 @@ fn premises_below(lines: [Line], parent: Int) -> List<Text> {
 
 // Returns each assignment under which the atoms are true, and read as these statements.
 fn instances(atoms: [Atom], statements: [Text], facts: Set<Text>) -> List<Assignment> {
-  solutions(atoms, facts).filter(each => atoms.map(atom => atom.under(each).text()) == statements)
+  if atoms.size != statements.size { return [] }
+  var found: List<Assignment> = [[]]
+  for at, atom in atoms {
+    found = found.flat_map(before => extensions(before, atom)).filter(each => {
+      instance = atom.under(each)
+      instance.text() == statements[at] and instance.holds(facts)
+    })
+  }
+
+  found
 }
 
 // Whether the lines derive the answer, each from those below it by the rule that it names.
@@ -152,39 +162,87 @@ fn features_of(draft: Draft) -> List<Text> {
   features
 }
 
+// Checks each answer and its derivation. If the search finishes, checks that it found them all, and
+// returns them in the order that they were found.
+fn checked_answers(draft: Draft, program: Program, step_limit: Int) -> List<List<Text>>? {
+  facts = facts_of(draft)
+  var search = Search.new(program.entries[0].function, step_limit), answers = Set<List<Text>>()
+  var event = search.resume(program), ledger = Ledger.new()
+  while event is :answer(outputs) {
+    answer = outputs.map(each => search.store.show(each, 80))
+    goals = derivation.derive(outputs, edit search, program, edit ledger)
+    if answers.add(answer) {
+      var lines = List<Line>()
+      ledger.each_line(goals, search.store, 80, line => lines.push(Line.of(line)))
+      expect (draft.text(), is_derived(answer, lines, draft, facts)) == (draft.text(), true)
+    }
+
+    event = search.resume(program)
+  }
+
+  expected = Set.of(solutions(draft.example.premises, facts).map(each => named_values(draft, each)))
+  expect (draft.text(), answers.difference(expected).keys()) == (draft.text(), [])
+  if event != :finished { return none }
+  expect (draft.text(), answers) == (draft.text(), expected)
+  answers.keys()
+}
+
 test "every answer follows by its derivation, and a search that finishes has found them all" {
   set_time_limit(120s)
   var with_answers = 0, with_none = 0, features = Map<Text, Int>()
   for seed in 0..15_000 {
     draft = new_draft(seed, is_bounded: true)
     program = compiler.compile(draft.text()) catch Rejected(_) { continue }
-    facts = facts_of(draft)
-    var search = Search.new(program.entries[0].function, 2000), answers = Set<List<Text>>()
-    var event = search.resume(program), ledger = Ledger.new()
-    while event is :answer(outputs) {
-      answer = outputs.map(each => search.store.show(each, 80))
-      goals = derivation.derive(outputs, edit search, program, edit ledger)
-      if answers.add(answer) {
-        var lines = List<Line>()
-        ledger.each_line(goals, search.store, 80, line => lines.push(Line.of(line)))
-        expect (draft.text(), is_derived(answer, lines, draft, facts)) == (draft.text(), true)
-      }
-
-      event = search.resume(program)
-    }
-
-    expected =
-      Set.of(solutions(draft.example.premises, facts).map(each => named_values(draft, each)))
-    expect (draft.text(), answers.difference(expected).keys()) == (draft.text(), [])
-    if event == :finished {
-      expect (draft.text(), answers) == (draft.text(), expected)
-      if answers.is_empty() { with_none += 1 } else { with_answers += 1 }
-      if not answers.is_empty() {
-        for feature in features_of(draft) { features.increment(feature) }
-      }
+    answers = checked_answers(draft, program, 2000) else continue
+    if answers.is_empty() { with_none += 1 } else { with_answers += 1 }
+    if not answers.is_empty() {
+      for feature in features_of(draft) { features.increment(feature) }
     }
   }
 
   expect with_answers > 500 and with_none > 500
   expect features.size == 9 and features.values().all(count => count > 50)
+}
+
+test "with every relation remembered, any draft finishes, and in the order that it did before" {
+  set_time_limit(120s)
+  var only_now = 0, ordered = 0
+  for seed in 0..10_000 {
+    draft = new_draft(seed, is_bounded: true)
+    program = compiler.compile(draft.text()) catch Rejected(_) { continue }
+    marked = Draft { ..draft, remembered: Set.of(relations.map(relation => relation.0)) }
+    answers = checked_answers(marked, compiler.compile(marked.text()), 100_000)
+    expect (marked.text(), answers is none) == (marked.text(), false)
+
+    if checked_answers(draft, program, 2000) is some(before) {
+      expect (marked.text(), answers) == (marked.text(), before)
+      if before.size > 1 { ordered += 1 }
+    } else {
+      only_now += 1
+    }
+  }
+
+  expect only_now > 50 and ordered > 50
+}
+
+test "loops lose and invent no answer, and finish in any order if each has a remembered relation" {
+  set_time_limit(120s)
+  var with_several = 0, partly_remembered = 0
+  for seed in 0..400 {
+    var draft = new_looping_draft(seed)
+    must_finish = not draft.may_loop_unremembered()
+    for _ in 0..2 {
+      draft.rules.reverse()
+      step_limit = if must_finish { 10_000_000 } else { 300 }
+      answers = checked_answers(draft, compiler.compile(draft.text()), step_limit) else {
+        expect (draft.text(), must_finish) == (draft.text(), false)
+        continue
+      }
+
+      if answers.size > 3 { with_several += 1 }
+      if draft.remembered.size < relations.size { partly_remembered += 1 }
+    }
+  }
+
+  expect with_several > 200 and partly_remembered > 50
 }

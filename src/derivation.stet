@@ -40,10 +40,13 @@ pub fn derive(
 ) -> List<Size> {
   claim search.steps_left == old search.steps_left
 
-  if conclusion(search.calls[0], program, edit search.store) != answer { fail Unjustified.answer }
+  example = search.answered_by
+  if conclusion(search.calls[example], program, edit search.store) != answer {
+    fail Unjustified.answer
+  }
 
   ledger.facts.clear()
-  var current = start(0, search.calls, program), waiting = List<(Pending, Judgment)>()
+  var current = start(example, search.calls, program), waiting = List<(Pending, Judgment)>()
   loop {
     call = search.calls[current.call]
     rule = call.case(program).rule

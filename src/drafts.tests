@@ -27,7 +27,12 @@ pub data DraftRule {
 }
 
 // The example's premises are its goals, and its conclusion is empty.
-pub data Draft { marks: List<(Text, List<Bool>)>, rules: List<DraftRule>, example: DraftRule }
+pub data Draft {
+  marks: List<(Text, List<Bool>)>,
+  rules: List<DraftRule>,
+  example: DraftRule,
+  remembered: Set<Text> = Set(),
+}
 
 // `marks` has the direction that each relation's rules are made for, and `known` has the variables
 // that the rule so far gives values to.
@@ -45,6 +50,60 @@ pub fn new_draft(seed: Int, is_bounded: Bool) -> Draft {
   }
 
   Draft { marks: maker.all_marks(), rules, example: maker.example(is_bounded) }
+}
+
+// Makes a draft that's full of loops, in which most relations are remembered. It has only scalars
+// and calls, so every direction works, and there are finitely many calls and answers.
+pub fn new_looping_draft(seed: Int) -> Draft {
+  var rng = random.new(seed), rules = List<DraftRule>()
+  marks = relations.map(((name, is_box)) => (name, is_box.map(_ => rng.chance(0.4))))
+  for (name, _) in relations {
+    for _ in 0..rng.between(3, 6) {
+      premises = List.filled_by([0, 0, 1, 1, 2, 2, 3][rng.below(7)], _ => any_call(edit rng))
+      known = variables_in(premises.flat_map(premise => premise.arguments)).keys()
+      conclusion = flat_atom(name, known.map(variable => "{variable}"), edit rng)
+      rules.push(DraftRule { name: "R{rules.size}", premises, conclusion })
+    }
+  }
+
+  goals = List.filled_by(rng.between(1, 2), _ => any_call(edit rng))
+  example = DraftRule {
+    name: "example",
+    premises: goals,
+    conclusion: Atom { name: "", arguments: [] },
+  }
+
+  remembered = Set.of(relations.map(relation => relation.0).filter(_ => rng.chance(0.8)))
+  Draft { marks, rules, example, remembered }
+}
+
+fn any_call(edit rng: Rng) -> Atom {
+  flat_atom(relations[rng.below(relations.size)].0, ["X", "Y", "Z"], edit rng)
+}
+
+// It seldom repeats a variable, so that most calls have several answers.
+fn flat_atom(name: Text, variables: [Text], edit rng: Rng) -> Atom {
+  var unused = copy variables
+  rng.shuffle(edit unused)
+  arguments = List.filled_by(if name == "r" { 3 } else { 2 }, _ => {
+    if rng.chance(0.85) and unused.pop() is some(variable) { return variable }
+    choices = variables + scalars[..4]
+    copy choices[rng.below(choices.size)]
+  })
+
+  Atom { name, arguments }
+}
+
+// Returns whether some relations that aren't remembered call one another in a ring.
+pub fn Draft.may_loop_unremembered(self) -> Bool {
+  var ring = relations.map(relation => relation.0).filter(name => not @remembered.has(name))
+  for _ in relations {
+    ring = ring.filter(name => @rules.any(rule => {
+      rule.conclusion.name == name and rule.premises.any(premise => ring.has(premise.name))
+    }))
+  }
+
+  not ring.is_empty()
 }
 
 // Marks some relations in other directions too, which their rules may or may not allow.
@@ -193,7 +252,11 @@ pub fn DraftRule.written(self, piece: Str) -> Text {
 
 pub fn Draft.text(self) -> Text {
   var text = ""
-  for (name, is_input) in @marks { text.add("relation {direction_text(name, is_input)}\n") }
+  for (name, is_input) in @marks {
+    word = if @remembered.has(name) { " remembered" } else { "" }
+    text.add("relation {direction_text(name, is_input)}{word}\n")
+  }
+
   for rule in @rules {
     for premise in rule.premises { text.add("{rule.written(premise.text())}\n") }
     text.add("--- {rule.name}\n{rule.written(rule.conclusion.text())}\n\n")

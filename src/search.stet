@@ -1,12 +1,13 @@
 // Runs the generated code one step at a time, finding answers in the order that the printed Python
-// does. A step is trying a rule, running a statement or yielding an answer.
+// does. A step is trying a rule, running a statement, yielding an answer or asking a table for one.
 //
 // Calls are kept in a list, and not on the stack, so only the step limit bounds their depth. A call
-// stays in that list after it has yielded, since it may have more answers. So to backtrack is to
-// move the last call on to its next rule. Each call links to those that answered its premises,
-// which gives an answer's derivation.
+// stays there after it has yielded, since it may have more answers. So to backtrack is to move the
+// last choice on. Each call links to those that answered its premises, which gives an answer's
+// derivation.
 import ./code { Expression }
 import ./compiler { Case, Program }
+import ./tables { CallKey, Reader, Tables }
 import ./values { Overflow, Store, Value, calculate, compare }
 
 // A statement of a call's current rule. Past its last statement, the rule yields.
@@ -17,9 +18,9 @@ pub data Caller { place: Place, filled: Size, last_callee: Size? }
 
 pub data Call {
   function: Size,
-  caller: Caller?,  // The example itself has none.
+  caller: Caller?,  // A call that finds a table's answers has none, and nor has the example.
   slots: List<Value>,
-  rules_tried: Size = 0,
+  case_at: Size = 0,
   last_callee: Size? = none,  // The call that answered the latest premise of the current rule.
 }
 
@@ -35,9 +36,15 @@ pub type Event =
 pub type Search {
   pub store: Store,
   pub readonly calls: List<Call>,
+  pub readonly tables: Tables,
   pub readonly steps_left: Int,
   pub readonly work: Map<CaseId, Int> = Map(),  // The calls that each made, and the answers it got.
-  next: Place? = none,                          // This is none when it's time to try another rule.
+  pub readonly answered_by: Size = 0,           // The call that gave the example's latest answer.
+  next: Place? = none,                          // This is none when it's time to backtrack.
+
+  // A table's answers and readers may come back to the first `kept` calls at any time. So those are
+  // never changed or dropped, and the search goes on in a copy.
+  kept: Size = 0,
 }
 
 // Starts a function that has no inputs, as an example's function has none.
@@ -47,13 +54,14 @@ pub fn Search.new(function: Size, step_limit: Int) -> Search {
   Search {
     store: Store.new(),
     calls: [Call { function, caller: none, slots: [] }],
+    tables: Tables.new(),
     steps_left: step_limit,
   }
 }
 
 // Returns the rule that the call is in.
 pub fn Call.case(self, program: Program) -> read Case {
-  program.functions[@function].cases[@rules_tried - 1]
+  program.functions[@function].cases[@case_at]
 }
 
 // Runs until there's an answer, or the search can't go on.
@@ -62,15 +70,23 @@ pub fn Search.resume(edit self, program: Program) -> Event {
   claim Search.step.calls.size == old @steps_left - @steps_left
   claim if old @steps_left >= 0 { @steps_left >= 0 }
 
-  // The search only gives up when the steps are spent, and only finishes when no call is left.
+  // The search only gives up when the steps are spent, and only finishes when no work is left.
   claim if result == :out_of_steps { @steps_left <= 0 }
-  claim if result == :finished { @calls.is_empty() }
+  claim if result == :finished {
+    @tables.all.get(@tables.current) is some(table)
+      and table.asked_by is none
+      and not table.has_work()
+  }
 
   loop {
     decreases max(@steps_left, 0)
 
-    if @next is none { @drop_finished_calls(program) }
-    if @calls.is_empty() { return :finished }
+    if @next is none {
+      @drop_finished_calls(program)
+      @tables.find_work()
+      if @tables.last_choice() is none { return :finished }
+    }
+
     if @steps_left <= 0 { return :out_of_steps }
     @steps_left -= 1
     if @step(program) is some(event) { return event }
@@ -78,29 +94,19 @@ pub fn Search.resume(edit self, program: Program) -> Event {
 }
 
 fn Search.drop_finished_calls(edit self, program: Program) {
-  // Each call that's dropped has tried all of its rules.
-  claim @calls.is_prefix_of(old @calls) and every call in (old @calls)[@calls.size..] {
-    program.functions.get(call.function) is some(function)
-      and call.rules_tried == function.cases.size
-  }
-
-  while @calls.last() is some(call)
-      and call.rules_tried == program.functions[call.function].cases.size {
-    _ = @calls.pop()
+  while @tables.last_choice() is some(:rules(call, tried))
+      and tried == program.functions[@calls[call].function].cases.size {
+    @tables.drop_choice()
   }
 }
 
 fn Search.step(edit self, program: Program) -> Event? {
-  // No call is dropped here, and none gets past a rule without starting it.
-  claim @calls.size >= old @calls.size
-  claim every at, call in @calls {
-    tried_before = if (old @calls).get(at) is some(before) { before.rules_tried } else { 0 }
-    call.rules_tried == tried_before
-      or (call.rules_tried == tried_before + 1 and @next == Place { call: at, statement: 0 })
-  }
-
   place = @next.take() else {
-    @try_next_rule(program)
+    match @tables.last_choice() else panic("a search with no choice left has finished") {
+      :rules(call, tried) => @try_rule(call, tried, program)
+      :answers(_) => @ask_table()
+    }
+
     return none
   }
 
@@ -121,10 +127,7 @@ fn Search.step(edit self, program: Program) -> Event? {
       [try number]
     }
     :call(function, _) => {
-      call = @calls[place.call]
-      caller = Caller { place, filled: call.slots.size, last_callee: call.last_callee }
-      @calls.push(Call { function, caller, slots: inputs })
-      @count_work(place.call)
+      @make_call(place, function, inputs, program)
       return none
     }
   }
@@ -133,27 +136,91 @@ fn Search.step(edit self, program: Program) -> Event? {
   none
 }
 
-fn Search.try_next_rule(edit self, program: Program) {
-  last = @calls.size - 1
-  edit call = @calls[last]
-  call.rules_tried += 1
-  call.last_callee = none
-  call.slots.truncate(call.case(program).body.parameter_count)
-  @next = Place { call: last, statement: 0 }
+fn Search.make_call(
+  edit self,
+  place: Place,
+  function: Size,
+  take inputs: List<Value>,
+  program: Program,
+) {
+  @count_work(place.call)
+  from = @calls[place.call]
+  caller = Caller { place, filled: from.slots.size, last_callee: from.last_callee }
+  call = @calls.size
+  if not program.functions[function].is_remembered {
+    @calls.push(Call { function, caller, slots: inputs })
+    @tables.push_choice(:rules(call, 0))
+    return
+  }
+
+  @calls.push(Call { function, caller, slots: [] })
+  key = CallKey { function, inputs }
+  source = @tables.find(key) else {
+    @calls.push(Call { function, caller: none, slots: copy key.inputs })
+    @tables.add(key, call + 1)
+  }
+
+  @kept = @calls.size
+  @tables.push_choice(:answers(Reader { call, source }))
+  @ask_table()
 }
 
-// Hands a call's outputs to its caller, in place of all that came of its last answer.
+fn Search.try_rule(edit self, chosen: Size, case_at: Size, program: Program) {
+  @calls.truncate(max(chosen + 1, @kept))
+  at = @editable(chosen)
+  edit call = @calls[at]
+  call.case_at = case_at
+  call.last_callee = none
+  call.slots.truncate(call.case(program).body.parameter_count)
+  @tables.replace_choice(:rules(at, case_at + 1))
+  @next = Place { call: at, statement: 0 }
+}
+
+// Moves on the reader that's the last choice, and hands any answer that it gets to its caller.
+fn Search.ask_table(edit self) {
+  some(:answers(reader)) = @tables.last_choice() else panic("only a reader asks a table")
+  @calls.truncate(@kept)
+  at = @tables.advance(reader) else return
+  answers = @tables.all[reader.source].answers
+  caller = @calls[reader.call].caller else panic("a reader has a caller")
+
+  // This copy of the call that derived the answer stands for it among the caller's callees.
+  @calls.push(Call { ..@calls[answers.value_at(at)], caller })
+  @hand_back(@calls.size - 1, caller, copy answers.key_at(at))
+}
+
 fn Search.yield(edit self, call: Size, take outputs: List<Value>) -> Event? {
-  caller = @calls[call].caller else return :answer(outputs)
-  @calls[caller.place.call].slots.truncate(caller.filled)
-  @calls[caller.place.call].last_callee = call
-  @count_work(caller.place.call)
-  @continue_after(caller.place, outputs)
+  if @calls[call].caller is some(caller) {
+    @hand_back(call, caller, outputs)
+  } else if @tables.current == 0 {
+    @answered_by = call
+    return :answer(outputs)
+  } else if @tables.add_answer(outputs, call) {
+    @kept = @calls.size
+    @ask_table()
+  }
+
   none
 }
 
+// Hands a call's outputs to its caller, in place of all that came of its last answer.
+fn Search.hand_back(edit self, call: Size, caller: Caller, outputs: [Value]) {
+  at = @editable(caller.place.call)
+  @calls[at].slots.truncate(caller.filled)
+  @calls[at].last_callee = call
+  @count_work(at)
+  @continue_after(Place { ..caller.place, call: at }, outputs)
+}
+
+// Returns the call, or a new copy of it if it has to be kept as it is.
+fn Search.editable(edit self, call: Size) -> Size {
+  if call >= @kept { return call }
+  @calls.push(copy @calls[call])
+  @calls.size - 1
+}
+
 fn Search.count_work(edit self, call: Size) {
-  @work.increment(CaseId { function: @calls[call].function, case: @calls[call].rules_tried - 1 })
+  @work.increment(CaseId { function: @calls[call].function, case: @calls[call].case_at })
 }
 
 fn Search.continue_after(edit self, place: Place, outputs: [Value]) {

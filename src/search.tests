@@ -51,3 +51,35 @@ test "endless recursion stops at the limit, however deep it gets" {
   expect events("relation p(in)\np(s(X))\n--- Loop\np(X)\n\nexample p(z)", step_limit: 500_000)
     == ["out of steps"]
 }
+
+const bits = "relation bit(out) remembered\n--- A\nbit(0)\n\n--- B\nbit(1)\n\n--- C\nbit(0)\n\n"
+
+test "a remembered call gives each answer once, even while one that's alike is unfinished" {
+  expect events(bits + "example bit(X)") == ["0", "1", "finished"]
+  expect events(bits + "example bit(X), bit(Y)") == ["0 0", "0 1", "1 0", "1 1", "finished"]
+}
+
+test "a remembered call with no outputs ends at its answer" {
+  rules = "relation p(in) remembered\n--- Any\np(_)\n\np(s(X))\n--- Grow\np(X)\n\n"
+  expect events(rules + "example p(z), p(z)") == ["", "finished"]
+}
+
+test "endless answers come as they're found, even by way of another table" {
+  rules = """
+    relation even(out) remembered
+    relation odd(out){each("", " remembered")}
+
+    odd(M), N = M + 1
+    --- Even
+    even(N)
+
+    even(M), N = M + 1
+    --- Odd
+    odd(N)
+
+    --- Zero
+    even(0)
+    """
+  expect events("{rules}\n\nexample even(N)", 200).first_items(4) == ["0", "2", "4", "6"]
+  expect events("{rules}\n\nexample even(M), odd(N)", 200).first_items(3) == ["0 1", "0 3", "0 5"]
+}

@@ -1,0 +1,225 @@
+// Whole reports on files that have loops or remembered relations.
+import ./compiler
+import ./report { Options }
+
+fn report_on(rules: Str, options: Options) -> Text {
+  var lines = List<Text>()
+  _ = report.run_examples(compiler.compile(rules), options, line => lines.push(line))
+  lines.join("\n")
+}
+
+const subtyping = """
+  # Declarative subtyping, as a standard states it.
+  relation extends(in, out)
+  relation sub(in, out) remembered
+
+  --- Cat
+  extends(cat, mammal)
+
+  --- Dog
+  extends(dog, mammal)
+
+  --- Mammal
+  extends(mammal, animal)
+
+  --- S-Refl
+  sub(T, T)
+
+  extends(A, B)
+  --- S-Class
+  sub(A, B)
+
+  sub(A, B), sub(B, C)
+  --- S-Trans
+  sub(A, C)
+  """
+  + "\n\n"
+
+test "transitivity finishes once it's remembered" {
+  rules = subtyping + """
+    example sub(cat, animal)
+    example sub(cat, T)
+    counterexample sub(cat, dog)
+    counterexample sub(animal, cat)
+    example sub(mammal, dog)
+    """
+  expect report_on(rules, Options { brief: true, plain: true }) == """
+    line 25: example sub(cat, animal)
+      answer 1: it holds
+      passed: 1 answer
+
+    line 26: example sub(cat, T)
+      answer 1: T = cat
+      answer 2: T = mammal
+      answer 3: T = animal
+      passed: 3 answers
+
+    line 27: counterexample sub(cat, dog)
+      passed: no answer
+
+    line 28: counterexample sub(animal, cat)
+      passed: no answer
+
+    line 29: example sub(mammal, dog)
+      FAILED: no answer
+
+    4 passed, 1 failed, 0 undecided
+    """
+}
+
+test "one remembered relation is enough to end a loop" {
+  rules = """
+    # One loop goes through flipped, which isn't remembered.
+    relation alias(in, out)
+    relation flipped(in, out)
+    relation same(in, in)
+    relation same(in, out) remembered
+    relation builtin(in)
+
+    --- Alias-1
+    alias(a, b)
+
+    --- Alias-2
+    alias(c, b)
+
+    --- Alias-3
+    alias(c, d)
+
+    --- Alias-4
+    alias(e, d)
+
+    --- Alias-5
+    alias(e, f)
+
+    --- Alias-6
+    alias(x, y)
+
+    --- Builtin
+    builtin(f)
+
+    same(B, A)
+    --- Flip
+    flipped(A, B)
+
+    same(A, B), same(B, C)
+    --- Trans
+    same(A, C)
+
+    flipped(A, B)
+    --- Sym
+    same(A, B)
+
+    alias(A, B)
+    --- Alias
+    same(A, B)
+
+    example same(a, f)
+    example flipped(a, a)
+    example same(T, a), builtin(T)
+    counterexample same(a, y)
+    counterexample same(x, T), builtin(T)
+    """
+  expect report_on(rules, Options { brief: true, plain: true }) == """
+    line 45: example same(a, f)
+      answer 1: it holds
+      passed: 1 answer
+
+    line 46: example flipped(a, a)
+      answer 1: it holds
+      passed: 1 answer
+
+    line 47: example same(T, a), builtin(T)
+      answer 1: T = f
+      passed: 1 answer
+
+    line 48: counterexample same(a, y)
+      passed: no answer
+
+    line 49: counterexample same(x, T), builtin(T)
+      passed: no answer
+
+    5 passed, 0 failed, 0 undecided
+    """
+}
+
+test "transitivity may come first, over a chain of 20 classes" {
+  rules = """
+    relation extends(in, out)
+    relation sub(in, out) remembered
+
+    N < 20, M = N + 1
+    --- Extends
+    extends(class(N), class(M))
+
+    sub(A, B), sub(B, C)
+    --- S-Trans
+    sub(A, C)
+
+    extends(A, B)
+    --- S-Class
+    sub(A, B)
+
+    --- S-Refl
+    sub(T, T)
+
+    example sub(class(0), class(20))
+    example sub(class(0), class(N)), N > 19
+    counterexample sub(class(1), class(0))
+    """
+  expect report_on(rules, Options { brief: true, plain: true }) == """
+    line 19: example sub(class(0), class(20))
+      answer 1: it holds
+      passed: 1 answer
+
+    line 20: example sub(class(0), class(N)), N > 19
+      answer 1: N = 20
+      passed: 1 answer
+
+    line 21: counterexample sub(class(1), class(0))
+      passed: no answer
+
+    3 passed, 0 failed, 0 undecided
+    """
+}
+
+test "remembering doesn't hold up endless answers, or end a recursion that grows" {
+  rules = """
+    relation nat(out) remembered
+    relation p(in) remembered
+    relation q(in) remembered
+
+    nat(N)
+    --- Next
+    nat(s(N))
+
+    --- Zero
+    nat(z)
+
+    p(s(X))
+    --- Grow
+    p(X)
+
+    q(X)
+    --- Circle
+    q(X)
+
+    example nat(N)
+    counterexample p(z)
+    counterexample q(z)
+    """
+  expect report_on(rules, Options { brief: true, plain: true, answers: 3 }) == """
+    line 20: example nat(N)
+      answer 1: N = z
+      answer 2: N = s(z)
+      answer 3: N = s(s(z))
+      passed: 3 answers, then stopped at the answer limit
+
+    line 21: counterexample p(z)
+      UNDECIDED: no answer, then stopped at the step limit, mostly in rule Grow (line 13)
+
+    line 22: counterexample q(z)
+      passed: no answer
+
+    2 passed, 0 failed, 1 undecided
+    """
+}

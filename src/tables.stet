@@ -1,0 +1,132 @@
+// The work that a search has left, and the answers that it remembers.
+//
+// Calls of a remembered relation that are alike share one table, which has their answers so far and
+// the work that could find more. Each such call is a reader of that table. A reader that has seen
+// every answer runs the table until it finds one more, so no answer is sought before it's wanted.
+//
+// In a loop, the table is running already. The reader then sleeps, and the search backtracks. A new
+// answer wakes the reader, which goes on where it left off, so no work is done twice.
+//
+// remembering.py does the same for the printed code, and has to do it in the same order.
+import ./values { Value }
+
+// A position in a search's tables. The example has the first, though it remembers no answers.
+pub type TableId = Size
+
+// Calls are alike if they have the same one of these. A function is a relation in one direction.
+pub data CallKey { function: Size, inputs: List<Value> }
+
+// A call that takes its answers from the table `source`.
+pub data Reader { call: Size, source: TableId, seen: Size = 0 }
+
+// A call that may have more answers.
+pub type Choice = rules(call: Size, tried: Size) | answers(Reader)
+
+// `owner` is the table that the reader is finding answers for.
+pub data Sleeper { reader: Reader, owner: TableId }
+
+pub data Table {
+  choices: List<Choice>,                    // The last is tried first.
+  answers: Map<List<Value>, Size> = Map(),  // Each has the call that first derived it.
+  woken: Deque<Reader> = Deque(),           // These are taken up once there's no choice left.
+  sleepers: List<Sleeper> = [],             // Those that wait for this table's next answer.
+  asked_by: TableId? = none,                // While it's running, the table that's waiting for it.
+}
+
+pub type Tables {
+  pub readonly all: List<Table>,
+  pub readonly current: TableId = 0,
+  by_key: Map<CallKey, TableId> = Map(),
+}
+
+// The example is call 0.
+pub fn Tables.new() -> Tables { Tables { all: [Table { choices: [:rules(0, 0)] }] } }
+
+pub fn Table.has_work(self) -> Bool { not @choices.is_empty() or not @woken.is_empty() }
+
+// An answer with no values is the only one that there can be.
+pub fn Table.is_settled(self) -> Bool { @answers.size == 1 and @answers.key_at(0).is_empty() }
+
+pub fn Tables.last_choice(self) -> Choice? { @all[@current].choices.last() }
+
+pub fn Tables.push_choice(edit self, choice: Choice) { @all[@current].choices.push(choice) }
+
+pub fn Tables.drop_choice(edit self) { _ = @all[@current].choices.pop() }
+
+pub fn Tables.replace_choice(edit self, choice: Choice) {
+  edit choices = @all[@current].choices
+  choices[choices.size - 1] = choice
+}
+
+pub fn Tables.find(self, key: CallKey) -> TableId? { @by_key.get(key) }
+
+// Adds a table whose answers are to be found by this call.
+pub fn Tables.add(edit self, take key: CallKey, call: Size) -> TableId {
+  id = @all.size
+  @by_key.put(key, id)
+  @all.push(Table { choices: [:rules(call, 0)] })
+  id
+}
+
+// If the current table has no choice left, takes up a woken reader, or else goes back to the table
+// that asked. That one's last choice is the reader that it asked for.
+pub fn Tables.find_work(edit self) {
+  edit table = @all[@current]
+  if not table.choices.is_empty() { return }
+  if table.woken.pop_front() is some(reader) {
+    table.choices.push(:answers(reader))
+  } else if table.asked_by.take() is some(asker) {
+    @current = asker
+  }
+}
+
+// Moves on the reader that's the last choice. Returns the position of its next answer, if its table
+// has one. Otherwise that table starts running, or if it can't, the reader sleeps.
+pub fn Tables.advance(edit self, reader: Reader) -> Size? {
+  edit source = @all[reader.source]
+  if reader.seen < source.answers.size {
+    @replace_choice(:answers(Reader { ..reader, seen: reader.seen + 1 }))
+    return reader.seen
+  }
+
+  if source.asked_by is none and source.has_work() {
+    source.asked_by = @current
+    @current = reader.source
+  } else {
+    if not source.is_settled() { source.sleepers.push(Sleeper { reader, owner: @current }) }
+    @drop_choice()
+  }
+
+  none
+}
+
+// Returns whether the answer is new to the current table. If so, that table stops running, and the
+// last choice is the reader that it ran for.
+pub fn Tables.add_answer(edit self, take outputs: List<Value>, call: Size) -> Bool {
+  id = @current
+  edit table = @all[id]
+  if table.answers.has(outputs) { return false }
+  table.answers.put(outputs, call)
+  if table.is_settled() {
+    table.choices.clear()
+    table.woken.clear()
+  }
+
+  @current = table.asked_by.take() else panic("only the example runs without being asked")
+  @wake_sleepers(id)
+  true
+}
+
+// A table only runs when it's asked, so if a woken reader's owner isn't running, the readers that
+// would ask it are woken too.
+fn Tables.wake_sleepers(edit self, id: TableId) {
+  var pending: List<TableId> = [id]
+  while pending.pop() is some(source) {
+    for sleeper in replace(edit @all[source].sleepers, []) {
+      edit owner = @all[sleeper.owner]
+      if owner.is_settled() { continue }
+      owner.woken.push_back(sleeper.reader)
+      if owner.asked_by is none { pending.push(sleeper.owner) }
+    }
+  }
+}
