@@ -96,11 +96,38 @@ fn named_values(draft: Draft, assignment: Assignment) -> List<Text> {
 }
 
 // A line of a derivation, as it's shown.
-data Line { depth: Int, statement: Text, rule: Text? }
+data Line { depth: Int, statement: Text, rule: Text?, is_as_above: Bool }
 
 fn Line.of(shown: derivation.Line) -> Line {
-  (statement, rule) = shown.text.cut_text("  by ")
-  Line { depth: shown.depth, statement, rule }
+  text = shown.text.trim_suffix(", as above")
+  (statement, rule) = text.cut_text("  by ")
+  Line { depth: shown.depth, statement, rule, is_as_above: text != shown.text }
+}
+
+// Whether just the later uses of a remembered judgment are "as above", and no judgment rests on
+// itself.
+fn is_abbreviated(lines: [Line], draft: Draft) -> Bool {
+  // `rests_on` has all that's below each judgment that's been shown whole.
+  var open = List<Line>(), rests_on = Map<Text, Set<Text>>(), whole = Map<Text, Text?>()
+  for at, line in lines {
+    while open.size > line.depth and open.pop() is some(done) { whole[done.statement] = done.rule }
+
+    is_remembered = draft.remembered.has(line.statement.cut('(').0)
+    if line.is_as_above != (is_remembered and whole.has(line.statement)) { return false }
+    has_premises = not premises_below(lines, at).is_empty()
+    if line.is_as_above and (has_premises or whole[line.statement] != line.rule) { return false }
+
+    var used = Set.of([copy line.statement])
+    if line.is_as_above { used.add_all(rests_on[line.statement]) }
+    for above in open {
+      if used.has(above.statement) { return false }
+      rests_on.get_or_insert(above.statement, Set()).add_all(used)
+    }
+
+    if has_premises { open.push(line) }
+  }
+
+  true
 }
 
 // Returns the statements that are just below the line at `parent`. The example's goals are
@@ -132,7 +159,14 @@ fn instances(atoms: [Atom], statements: [Text], facts: Set<Text>) -> List<Assign
 
 // Whether the lines derive the answer, each from those below it by the rule that it names.
 fn is_derived(answer: [Text], lines: [Line], draft: Draft, facts: Set<Text>) -> Bool {
+  if draft.remembered.is_empty() {
+    if lines.any(line => line.is_as_above) { return false }
+  } else if not is_abbreviated(lines, draft) {
+    return false
+  }
+
   for at, line in lines {
+    if line.is_as_above { continue }
     premises = premises_below(lines, at)
     rule = draft.rules.first_where(each => each.name == line.rule) else {
       if premises.is_empty() and not facts.has(line.statement) {
@@ -167,7 +201,7 @@ fn features_of(draft: Draft) -> List<Text> {
 fn checked_answers(draft: Draft, program: Program, step_limit: Int) -> List<List<Text>>? {
   facts = facts_of(draft)
   var search = Search.new(program.entries[0].function, step_limit), answers = Set<List<Text>>()
-  var event = search.resume(program), ledger = Ledger.new()
+  var event = search.resume(program), ledger = Ledger.new(program)
   while event is :answer(outputs) {
     answer = outputs.map(each => search.store.show(each, 80))
     goals = derivation.derive(outputs, edit search, program, edit ledger)

@@ -18,7 +18,11 @@ pub data Function { target: Target, is_remembered: Bool, cases: List<Case> }
 // An example, and the position of the function that runs it.
 pub data Entry { example: Example, function: Size }
 
-pub data Program { functions: List<Function>, entries: List<Entry> }
+pub data Program {
+  functions: List<Function>,
+  entries: List<Entry>,
+  is_remembering: Bool,  // Whether any function is remembered.
+}
 
 pub data Rejected { complaints: List<Complaint> }
 
@@ -88,7 +92,8 @@ fn generate(standard: Standard) -> Program {
     entries.push(Entry { example, function })
   }
 
-  Program { functions, entries }
+  is_remembering = functions.any(function => function.is_remembered)
+  Program { functions, entries, is_remembering }
 }
 
 fn function_for(target: Target, plans: [Plan], standard: Standard, schedule: Schedule) -> Function {

@@ -12,10 +12,23 @@ import ./values { Overflow, Store, Value, calculate, compare }
 data Judgment { predicate: Predicate, arguments: List<Value> }
 
 // A judgment that's been checked. A side condition needs no rule.
-data Fact { judgment: Judgment, rule: Text?, premises: List<Size> }
+data Fact {
+  judgment: Judgment,
+  rule: Text? = none,
+  premises: List<Size> = [],
+  is_remembered: Bool = false,
+}
 
-// Facts refer to their premises by their positions here.
-pub type Ledger { facts: List<Fact> = [] }
+// The facts that one example's answers rest on. They refer to their premises by position.
+//
+// With remembering, derivations share parts, and a judgment may rest on another derivation of
+// itself, made in another direction. So a judgment is then entered only once, with the first of its
+// derivations to be complete. Without remembering, the ledger has the latest answer's whole tree.
+pub type Ledger {
+  is_sharing: Bool,
+  facts: List<Fact> = [],
+  position_of: Map<Judgment, Size> = Map(),  // This is only filled if it's sharing.
+}
 
 // A call whose premises are being checked. `premises` has a fact for each that's done.
 data Pending { call: Size, callees: List<Size?>, premises: List<Size> = [] }
@@ -28,7 +41,7 @@ pub type Unjustified =
   | answer  // The derivation is about other values than the answer's.
   | judgment(Predicate)
 
-pub fn Ledger.new() -> Ledger { Ledger {} }
+pub fn Ledger.new(program: Program) -> Ledger { Ledger { is_sharing: program.is_remembering } }
 
 // Checks the derivation of the answer that the search has just given, and puts it in the ledger.
 // Returns the facts for the example's goals, or fails with Unjustified.
@@ -45,7 +58,7 @@ pub fn derive(
     fail Unjustified.answer
   }
 
-  ledger.facts.clear()
+  if not ledger.is_sharing { ledger.facts.clear() }
   var current = start(example, search.calls, program), waiting = List<(Pending, Judgment)>()
   loop {
     call = search.calls[current.call]
@@ -53,7 +66,9 @@ pub fn derive(
     premise = rule.premises.get(current.premises.size) else {
       (caller, judgment) = waiting.pop() else return take current.premises
       done = replace(edit current, caller)
-      current.premises.push(ledger.add(Fact { judgment, rule: rule.name, premises: done.premises }))
+      is_remembered = program.functions[call.function].is_remembered
+      fact = Fact { judgment, rule: rule.name, premises: take done.premises, is_remembered }
+      current.premises.push(ledger.add(fact))
       continue
     }
 
@@ -64,15 +79,23 @@ pub fn derive(
       fail Unjustified.judgment(premise.predicate)
     }
 
-    if callee is some(at) {
+    if ledger.position_of.get(judgment) is some(known) {
+      current.premises.push(known)
+    } else if callee is some(at) {
       waiting.push((replace(edit current, start(at, search.calls, program)), judgment))
     } else {
-      current.premises.push(ledger.add(Fact { judgment, rule: none, premises: [] }))
+      current.premises.push(ledger.add(Fact { judgment }))
     }
   }
 }
 
+// Returns the fact's position, or that of the one that's here already for its judgment.
 fn Ledger.add(edit self, take fact: Fact) -> Size {
+  if @is_sharing {
+    if @position_of.get(fact.judgment) is some(at) { return at }
+    @position_of[fact.judgment] = @facts.size
+  }
+
   @facts.push(fact)
   @facts.size - 1
 }
@@ -139,14 +162,21 @@ pub fn Ledger.each_line<E>(
   width: Int,
   handle: fn(Line) fails E,
 ) {
-  var pending = List<(Size, Size)>()
+  var pending = List<(Size, Size)>(), shown = Set<Size>()
   for goal in reverse goals { pending.push((goal, 0)) }
   while pending.pop() is some((at, depth)) {
     fact = @facts[at]
     arguments = fact.judgment.arguments.map(argument => store.show(argument, width))
     var text = fact.judgment.predicate.show(arguments)
     if fact.rule is some(rule) { text.add("  by {rule}") }
-    for premise in reverse fact.premises { pending.push((premise, depth + 1)) }
+
+    // A fact is never below itself, so one that's been met before has been shown whole.
+    if fact.is_remembered and not fact.premises.is_empty() and not shown.add(at) {
+      text.add(", as above")
+    } else {
+      for premise in reverse fact.premises { pending.push((premise, depth + 1)) }
+    }
+
     handle(Line { depth, text })
   }
 }

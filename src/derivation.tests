@@ -6,7 +6,7 @@ fn derivations(text: Str) -> List<List<Text>> { derivations_in(compiler.compile(
 
 fn derivations_in(program: Program) -> List<List<Text>> {
   var search = Search.new(program.entries[0].function, 1000), found = List<List<Text>>()
-  var ledger = Ledger.new()
+  var ledger = Ledger.new(program)
   while search.resume(program) is :answer(answer) {
     goals = derive(answer, edit search, program, edit ledger)
     var lines = List<Text>()
@@ -124,7 +124,7 @@ test "a premise that was never computed is caught" {
 
 test "an answer that isn't the one that was derived is caught" {
   program = compiler.compile("example X = 1, Y = 2")
-  var search = Search.new(program.entries[0].function, 10), ledger = Ledger.new()
+  var search = Search.new(program.entries[0].function, 10), ledger = Ledger.new(program)
   expect search.resume(program) == :answer([:number(1), :number(2)])
   expect derive([:number(1), :number(2)], edit search, program, edit ledger).size == 2
   expect derive(
@@ -134,4 +134,66 @@ test "an answer that isn't the one that was derived is caught" {
     edit ledger,
   ) fails Unjustified.answer
   expect derive([:number(1)], edit search, program, edit ledger) fails Unjustified.answer
+}
+
+test "a judgment isn't shown resting on itself, though another direction found it" {
+  rules = """
+    relation p(out) remembered
+    relation base(out)
+
+    p(X), X != b
+    --- Some
+    p(a)
+
+    base(X)
+    --- Base
+    p(X)
+
+    --- A
+    base(a)
+
+    example p(a), p(a)
+    """
+  expect derivations(rules) == [["p(a)  by Base", " base(a)  by A", "p(a)  by Base, as above"]]
+}
+
+test "only a remembered judgment with premises is shown as above, and each answer starts afresh" {
+  rules = """
+    relation bit(out) remembered
+    relation wrapped(in)
+    relation kept(in) remembered
+
+    --- Off
+    bit(0)
+
+    --- On
+    bit(1)
+
+    kept(X)
+    --- Wrapped
+    wrapped(X)
+
+    bit(X)
+    --- Kept
+    kept(X)
+
+    example bit(B), wrapped(0), wrapped(0), bit(0)
+    """
+  rest: List<Text> = [
+    "wrapped(0)  by Wrapped",
+    " kept(0)  by Kept",
+    "  bit(0)  by Off",
+    "wrapped(0)  by Wrapped",
+    " kept(0)  by Kept, as above",
+    "bit(0)  by Off",
+  ]
+  expect derivations(rules) == [["bit(0)  by Off"] + rest, ["bit(1)  by On"] + rest]
+}
+
+test "a remembered answer that isn't its rule's conclusion is caught" {
+  text = addition + "relation add(in, in, out) remembered\nexample add(s(s(z)), s(z), X)"
+  expect derivations(text).size == 1
+  expect derivations_in(
+    miscompiled(text, "add(z, N, N)", "add(z, N, z)")
+  ) fails Unjustified.judgment(:relation("add"))
 }

@@ -223,3 +223,128 @@ test "remembering doesn't hold up endless answers, or end a recursion that grows
     2 passed, 0 failed, 1 undecided
     """
 }
+
+test "a left recursion goes round a ring, and a later use is shown as above" {
+  rules = """
+    relation edge(in, out)
+    relation reach(in, out) remembered
+    relation pair(in, in)
+
+    --- AB
+    edge(a, b)
+
+    --- BC
+    edge(b, c)
+
+    --- CA
+    edge(c, a)
+
+    reach(A, B), edge(B, C)
+    --- More
+    reach(A, C)
+
+    edge(A, B)
+    --- One
+    reach(A, B)
+
+    --- Pair
+    pair(b, c)
+
+    example reach(a, X)
+    example reach(a, X), reach(a, Y), pair(X, Y)
+    counterexample reach(a, d)
+    """
+  expect report_on(rules, Options { plain: true }) == """
+    line 25: example reach(a, X)
+      answer 1: X = b
+        reach(a, b)  by One
+          edge(a, b)  by AB
+      answer 2: X = c
+        reach(a, c)  by More
+          reach(a, b)  by One
+            edge(a, b)  by AB
+          edge(b, c)  by BC
+      answer 3: X = a
+        reach(a, a)  by More
+          reach(a, c)  by More
+            reach(a, b)  by One
+              edge(a, b)  by AB
+            edge(b, c)  by BC
+          edge(c, a)  by CA
+      passed: 3 answers
+
+    line 26: example reach(a, X), reach(a, Y), pair(X, Y)
+      answer 1: X = b, Y = c
+        reach(a, b)  by One
+          edge(a, b)  by AB
+        reach(a, c)  by More
+          reach(a, b)  by One, as above
+          edge(b, c)  by BC
+        pair(b, c)  by Pair
+      passed: 1 answer
+
+    line 27: counterexample reach(a, d)
+      passed: no answer
+
+    3 passed, 0 failed, 0 undecided
+    """
+}
+
+const fibonacci = """
+  relation fib(in, out) remembered
+
+  --- Zero
+  fib(0, 0)
+
+  --- One
+  fib(1, 1)
+
+  N > 1, A = N - 1, B = N - 2, fib(A, X), fib(B, Y), F = X + Y
+  --- Sum
+  fib(N, F)
+  """
+  + "\n\n"
+
+test "a judgment is only shown whole once" {
+  rules = fibonacci + "example fib(4, F)"
+  expect report_on(rules, Options { plain: true }) == """
+    line 13: example fib(4, F)
+      answer 1: F = 3
+        fib(4, 3)  by Sum
+          4 > 1
+          3 = 4 - 1
+          2 = 4 - 2
+          fib(3, 2)  by Sum
+            3 > 1
+            2 = 3 - 1
+            1 = 3 - 2
+            fib(2, 1)  by Sum
+              2 > 1
+              1 = 2 - 1
+              0 = 2 - 2
+              fib(1, 1)  by One
+              fib(0, 0)  by Zero
+              1 = 1 + 0
+            fib(1, 1)  by One
+            2 = 1 + 1
+          fib(2, 1)  by Sum, as above
+          3 = 2 + 1
+      passed: 1 answer
+
+    1 passed, 0 failed, 0 undecided
+    """
+}
+
+test "reuse makes an exponential search short" {
+  rules = fibonacci + "example fib(92, F)\nexample fib(93, F)"
+  expect report_on(rules, Options { brief: true, plain: true }) == """
+    line 13: example fib(92, F)
+      answer 1: F = 7540113804746346429
+      passed: 1 answer
+
+    line 14: example fib(93, F)
+      UNDECIDED: no answer, then stopped at a number that doesn't fit in 64 bits (see line 10)
+
+    1 passed, 0 failed, 1 undecided
+    """
+}

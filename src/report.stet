@@ -156,7 +156,7 @@ fn each_answer<E>(
   claim if succeeds { (result.0 > 0) == found_an_answer() }
   claim if succeeds { (result.1 == :complete) == found_every_answer() }
 
-  var answers = Set<List<Value>>(), ledger = Ledger.new()
+  var answers = Set<List<Value>>(), ledger = Ledger.new(program)
   while answers.size < limit {
     invariant Search.step.calls.size == old search.steps_left - search.steps_left
       and search.steps_left >= 0
