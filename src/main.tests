@@ -100,6 +100,10 @@ fn run_one(example: Str, options: Str = "--brief --steps 50") -> (Int, List<Text
   (ran.exit_code, copy lines[1..lines.size - 2])
 }
 
+fn note_about(relation: Str) -> Text {
+  "note: {relation} calls itself with the same inputs, and isn't remembered"
+}
+
 test "an example with no answer fails, and so does a counterexample with one" with scenarios {
   with_tool(() => {
     expect run_one("example 1 > 2") == (1, ["FAILED: no answer in 2 steps"])
@@ -113,7 +117,7 @@ test "a search that's cut short before any answer is undecided" with scenarios {
   with_tool(() => {
     stopped = "UNDECIDED: no answer in 50 steps, then stopped at the step limit"
     expect run_one(each("example", "counterexample") + " loop(a)")
-      == (3, ["{stopped}, mostly in rule Loop (line 12)"])
+      == (3, [note_about("loop"), "{stopped}, mostly in rule Loop (line 12)"])
     expect run_one("counterexample X = 4294967296 * 4294967296")
       == (
         3,
@@ -136,8 +140,11 @@ test "a search that's cut short after an answer says so" with scenarios {
           "passed: 2 answers in 12 steps, then stopped at the answer limit",
         ],
       )
-    expect run_one("example nat(N), N < 1").1[1]
-      == "passed: 1 answer in 50 steps, then stopped at the step limit, mostly in rule Next (line 8)"
+    expect run_one("example nat(N), N < 1").1 == [
+      "answer 1: N = 0",
+      note_about("nat"),
+      "passed: 1 answer in 50 steps, then stopped at the step limit, mostly in rule Next (line 8)",
+    ]
   })
 }
 
@@ -190,7 +197,7 @@ test "an example finishes if it would in the directions that were marked" with s
 test "an answer that has many derivations is shown once" with scenarios {
   with_tool(() => {
     (_, lines) = run_one("example nat(_), X = a")
-    expect lines.size == 2 and lines[0] == "answer 1: X = a"
+    expect lines.size == 3 and lines[..2] == ["answer 1: X = a", note_about("nat")]
   })
 }
 

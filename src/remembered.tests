@@ -348,3 +348,26 @@ test "reuse makes an exponential search short" {
     1 passed, 0 failed, 1 undecided
     """
 }
+
+test "a loop that isn't remembered gets a note" {
+  rules = subtyping.replace(" remembered", "") + """
+    example sub(cat, mammal)
+    example sub(cat, animal)
+    counterexample sub(animal, cat)
+    """
+  expect report_on(rules, Options { brief: true }) == """
+    line 25: example sub(cat, mammal)
+      answer 1: it holds
+      passed: 1 answer in 12 steps
+
+    line 26: example sub(cat, animal)
+      note: sub calls itself with the same inputs, and isn't remembered
+      UNDECIDED: no answer in 100,000 steps, then stopped at the step limit, mostly in rule S-Trans (line 22)
+
+    line 27: counterexample sub(animal, cat)
+      note: sub calls itself with the same inputs, and isn't remembered
+      UNDECIDED: no answer in 100,000 steps, then stopped at the step limit, mostly in rule S-Trans (line 22)
+
+    1 passed, 0 failed, 2 undecided
+    """
+}

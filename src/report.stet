@@ -2,6 +2,7 @@
 import cli
 import ./compiler { Entry, Program }
 import ./derivation { Ledger, Line, Unjustified }
+import ./loops
 import ./search { Search }
 import ./syntax { Rule }
 import ./values { Store, Value }
@@ -132,6 +133,11 @@ fn run_example<E>(
       ledger.each_line(goals, store, options.width, line => print(indent(line) + line.text))
     },
   )
+
+  if ending == :out_of_steps
+      and loops.looping_relation(search, program, options.steps) is some(name) {
+    print("  note: {name} calls itself with the same inputs, and isn't remembered")
+  }
 
   verdict = verdict_of(entry.example.should_hold, count > 0, ending == :complete)
   found = if count == 0 { "no answer" } else { count.with_noun("answer", "answers") }

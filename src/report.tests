@@ -9,7 +9,7 @@ fn printed(program: Program, steps: Positive, answers: Positive) -> Printed {
   options = Options { steps, answers, brief: true }
   verdicts = run_examples(program, options, line => lines.push(line))
   Printed {
-    answers: lines[1..lines.size - 3],
+    answers: lines[1..lines.size - 3].filter(line => not line.starts_with("  note: ")),
     summary: lines[lines.size - 3],
     verdict: verdicts[0],
   }

@@ -22,6 +22,7 @@ pub data Call {
   slots: List<Value>,
   case_at: Size = 0,
   last_callee: Size? = none,  // The call that answered the latest premise of the current rule.
+  steps_left: Int = Int.max_value(),  // How many the search had as it began the current rule.
 }
 
 // A rule in one direction, by the positions of its function and of its case.
@@ -171,6 +172,7 @@ fn Search.try_rule(edit self, chosen: Size, case_at: Size, program: Program) {
   edit call = @calls[at]
   call.case_at = case_at
   call.last_callee = none
+  call.steps_left = @steps_left
   call.slots.truncate(call.case(program).body.parameter_count)
   @tables.replace_choice(:rules(at, case_at + 1))
   @next = Place { call: at, statement: 0 }
