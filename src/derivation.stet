@@ -5,6 +5,7 @@
 import ./compiler { Program }
 import ./search { Call, Search }
 import ./syntax { Predicate }
+import ./tables { CallId }
 import ./terms { Term }
 import ./values { Overflow, Store, Value, calculate, compare }
 
@@ -31,7 +32,7 @@ pub type Ledger {
 }
 
 // A call whose premises are being checked. `premises` has a fact for each that's done.
-data Pending { call: Size, callees: List<Size?>, premises: List<Size> = [] }
+data Pending { call: CallId, callees: List<CallId?>, premises: List<Size> = [] }
 
 // A line of a derivation. The lines for its premises follow it, one level deeper.
 pub data Line { depth: Size, text: Text }
@@ -79,7 +80,7 @@ pub fn derive(
       fail Unjustified.judgment(premise.predicate)
     }
 
-    if ledger.position_of.get(judgment) is some(known) {
+    if ledger.is_sharing and ledger.position_of.get(judgment) is some(known) {
       current.premises.push(known)
     } else if callee is some(at) {
       waiting.push((replace(edit current, start(at, search.calls, program)), judgment))
@@ -101,9 +102,9 @@ fn Ledger.add(edit self, take fact: Fact) -> Size {
 }
 
 // Finds the callee for each premise that isn't a side condition.
-fn start(call: Size, calls: [Call], program: Program) -> Pending {
+fn start(call: CallId, calls: [Call], program: Program) -> Pending {
   case = calls[call].case(program)
-  var callees = List<Size?>.filled(case.rule.premises.size, none), next = calls[call].last_callee
+  var callees = List<CallId?>.filled(case.rule.premises.size, none), next = calls[call].last_callee
   while next is some(callee) {
     caller = calls[callee].caller else panic("a callee has a caller")
     :call(_, premise) = case.body.statements[caller.place.statement].operation
@@ -118,7 +119,7 @@ fn start(call: Size, calls: [Call], program: Program) -> Pending {
 // Returns whether the judgment is a side condition that holds, or is what the callee concluded.
 fn is_justified(
   judgment: Judgment,
-  callee: Size?,
+  callee: CallId?,
   calls: [Call],
   program: Program,
   edit store: Store,

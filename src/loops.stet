@@ -3,30 +3,25 @@
 // Such a loop never ends, so its calls are still among the choices. A call's callers only lead up
 // to the call that finds its table's answers, so none between two of them is remembered.
 import ./compiler { Program }
-import ./search { Search }
-import ./tables { CallKey }
+import ./search { Call, Search }
+import ./tables { CallId }
+import ./values { Value }
+
+// Like a CallKey, but it borrows the inputs, since a search may be millions of calls deep.
+data Key { function: u32, inputs: [Value] }
 
 // Returns the relation of a call that led to one that's alike. A loop doesn't count if it gave an
 // answer in the first half of the steps and has been left waiting since, as it didn't use them up.
 pub fn looping_relation(search: Search, program: Program, step_limit: Int) -> Text? {
-  // This is a call and all of its callers, outermost first. A caller is always before its callee.
-  var path = Map<CallKey, Size>(), added = List<Size>()
-  for innermost in active_calls(search, step_limit / 2) {
-    var next: Size? = innermost
-    while next is some(call) {
-      while innermost_of(path) is some(last) and last > call { drop_innermost(edit path) }
-      if innermost_of(path) == call { break }
-      added.push(call)
-      next = search.calls[call].caller?.place.call
-    }
-
-    if next is none { path.clear() }
-    while added.pop() is some(at) {
-      call = search.calls[at]
-      :direction(direction) = program.functions[call.function].target else continue
-      inputs = copy call.slots[..direction.is_input.count(each => each)]
-      if path.put(CallKey { function: call.function, inputs }, at) is not none {
-        return direction.relation
+  for id, table in search.tables.all {
+    is_running = id == 0 or table.asked_by is not none
+    var met = Map<Key, CallId>()
+    met.reserve(table.choices.size)
+    for at, choice in reverse table.choices {
+      is_in_it = is_running and at == table.choices.size - 1
+      if not is_in_it and search.calls[choice.call()].steps_left > step_limit / 2 { break }
+      if repeated_relation(choice.call(), search.calls, program, edit met) is some(relation) {
+        return relation
       }
     }
   }
@@ -34,32 +29,29 @@ pub fn looping_relation(search: Search, program: Program, step_limit: Int) -> Te
   none
 }
 
-fn innermost_of(path: Map<CallKey, Size>) -> Size? {
-  if path.is_empty() { none } else { path.value_at(path.size - 1) }
-}
+// Looks for two that are alike among a call and its callers. `met` has those of the later choices,
+// which needn't be followed again. Of those, the ones made before this call are its callers too.
+fn repeated_relation(
+  innermost: CallId,
+  calls: [Call],
+  program: Program,
+  edit met: Map<Key, CallId>,
+) -> Text? {
+  from calls
 
-fn drop_innermost(edit path: Map<CallKey, Size>) {
-  path.swap_remove(copy path.key_at(path.size - 1))
-}
+  var next: CallId? = innermost
+  while next is some(at) {
+    call = calls[at]
+    next = call.caller?.place.call
+    function = program.functions[call.function]
+    :direction(direction) = function.target else continue
+    if function.is_remembered { continue }
 
-// Returns the unfinished calls that the search is in, or has worked on with at most `late` steps
-// left. A reader runs no rules, so its caller stands for it.
-fn active_calls(search: Search, late: Int) -> List<Size> {
-  var calls = List<Size>()
-  for id, table in search.tables.all {
-    is_running = id == 0 or table.asked_by is not none
-    for at, choice in table.choices {
-      call = match choice {
-        :rules(call, _) => call
-        :answers(reader) =>
-          search.calls[reader.call].caller?.place.call else panic("a reader has a caller")
-      }
-
-      if search.calls[call].steps_left <= late or (is_running and at == table.choices.size - 1) {
-        calls.push(call)
-      }
-    }
+    inputs = call.slots[..direction.is_input.count(each => each)]
+    alike = met.put(Key { function: call.function, inputs }, at) else continue
+    if alike == at { break }
+    if alike <= innermost { return direction.relation }
   }
 
-  calls
+  none
 }

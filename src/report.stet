@@ -5,6 +5,7 @@ import ./derivation { Ledger, Line, Unjustified }
 import ./loops
 import ./search { Search }
 import ./syntax { Rule }
+import ./tables { CallId }
 import ./values { Store, Value }
 
 pub type Positive = Int where it >= 1
@@ -24,7 +25,7 @@ type Ending =
   | complete  // It has no other answers.
   | enough_answers
   | out_of_steps
-  | overflow(call: Size)
+  | overflow(call: CallId)
 
 pub table Verdict | label: Str {
   passed          | "passed"

@@ -7,32 +7,32 @@
 // derivation.
 import ./code { Expression }
 import ./compiler { Case, Program }
-import ./tables { CallKey, Reader, Tables }
+import ./tables { CallId, CallKey, Reader, Tables }
 import ./values { Overflow, Store, Value, calculate, compare }
 
 // A statement of a call's current rule. Past its last statement, the rule yields.
-pub data Place { call: Size, statement: Size }
+pub data Place { call: CallId, statement: u32 }
 
 // Where a call was made, and how far the caller had got by then.
-pub data Caller { place: Place, filled: Size, last_callee: Size? }
+pub data Caller { place: Place, filled: u32, last_callee: CallId? }
 
 pub data Call {
-  function: Size,
+  function: u32,
   caller: Caller?,  // A call that finds a table's answers has none, and nor has the example.
   slots: List<Value>,
-  case_at: Size = 0,
-  last_callee: Size? = none,  // The call that answered the latest premise of the current rule.
+  case_at: u32 = 0,
+  last_callee: CallId? = none,  // The call that answered the latest premise of the current rule.
   steps_left: Int = Int.max_value(),  // How many the search had as it began the current rule.
 }
 
 // A rule in one direction, by the positions of its function and of its case.
-pub data CaseId { function: Size, case: Size }
+pub data CaseId { function: u32, case: u32 }
 
 pub type Event =
   | answer(List<Value>)
   | finished  // There are no more answers.
   | out_of_steps
-  | overflow(call: Size)
+  | overflow(call: CallId)
 
 pub type Search {
   pub store: Store,
@@ -40,7 +40,7 @@ pub type Search {
   pub readonly tables: Tables,
   pub readonly steps_left: Int,
   pub readonly work: Map<CaseId, Int> = Map(),  // The calls that each made, and the answers it got.
-  pub readonly answered_by: Size = 0,           // The call that gave the example's latest answer.
+  pub readonly answered_by: CallId = 0,         // The call that gave the example's latest answer.
   next: Place? = none,                          // This is none when it's time to backtrack.
 
   // A table's answers and readers may come back to the first `kept` calls at any time. So those are
@@ -54,7 +54,7 @@ pub fn Search.new(function: Size, step_limit: Int) -> Search {
 
   Search {
     store: Store.new(),
-    calls: [Call { function, caller: none, slots: [] }],
+    calls: [Call { function: u32(function), caller: none, slots: [] }],
     tables: Tables.new(),
     steps_left: step_limit,
   }
@@ -112,28 +112,31 @@ fn Search.step(edit self, program: Program) -> Event? {
   }
 
   body = @calls[place.call].case(program).body
-  statement = body.statements.get(place.statement)
-    else return @yield(place.call, @evaluate_all(place.call, body.results))
+  statement = body.statements.get(place.statement) else return @yield(place.call, body.results)
 
-  inputs = @evaluate_all(place.call, statement.inputs)
-  outputs: List<Value> = match statement.operation {
-    :split(shape) => try @store.split(inputs[0], shape, statement.output_count)
-    :compare(comparison) => if compare(comparison, inputs[0], inputs[1]) { [] } else { return none }
-    :bind => inputs
+  inputs = statement.inputs
+  match statement.operation {
+    :split(shape) => {
+      parts = try @store.split(@value_of(inputs[0], place.call), shape, statement.output_count)
+      @calls[place.call].slots.extend(parts)
+    }
+    :compare(comparison) => {
+      (left, right) = (@value_of(inputs[0], place.call), @value_of(inputs[1], place.call))
+      if not compare(comparison, left, right) { return none }
+    }
+    :bind => @calls[place.call].slots.push(@value_of(inputs[0], place.call))
     :calculate(operator) => {
-      number = calculate(operator, inputs[0], inputs[1]) catch Overflow(_) {
-        return :overflow(place.call)
-      }
-
-      [try number]
+      (left, right) = (@value_of(inputs[0], place.call), @value_of(inputs[1], place.call))
+      number = calculate(operator, left, right) catch Overflow(_) { return :overflow(place.call) }
+      @calls[place.call].slots.push(try number)
     }
     :call(function, _) => {
-      @make_call(place, function, inputs, program)
+      @make_call(place, function, @evaluate_all(place.call, inputs), program)
       return none
     }
   }
 
-  @continue_after(place, outputs)
+  @next = Place { ..place, statement: place.statement + 1 }
   none
 }
 
@@ -146,19 +149,18 @@ fn Search.make_call(
 ) {
   @count_work(place.call)
   from = @calls[place.call]
-  caller = Caller { place, filled: from.slots.size, last_callee: from.last_callee }
-  call = @calls.size
+  caller = Caller { place, filled: u32(from.slots.size), last_callee: from.last_callee }
   if not program.functions[function].is_remembered {
-    @calls.push(Call { function, caller, slots: inputs })
+    call = @add_call(Call { function: u32(function), caller, slots: inputs })
     @tables.push_choice(:rules(call, 0))
     return
   }
 
-  @calls.push(Call { function, caller, slots: [] })
+  call = @add_call(Call { function: u32(function), caller, slots: [], steps_left: @steps_left })
   key = CallKey { function, inputs }
   source = @tables.find(key) else {
-    @calls.push(Call { function, caller: none, slots: copy key.inputs })
-    @tables.add(key, call + 1)
+    finder = @add_call(Call { function: u32(function), caller: none, slots: copy key.inputs })
+    @tables.add(key, finder)
   }
 
   @kept = @calls.size
@@ -166,8 +168,8 @@ fn Search.make_call(
   @ask_table()
 }
 
-fn Search.try_rule(edit self, chosen: Size, case_at: Size, program: Program) {
-  @calls.truncate(max(chosen + 1, @kept))
+fn Search.try_rule(edit self, chosen: CallId, case_at: u32, program: Program) {
+  @calls.truncate(max(Int(chosen) + 1, @kept))
   at = @editable(chosen)
   edit call = @calls[at]
   call.case_at = case_at
@@ -183,21 +185,22 @@ fn Search.ask_table(edit self) {
   some(:answers(reader)) = @tables.last_choice() else panic("only a reader asks a table")
   @calls.truncate(@kept)
   at = @tables.advance(reader) else return
-  answers = @tables.all[reader.source].answers
   caller = @calls[reader.call].caller else panic("a reader has a caller")
 
   // This copy of the call that derived the answer stands for it among the caller's callees.
-  @calls.push(Call { ..@calls[answers.value_at(at)], caller })
-  @hand_back(@calls.size - 1, caller, copy answers.key_at(at))
+  callee = @add_call(Call { ..@calls[@tables.all[reader.source].answers.value_at(at)], caller })
+  resumed = @return_to(caller, callee)
+  @calls[resumed].slots.extend(@tables.all[reader.source].answers.key_at(at))
 }
 
-fn Search.yield(edit self, call: Size, take outputs: List<Value>) -> Event? {
+fn Search.yield(edit self, call: CallId, results: [Expression]) -> Event? {
   if @calls[call].caller is some(caller) {
-    @hand_back(call, caller, outputs)
+    resumed = @return_to(caller, call)
+    for each in results { @calls[resumed].slots.push(@value_of(each, call)) }
   } else if @tables.current == 0 {
     @answered_by = call
-    return :answer(outputs)
-  } else if @tables.add_answer(outputs, call) {
+    return :answer(@evaluate_all(call, results))
+  } else if @tables.add_answer(@evaluate_all(call, results), call) {
     @kept = @calls.size
     @ask_table()
   }
@@ -205,32 +208,36 @@ fn Search.yield(edit self, call: Size, take outputs: List<Value>) -> Event? {
   none
 }
 
-// Hands a call's outputs to its caller, in place of all that came of its last answer.
-fn Search.hand_back(edit self, call: Size, caller: Caller, outputs: [Value]) {
+// Goes back to a caller that has an answer from `callee`, and forgets all that came of its last
+// one. Returns the call whose next slots are for the answer's values.
+fn Search.return_to(edit self, caller: Caller, callee: CallId) -> CallId {
   at = @editable(caller.place.call)
   @calls[at].slots.truncate(caller.filled)
-  @calls[at].last_callee = call
+  @calls[at].last_callee = callee
   @count_work(at)
-  @continue_after(Place { ..caller.place, call: at }, outputs)
+  @next = Place { call: at, statement: caller.place.statement + 1 }
+  at
 }
 
 // Returns the call, or a new copy of it if it has to be kept as it is.
-fn Search.editable(edit self, call: Size) -> Size {
-  if call >= @kept { return call }
-  @calls.push(copy @calls[call])
-  @calls.size - 1
+fn Search.editable(edit self, call: CallId) -> CallId {
+  if call >= @kept { call } else { @add_call(copy @calls[call]) }
 }
 
-fn Search.count_work(edit self, call: Size) {
+fn Search.add_call(edit self, take call: Call) -> CallId {
+  @calls.push(call)
+  u32(@calls.size - 1)
+}
+
+fn Search.count_work(edit self, call: CallId) {
   @work.increment(CaseId { function: @calls[call].function, case: @calls[call].case_at })
 }
 
-fn Search.continue_after(edit self, place: Place, outputs: [Value]) {
-  @calls[place.call].slots.extend(outputs)
-  @next = Place { ..place, statement: place.statement + 1 }
+fn Search.value_of(edit self, expression: Expression, call: CallId) -> Value {
+  evaluate(expression, @calls[call].slots, edit @store)
 }
 
-fn Search.evaluate_all(edit self, call: Size, expressions: [Expression]) -> List<Value> {
+fn Search.evaluate_all(edit self, call: CallId, expressions: [Expression]) -> List<Value> {
   expressions.map(each => evaluate(each, @calls[call].slots, edit @store))
 }
 

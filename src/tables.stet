@@ -11,26 +11,37 @@
 import ./values { Value }
 
 // A position in a search's tables. The example has the first, though it remembers no answers.
-pub type TableId = Size
+pub type TableId = u32
+
+// A position in a search's calls. A deep search spends most of its time filling memory with calls
+// and choices, so their fields are narrow. Like the values in a Store, no more would fit in memory.
+pub type CallId = u32
 
 // Calls are alike if they have the same one of these. A function is a relation in one direction.
 pub data CallKey { function: Size, inputs: List<Value> }
 
 // A call that takes its answers from the table `source`.
-pub data Reader { call: Size, source: TableId, seen: Size = 0 }
+pub data Reader { call: CallId, source: TableId, seen: u32 = 0 }
 
 // A call that may have more answers.
-pub type Choice = rules(call: Size, tried: Size) | answers(Reader)
+pub type Choice = rules(call: CallId, tried: u32) | answers(Reader)
+
+pub fn Choice.call(self) -> CallId {
+  match self {
+    :rules(call, _) => call
+    :answers(reader) => reader.call
+  }
+}
 
 // `owner` is the table that the reader is finding answers for.
 pub data Sleeper { reader: Reader, owner: TableId }
 
 pub data Table {
-  choices: List<Choice>,                    // The last is tried first.
-  answers: Map<List<Value>, Size> = Map(),  // Each has the call that first derived it.
-  woken: Deque<Reader> = Deque(),           // These are taken up once there's no choice left.
-  sleepers: List<Sleeper> = [],             // Those that wait for this table's next answer.
-  asked_by: TableId? = none,                // While it's running, the table that's waiting for it.
+  choices: List<Choice>,  // The last is tried first.
+  answers: Map<List<Value>, CallId> = Map(),  // Each has the call that first derived it.
+  woken: Deque<Reader> = Deque(),  // These are taken up once there's no choice left.
+  sleepers: List<Sleeper> = [],  // Those that wait for this table's next answer.
+  asked_by: TableId? = none,  // While it's running, the table that's waiting for it.
 }
 
 pub type Tables {
@@ -61,8 +72,8 @@ pub fn Tables.replace_choice(edit self, choice: Choice) {
 pub fn Tables.find(self, key: CallKey) -> TableId? { @by_key.get(key) }
 
 // Adds a table whose answers are to be found by this call.
-pub fn Tables.add(edit self, take key: CallKey, call: Size) -> TableId {
-  id = @all.size
+pub fn Tables.add(edit self, take key: CallKey, call: CallId) -> TableId {
+  id = u32(@all.size)
   @by_key.put(key, id)
   @all.push(Table { choices: [:rules(call, 0)] })
   id
@@ -86,7 +97,7 @@ pub fn Tables.advance(edit self, reader: Reader) -> Size? {
   edit source = @all[reader.source]
   if reader.seen < source.answers.size {
     @replace_choice(:answers(Reader { ..reader, seen: reader.seen + 1 }))
-    return reader.seen
+    return Int(reader.seen)
   }
 
   if source.asked_by is none and source.has_work() {
@@ -102,7 +113,7 @@ pub fn Tables.advance(edit self, reader: Reader) -> Size? {
 
 // Returns whether the answer is new to the current table. If so, that table stops running, and the
 // last choice is the reader that it ran for.
-pub fn Tables.add_answer(edit self, take outputs: List<Value>, call: Size) -> Bool {
+pub fn Tables.add_answer(edit self, take outputs: List<Value>, call: CallId) -> Bool {
   id = @current
   edit table = @all[id]
   if table.answers.has(outputs) { return false }
