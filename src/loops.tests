@@ -1,3 +1,5 @@
+import ./drafts { new_looping_draft }
+
 const rules = """
   relation nat(out)
   relation kept(out) remembered
@@ -88,4 +90,47 @@ test "a search that's stopped outside a loop names nothing" {
     "nat(N), N > 2, grow(N)",                 // Its loop answered long ago.
   )
   for step_limit in 400..500 { expect named(goals, step_limit) is none }
+}
+
+// Returns the relations that have two alike calls among some choice's call and its callers.
+fn relations_in_loops(search: Search, program: Program) -> Set<Text> {
+  var found = Set<Text>()
+  for choice in search.tables.all.flat_map(table => table.choices) {
+    var next: CallId? = choice.call(), keys = Set<(u32, List<Value>)>()
+    while next is some(at) {
+      call = search.calls[at]
+      function = program.functions[call.function]
+      next = call.caller?.place.call
+      if function.target is :direction(direction) and not function.is_remembered {
+        inputs = copy call.slots[..call.case(program).body.parameter_count]
+        if not keys.add((call.function, inputs)) { found.add(direction.relation) }
+      }
+    }
+  }
+
+  found
+}
+
+test "only a relation that's in such a loop is named, and no loop is overlooked" {
+  var named_count = 0, unnamed_count = 0
+  for seed in 0..600 {
+    draft = new_looping_draft(seed)
+    program = compiler.compile(draft.text())
+    step_limit = 50 + seed
+    var search = Search.new(program.entries[0].function, step_limit), event = search.resume(program)
+    while event is :answer(_) { event = search.resume(program) }
+    if event != :out_of_steps { continue }
+
+    // With twice the limit, all of the steps count as the last half.
+    looping = relations_in_loops(search, program)
+    expect (looping_relation(search, program, 2 * step_limit) is none) == looping.is_empty()
+    if looping_relation(search, program, step_limit) is some(name) {
+      expect looping.has(name) and draft.may_loop_unremembered()
+      named_count += 1
+    } else {
+      unnamed_count += 1
+    }
+  }
+
+  expect named_count > 30 and unnamed_count > 30
 }
