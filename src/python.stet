@@ -1,12 +1,18 @@
 // Prints the generated code as Python. Each function is a generator, and each statement of the code
 // is a few lines of it. No function runs a premise on Python's stack: it yields the call to
 // `search` in prelude.py, which keeps a stack of its own.
+//
+// A program that remembers has the `search` of remembering.py. That may come back to a premise
+// after its rule has moved on, which a loop can't do, so there a nested function takes each loop's
+// place.
 import ./code { Expression }
 import ./compiler { Case, Function, Program }
 import ./syntax { Comparison, Direction }
 import ./terms { Shape, show_call }
 
 const prelude: Str = embed "prelude.py"
+const remembering_prelude: Str = embed "remembering.py"
+const term_helpers: Str = embed "terms.py"
 
 // Python refuses more than 20 loops, or 200 brackets, inside one another.
 const max_loops = 16
@@ -31,28 +37,32 @@ fn Namer.name(edit self, wanted: Str) -> Text {
 }
 
 pub fn print(program: Program) -> Text {
-  var namer = Namer {}, text: Text = prelude
+  var namer = Namer {}, text = prelude_of(program)
   function_names = program.functions.map(function => namer.name(wanted_name(function)))
   for at, function in program.functions {
     name = function_names[at]
     match function.target {
       :direction(direction) => {
         case_names = function.cases.map(case => namer.name("{name}_{case.rule.name}"))
-        text.add(dispatcher(name, direction, case_names))
+        text.add(dispatcher(name, direction, function.is_remembered, case_names))
         for index, case in function.cases {
           conclusion = show_call(direction.relation, case.rule.show_terms(case.rule.conclusion))
           title = "Rule {case.rule.name}, on line {case.rule.position.line}: {conclusion}"
-          text.add(print_case(case_names[index], title, case, function_names, edit namer))
+          text.add(print_case(case_names[index], title, case, function_names, program, edit namer))
         }
       }
       :example(index) => {
         title = program.entries[index].example.show()
-        text.add(print_case(name, title, function.cases[0], function_names, edit namer))
+        text.add(print_case(name, title, function.cases[0], function_names, program, edit namer))
       }
     }
   }
 
   text
+}
+
+fn prelude_of(program: Program) -> Text {
+  "{if program.is_remembering { remembering_prelude } else { prelude }}\n\n{term_helpers}"
 }
 
 // The function for typeof(in, in, out) is typeof_iio.
@@ -66,9 +76,10 @@ fn wanted_name(function: Function) -> Text {
   }
 }
 
-fn dispatcher(name: Str, direction: Direction, case_names: [Text]) -> Text {
+fn dispatcher(name: Str, direction: Direction, is_remembered: Bool, case_names: [Text]) -> Text {
   inputs = List.filled_by(direction.is_input.count(each => each), at => "in{at + 1}").join(", ")
-  var text = "\n\n# {direction.show()}\n@searched\ndef {name}({inputs}):\n"
+  decorator = if is_remembered { "remembered" } else { "searched" }
+  var text = "\n\n# {direction.show()}\n@{decorator}\ndef {name}({inputs}):\n"
   for case_name in case_names { text.add("    yield from {case_name}.body({inputs})\n") }
   if case_names.is_empty() { text.add("    yield from ()\n") }
   text
@@ -77,6 +88,7 @@ fn dispatcher(name: Str, direction: Direction, case_names: [Text]) -> Text {
 // Writes the Python for one rule.
 type Writer {
   slot_names: List<Text>,
+  is_remembering: Bool,
   text: Text = "",
   loops: Size = 0,  // How many loops the next line is in.
   hoisted_count: Size = 0,
@@ -87,16 +99,17 @@ fn print_case(
   title: Str,
   case: Case,
   function_names: [Text],
+  program: Program,
   edit namer: Namer,
 ) -> Text {
-  var writer = Writer { slot_names: slot_names(case) }, filled = case.body.parameter_count
+  var writer = Writer { slot_names: slot_names(case), is_remembering: program.is_remembering }
+  var filled = case.body.parameter_count
   writer.start_function(name, title, filled)
   for statement in case.body.statements {
     if writer.loops == max_loops {
       rest = namer.name("{name}_rest")
       known = copy writer.slot_names[..filled]
-      answer = writer.start_loop(rest, known, "The remaining premises")
-      writer.line("yield {answer}")
+      writer.pass_on(rest, known, "The remaining premises")
       writer.start_function(rest, "The rest of {name}", filled)
     }
 
@@ -116,14 +129,13 @@ fn print_case(
       }
       :call(function, premise) => {
         comment = case.rule.show_premise(case.rule.premises[premise])
-        answer = writer.start_loop(function_names[function], inputs, comment)
-        if not outputs.is_empty() { writer.line("{tuple(outputs)} = {answer}") }
+        writer.start_loop(function_names[function], inputs, outputs, comment)
       }
     }
   }
 
   results = case.body.results.map(each => writer.expression(each))
-  writer.line("yield {tuple(results)}")
+  writer.end_function(tuple(results))
   take writer.text
 }
 
@@ -160,23 +172,43 @@ fn violation(comparison: Comparison, left: Str, right: Str, has_atom: Bool) -> T
 fn Writer.start_function(edit self, name: Str, title: Str, parameter_count: Size) {
   parameters = @slot_names[..parameter_count].join(", ")
   @text.add("\n\n# {title}\n@searched\ndef {name}({parameters}):\n")
-  @loops = 0
 }
 
-// Starts a loop over the function's answers, and returns the expression for the current one.
-fn Writer.start_loop(edit self, function: Str, inputs: [Text], comment: Str) -> Text {
+// Yields the answer, and closes each loop.
+fn Writer.end_function(edit self, answer: Str) {
+  @line("yield {answer}")
+  while @loops > 0 {
+    @loops -= 1
+    if @is_remembering { @line("yield premise{@loops + 1}") }
+  }
+}
+
+// Starts a loop over the function's answers, which names each one's values `outputs`.
+fn Writer.start_loop(edit self, function: Str, inputs: [Text], outputs: [Text], comment: Str) {
   premise = "premise{@loops + 1}"
   arguments = inputs.map(input => ", {input}").join("")
-  @line("{premise} = call({function}{arguments})  # {comment}")
-  @line("while (yield {premise}):")
-  @loops += 1
-  "{premise}.outputs"
+  if @is_remembering {
+    @line("@call({function}{arguments})  # {comment}")
+    @line("def {premise}({outputs.join(", ")}):")
+    @loops += 1
+  } else {
+    @line("{premise} = call({function}{arguments})  # {comment}")
+    @line("while (yield {premise}):")
+    @loops += 1
+    if not outputs.is_empty() { @line("{tuple(outputs)} = {premise}.outputs") }
+  }
+}
+
+// Yields each of the function's answers as it is.
+fn Writer.pass_on(edit self, function: Str, inputs: [Text], comment: Str) {
+  @start_loop(function, inputs, if @is_remembering { ["*outputs"] } else { [] }, comment)
+  @end_function(if @is_remembering { "outputs" } else { "premise{@loops}.outputs" })
 }
 
 fn Writer.line(edit self, line: Str) { @text.add("{"    ".repeat(@loops + 1)}{line}\n") }
 
 fn Writer.give_up_if(edit self, condition: Str) {
-  @line("if {condition}: {if @loops == 0 { "return" } else { "continue" }}")
+  @line("if {condition}: {if @loops == 0 or @is_remembering { "return" } else { "continue" }}")
 }
 
 fn Writer.split(edit self, value: Str, shape: Shape, parts: [Text]) {

@@ -1,6 +1,9 @@
 import ./samples { addition }
 
-fn python_for(text: Str) -> Text { print(compiler.compile(text)).trim_prefix(prelude).trim() }
+fn python_for(text: Str) -> Text {
+  program = compiler.compile(text)
+  print(program).trim_prefix(prelude_of(program)).trim()
+}
 
 test "a direction is a function that tries each rule" {
   expect python_for(addition + "example add(z, z, X)") == """
@@ -58,4 +61,27 @@ test "a failed test in a loop goes on to the next answer" {
 test "names that Python would refuse or confuse are changed" {
   text = python_for("relation p(in, in, in, in, in)\n--- <:\np(None, E', E_, _, _)")
   expect text.contains("def p_iiiii___(None_2, E_, E__2, _3, _4):")
+}
+
+test "where a relation is remembered, what follows each premise is a function" {
+  expect python_for("relation p(in, out) remembered\np(A, B), B != A, p(B, C)\n--- Trans\np(A, C)")
+    == """
+      # p(in, out)
+      @remembered
+      def p_io(in1):
+          yield from p_io_Trans.body(in1)
+
+
+      # Rule Trans, on line 3: p(A, C)
+      @searched
+      def p_io_Trans(A):
+          @call(p_io, A)  # p(A, B)
+          def premise1(B):
+              if are_equal(B, A): return
+              @call(p_io, B)  # p(B, C)
+              def premise2(C):
+                  yield (C,)
+              yield premise2
+          yield premise1
+      """
 }

@@ -12,6 +12,10 @@ grep -qxF '  answer 1: T = arrow(int, int)' out
 grep -qxF '  answer 1: V = 42' out
 grep -qxF '5 passed, 0 failed, 0 undecided' out
 
+"$PROGRAM" run "$examples/subtyping.rules" > out
+grep -qxF '  answer 3: T = animal' out
+grep -qxF '4 passed, 0 failed, 0 undecided' out
+
 code=0
 "$PROGRAM" code "$examples/refused.rules" > out 2> err || code=$?
 test "$code" = 2

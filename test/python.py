@@ -117,6 +117,10 @@ for seed in range(1000):
     rules, code = without_refused(random_paragraphs(random.Random(seed)))
     counts += check(rules, steps=300, answers=6)
     counts["too deep"] += count_too_deep(rules, max_depth=2 + seed % 3)
+    if seed < 300:
+        remembering = re.sub(rf"(?m)^relation p[{seed % 3}{seed % 2}].*", r"\g<0> remembered", rules)
+        counts["remembering"] += sum(check(remembering, steps=300, answers=6).values())
+        counts["too deep remembering"] += count_too_deep(remembering, max_depth=2 + seed % 3)
     counts["unmarked direction"] += len(re.findall(r"^# p\d\(", code, re.M)) > rules.count("relation")
     counts["recursion"] += bool(re.search(r"^def (p\d_[io]+)_R.*\n( .*\n)* +\w+ = call\(\1\b", code, re.M))
 
@@ -124,3 +128,4 @@ for seed in range(1000):
 assert counts["finished"] > 2000 and counts["step"] > 200 and counts["answer"] > 200, counts
 assert counts["unmarked direction"] > 300 and counts["recursion"] > 100, counts
 assert counts["too deep"] > 200, counts
+assert counts["remembering"] > 600 and counts["too deep remembering"] > 60, counts
