@@ -61,12 +61,25 @@ spec fn has_its_rules(function: Function, standard: Standard, targets: [Target])
     }
 }
 
+spec fn remembers(target: Target, standard: Standard) -> Bool {
+  target is :direction(direction)
+    and standard.relations.get(direction.relation) is some(relation)
+    and relation.is_remembered
+}
+
 spec fn Program.targets(self) -> [Target] { @functions.map(function => function.target) }
 
 fn generate(standard: Standard) -> Program {
   claim if succeeds { has_all_asked_for(result.targets(), standard) }
   claim if succeeds {
     every function in result.functions { has_its_rules(function, standard, result.targets()) }
+  }
+
+  // A relation is remembered in every direction or in none, as its declarations say.
+  claim if succeeds {
+    every function in result.functions {
+      function.is_remembered == remembers(function.target, standard)
+    }
   }
 
   // Each example is run, and by its own function.
@@ -99,6 +112,7 @@ fn generate(standard: Standard) -> Program {
 fn function_for(target: Target, plans: [Plan], standard: Standard, schedule: Schedule) -> Function {
   proved require is_planned(plans, target, standard)
   claim result.target == target and has_its_rules(result, standard, schedule.keys())
+  claim result.is_remembered == remembers(target, standard)
 
   var cases = List<Case>()
   for at, rule in target.rules(standard) {

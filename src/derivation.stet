@@ -30,6 +30,18 @@ pub type Ledger {
   facts: List<Fact> = [],
   position_of: Map<Judgment, Size> = Map(),  // This is only filled if it's sharing.
 }
+  // No line rests on itself, since a fact's premises were entered before it.
+  claim every at, fact in @facts {
+    every premise in fact.premises { premise < at }
+  }
+  claim every _, at in @position_of { at < @facts.size }
+
+  // If it's sharing, no two facts have one judgment, so nor does a line rest on another like it.
+  claim if @is_sharing {
+    every at, fact in @facts { @position_of.get(fact.judgment) == at }
+  } else {
+    @position_of.is_empty()
+  }
 
 // A call whose premises are being checked. `premises` has a fact for each that's done.
 data Pending { call: CallId, callees: List<CallId?>, premises: List<Size> = [] }
@@ -62,6 +74,11 @@ pub fn derive(
   if not ledger.is_sharing { ledger.facts.clear() }
   var current = start(example, search.calls, program), waiting = List<(Pending, Judgment)>()
   loop {
+    invariant every premise in current.premises { premise < ledger.facts.size }
+    invariant every each in waiting {
+      every premise in each.0.premises { premise < ledger.facts.size }
+    }
+
     call = search.calls[current.call]
     rule = call.case(program).rule
     premise = rule.premises.get(current.premises.size) else {
@@ -92,6 +109,9 @@ pub fn derive(
 
 // Returns the fact's position, or that of the one that's here already for its judgment.
 fn Ledger.add(edit self, take fact: Fact) -> Size {
+  proved require every premise in fact.premises { premise < @facts.size }
+  claim result < @facts.size and @facts.size >= old @facts.size
+
   if @is_sharing {
     if @position_of.get(fact.judgment) is some(at) { return at }
     @position_of[fact.judgment] = @facts.size

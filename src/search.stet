@@ -7,7 +7,7 @@
 // derivation.
 import ./code { Expression }
 import ./compiler { Case, Program }
-import ./tables { CallId, CallKey, Reader, Tables }
+import ./tables { CallId, CallKey, Reader, Tables, tried_at }
 import ./values { Overflow, Store, Value, calculate, compare }
 
 // A statement of a call's current rule. Past its last statement, the rule yields.
@@ -71,12 +71,11 @@ pub fn Search.resume(edit self, program: Program) -> Event {
   claim Search.step.calls.size == old @steps_left - @steps_left
   claim if old @steps_left >= 0 { @steps_left >= 0 }
 
-  // The search only gives up when the steps are spent, and only finishes when no work is left.
+  // The search only gives up when the steps are spent, and only finishes when the example has no
+  // work left.
   claim if result == :out_of_steps { @steps_left <= 0 }
   claim if result == :finished {
-    @tables.all.get(@tables.current) is some(table)
-      and table.asked_by is none
-      and not table.has_work()
+    @tables.current == 0 and @tables.all.first() is some(example) and not example.has_work()
   }
 
   loop {
@@ -84,8 +83,7 @@ pub fn Search.resume(edit self, program: Program) -> Event {
 
     if @next is none {
       @drop_finished_calls(program)
-      @tables.find_work()
-      if @tables.last_choice() is none { return :finished }
+      if not @tables.find_work() { return :finished }
     }
 
     if @steps_left <= 0 { return :out_of_steps }
@@ -95,6 +93,17 @@ pub fn Search.resume(edit self, program: Program) -> Event {
 }
 
 fn Search.drop_finished_calls(edit self, program: Program) {
+  // Each choice that's dropped is a call that has tried all of its rules.
+  claim @tables.all.size == old @tables.all.size and every id, table in @tables.all {
+    before = (old @tables.all)[id].choices
+    table.choices.is_prefix_of(before) and every choice in before[table.choices.size..] {
+      choice is :rules(call, tried)
+        and @calls.get(call) is some(dropped)
+        and program.functions.get(dropped.function) is some(function)
+        and tried == function.cases.size
+    }
+  }
+
   while @tables.last_choice() is some(:rules(call, tried))
       and tried == program.functions[@calls[call].function].cases.size {
     @tables.drop_choice()
@@ -102,6 +111,25 @@ fn Search.drop_finished_calls(edit self, program: Program) {
 }
 
 fn Search.step(edit self, program: Program) -> Event? {
+  // No call with rules is dropped here, unless its table has the only answer that there can be.
+  claim every id: Size, at: Size {
+    if tried_at(old @tables.all, id, at) is not none and tried_at(@tables.all, id, at) is none {
+      @tables.all.get(id) is some(table) and table.is_settled()
+    }
+  }
+
+  // None gets past a rule without starting it.
+  claim every id: Size, at: Size {
+    before = tried_at(old @tables.all, id, at) else 0
+    if tried_at(@tables.all, id, at) is some(tried) and tried != before {
+      tried == before + 1
+        and @next is some(Place { call, statement: 0 })
+        and @tables.last_choice() == :rules(call, tried)
+        and @calls.get(call) is some(started)
+        and started.case_at == before
+    }
+  }
+
   place = @next.take() else {
     match @tables.last_choice() else panic("a search with no choice left has finished") {
       :rules(call, tried) => @try_rule(call, tried, program)
