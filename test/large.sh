@@ -48,3 +48,44 @@ code=0
 "$PROGRAM" code chain.rules > out 2> err || code=$?
 test "$code" = 2
 grep -qF 'this example has no workable order: nothing can supply X' err
+
+# A remembered call's 100,000 answers, each of which rests on the last. They're only checked once.
+printf 'relation nat(out) remembered\nnat(M), N = M + 1\n--- Next\nnat(N)\n\n--- Zero\nnat(0)\n\nexample nat(N)\n' > nat.rules
+"$PROGRAM" run nat.rules --steps 1000000 --answers 100000 --brief > out
+grep -qxF '  answer 100000: N = 99999' out
+
+# A derivation that's 100,000 remembered calls deep, and would have 2^100000 lines without reuse.
+cat > twice.rules <<'RULES'
+relation ok(in) remembered
+
+--- Zero
+ok(0)
+
+N > 0, M = N - 1, ok(M), ok(M)
+--- Twice
+ok(N)
+
+example ok(100000)
+RULES
+"$PROGRAM" run twice.rules --steps 1000000 > out
+test "$(grep -cF 'by Twice, as above' out)" = 99999
+
+# Transitivity round a ring of 100 classes, where every call waits for every other.
+cat > ring.rules <<'RULES'
+relation sub(in, out) remembered
+
+sub(A, B), sub(B, C)
+--- Trans
+sub(A, C)
+
+A < 99, B = A + 1
+--- Next
+sub(A, B)
+
+--- Round
+sub(99, 0)
+
+example sub(0, T)
+RULES
+"$PROGRAM" run ring.rules --steps 2500000 --answers 1000 --plain > out
+grep -qxF '  passed: 100 answers' out
