@@ -2,7 +2,7 @@
 
 ## Open questions about the spec
 - **May a judgment appear below itself in a file with no remembered relation?** It may, with another derivation, since such a file's report mustn't change. No line there rests on itself, but `sub(a, b)` by transitivity can rest on `sub(a, b)` by a rule of its own. A file with a remembered relation never shows that.
-- **Is an example in the middle of a loop that has given an answer, and is waiting to be asked for another?** Only if the search was in that loop during the last half of its steps. So `nat(N), N < 0` gets the note wherever the limit falls, but a loop that answered early isn't blamed for a later goal that never ends.
+- **Is an example in the middle of a loop that has given an answer, and is waiting to be asked for another?** Only if the search is in that loop when it's stopped, or began a rule in it during the last half of its steps. So `nat(N), N < 0` gets the note wherever the limit falls, but a loop that answered early isn't blamed for a later goal that never ends.
 
 ## Rules that must always hold
 1. Generated code never reads a variable before it has a value.

@@ -29,7 +29,7 @@ The example needs `append(out, in, in)`, which wasn't marked, so rulefn works th
 
     1 passed, 0 failed, 0 undecided
 
-- **A relation** is declared before it's used, once for each direction that has to work.
+- **A relation** is declared before it's used, once for each direction that has to work. A declaration may end with [`remembered`](#remembering-a-relations-calls).
 - **A rule** has premises in any order, separated by commas or line breaks. Below them are a bar of three or more dashes with the rule's name, the conclusion, and a blank line.
 - **A term** is a variable (`X`, `Env'`, `_Rest`, or `_` for a new one each time), a 64-bit integer, a name (`int`), a name with parts (`arrow(A, B)`) or a list (`[]`, `[a, b]`, `[X | Rest]`). Names are ASCII, and `#` starts a comment.
 - **A premise** is a relation or a side condition. `A = B` needs the whole of one side. `!=`, `<`, `<=`, `>` and `>=` need both. `A = B + C` and `A = B - C` need any two of the three, and `A = B * C` needs B and C.
@@ -47,21 +47,43 @@ A rule with no workable order is refused:
 
 | Option | Default | Meaning |
 |-|-|-|
-| `--steps N` | 100000 | The most steps for one example. A step is trying a rule, running a statement or yielding an answer. |
+| `--steps N` | 100000 | The most steps for one example. A step is trying a rule, running a statement, yielding an answer or asking a remembered call for one. |
 | `--answers N` | 10 | The most distinct answers to find for one example. |
 | `--width N` | 1000 | A longer value is cut short with `...`. |
 | `--brief` | | Leaves out the derivations. |
 | `--plain` | | Leaves ` in N steps` out of each summary, so that two drafts' reports can be compared. |
 
-Rules are tried in the order that they're written, depth first. So a rule that calls itself with the same inputs, as transitivity does, uses up the steps and hides the rules below it. Put it last. An example that's stopped before its first answer is *undecided*, and at the step limit the report names the busiest rule, going by the calls that it made and the answers that it got from them. It names none if the example's own goals were busier.
+Rules are tried in the order that they're written, depth first. So a rule that calls itself with the same inputs, as transitivity does, uses up the steps and hides the rules below it, unless its relation is remembered. An example that's stopped before its first answer is *undecided*, and at the step limit the report names the busiest rule, going by the calls that it made and the answers that it got from them. It names none if the example's own goals were busier.
 
 The step limit counts only steps. Time and memory also grow with the size of the terms that a step builds: an endless rule that adds 1,000 items to a list in each call took 10 s and 3 GB to reach the default limit.
 
 The exit code is 0 if every example passed, 1 if one failed, 2 if the file or the command line was rejected, 3 if none failed but one is undecided, and 4 if the output couldn't be written. A file named `-` is standard input.
 
+## Remembering a relation's calls
+
+    relation sub(in, out) remembered
+
+Two calls are *alike* if they have the same relation, direction and inputs. A call of a remembered relation reuses the answers of an earlier one that's alike, even one that's still being worked out. It gives each distinct answer once, as soon as it's found. On any one declaration, the word covers all of the relation's directions. It changes neither the order of premises nor what's refused, and nothing is remembered from one example to the next.
+
+**When to use it.**
+- Where a call leads to one that's alike, which is a *loop*. Transitivity, symmetry and left recursion all do that (see examples/subtyping.rules). One remembered relation anywhere in a loop ends it. If every loop has one, an example with finitely many different calls and answers finishes, given enough steps, whatever the order of the rules. When the step limit stops an example in a loop that has none, the report says so:
+
+      note: sub calls itself with the same inputs, and isn't remembered
+
+- Where the same call is made many times, as in `fib`.
+
+It's no help to a recursion whose inputs keep changing. And the search is still depth first, so a rule with endless answers hides the rules below it.
+
+**What it costs.**
+- Steps. A remembered call takes about two more if it's asked for all of its answers. Every way of combining answers is still tried once, so transitivity takes about 4,000 steps over a chain of 20 classes, and 2n³ where n classes all reach one another. Relations that aren't remembered still give an answer for each derivation, so several in a loop can multiply the work.
+- Memory. Calls, answers and the work that led to them are kept until the example ends. That's up to about 300 bytes a step for small terms: an endless remembered recursion took 5 s and 3 GB for 10 million steps.
+- The printed code, in a file with any remembered relation, has a nested function in place of each loop. A remembered call takes about three times the time and memory of another, and what's remembered is kept until your call ends.
+
+**In a derivation,** a remembered judgment that has premises is shown whole once in each answer. Each later use is one line, such as `fib(2, 1)  by Sum, as above`.
+
 ## The printed code
 
-The printed Python needs version 3.8 or later. Each function returns a generator, which yields the answers that `run` finds in the same order, but once for each derivation. It ends where `run` finishes, so a function with no outputs ends at its first answer. You needn't set anything up, and may stop after any answer. There's no step limit, and no limit on numbers.
+The printed Python needs version 3.8 or later. Each function returns a generator, which yields the answers that `run` finds in the same order. A remembered relation yields each answer once, and any other yields it once for each derivation, in which a remembered premise's answer counts once. Each call that you make starts with nothing remembered, and affects no other. A generator ends where `run` finishes, so a function with no outputs ends at its first answer. You needn't set anything up, and may stop after any answer. There's no step limit, and no limit on numbers.
 
 **Calls may nest 100,000 deep,** counting the one that you make. That's deeper than `run` can get in its default steps, and Python's own limit on recursion plays no part. A call that would go deeper raises `RecursionError`. As any exception does, that ends the generator, so to try again, call the function again. To raise the limit, set the module's `max_depth`. To keep up with `run --steps N`, N is enough:
 
@@ -80,6 +102,7 @@ The printed Python needs version 3.8 or later. Each function returns a generator
 - Every pattern becomes tests. Just one appearance of a variable gives it its value, and each other appearance in a pattern is part of an equality test.
 - Each premise gets a statement. A call goes to the function for its relation and direction, with its inputs in order. A comparison has the operator and the sides that were written, and arithmetic is solved for the one number that makes it true.
 - A rule's code yields the rule's outputs, and has no statement that the rule doesn't ask for.
+- A function is remembered just when its relation is, whatever its direction.
 
 **Refusals.** Given which directions are ruled out, a rule is only found to have no order if none works. No order could supply a variable that's blamed, and every variable that was left without a value is blamed. Choosing the directions to rule out is only tested.
 
@@ -87,10 +110,17 @@ The printed Python needs version 3.8 or later. Each function returns a generator
 
 **Limits and verdicts.**
 - The search for each answer ends, and an example takes at most the steps that it's allowed.
-- No step skips a rule or drops a call, backtracking only drops a call that has tried all of its rules, and a search only finishes when no call is left. That the search does nothing but step and backtrack is only tested.
+- No step skips a rule or drops a call that's trying its rules, except inside a remembered call with no outputs that has its answer. Backtracking only drops a call that has tried all of its rules, and a search only finishes when the example has no call left to try or to take up again. That the search does nothing but step and backtrack is only tested.
 - Each example is run once. It's undecided just when it was stopped before any answer, and otherwise passes or fails by whether it had one.
 - An example's summary gives its verdict, and says "then stopped" whenever its search was cut short. A search also counts as complete at an answer that has no values, since there can be no other.
 - The exit code for those verdicts is 0 just when all passed, and 1 just when one failed. That the command prints each summary and exits with that code is only tested.
+
+**Remembering.** These are about single moves of the search. That together they find every answer is only tested.
+- An answer is added to those that are remembered just when it's new, and goes last.
+- A call that reuses answers is moved on by one answer at a time. When it has seen them all, it either starts the work that could find more, or waits, unless there can be no more.
+- After a new answer, no call is still waiting for it. Waking loses no waiting call, except inside a call with no outputs that has its answer.
+
+**Derivations.** In the record that a derivation is printed from, every judgment comes after its premises, so none rests on itself. In a file with a remembered relation, no judgment is in that record twice. Printing it, with "as above", is only tested.
 
 ### Checked as it runs
 If one of these failed, rulefn would panic.
@@ -101,6 +131,9 @@ If one of these failed, rulefn would panic.
 ### Only tested
 - A file is refused just when no order works in any direction, and the message names the right variables. A model tries every order in every direction, on 10,000 generated files.
 - The search carries out each statement correctly, so one that finishes has found every answer, and each derivation is shown with the right rules and nesting. A model tries every value of every variable, on those of 15,000 generated files that are accepted. The files for both models have every kind of term and side condition, several marks for a relation and several goals in an example.
+- Remembering loses and invents no answer, and a search finishes if each loop has a remembered relation. The same model checks that on 400 generated files that are full of loops, with their rules in two orders, and checks each "as above". On those of 10,000 other files that are accepted, remembering every relation makes each finish, and changes the order of no search that finished before.
+- The note only names a relation that's in a loop with none remembered. That's compared with a plain look at every call, on those of 600 generated files that reach their step limit.
+- The printed Python remembers as `run` does, in the same order, also when a relation's function is called directly. That's tried on 300 generated files of loops, and on 300 of the files below with some relations remembered.
 - The printed Python gives the answers that `run` does, and ends where it finishes. A script runs both, on the examples and on 1,000 generated files with recursion and unmarked directions. An example that a limit stops is compared on the answers that it found.
 - The printed Python reaches as deep as `run` does. That's tried on 40 generated recursions, each about as deep as the default steps allow, and on threads with small stacks that stop after each answer. Past its limit it raises, and never just ends, which is tried on the 1,000 files under a low limit.
 - The printed Python compares values as `run` does. Each way of comparing is tried on generated values that are up to thousands deep, some with shared parts.
