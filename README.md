@@ -120,7 +120,7 @@ The printed Python needs version 3.8 or later. Each function returns a generator
 - A call that reuses answers is moved on by one answer at a time. When it has seen them all, it either starts the work that could find more, or waits, unless there can be no more.
 - After a new answer, no call is still waiting for it. Waking loses no waiting call, except inside a call with no outputs that has its answer.
 
-**Derivations.** In the record that a derivation is printed from, every judgment comes after its premises, so none rests on itself. In a file with a remembered relation, no judgment is in that record twice. Printing it, with "as above", is only tested.
+**Derivations.** In the record that a derivation is printed from, every judgment comes after its premises, so none rests on itself. A record that shares judgments has none twice. That it does share them in a file with a remembered relation is only tested, and so is printing it, with "as above".
 
 ### Checked as it runs
 If one of these failed, rulefn would panic.
