@@ -1,8 +1,7 @@
 # Notes
 
 ## Open questions about the spec
-- **May a judgment appear below itself in a file with no remembered relation?** It may, with another derivation, since such a file's report mustn't change. No line there rests on itself, but `sub(a, b)` by transitivity can rest on `sub(a, b)` by a rule of its own. A file with a remembered relation never shows that.
-- **Is an example in the middle of a loop that has given an answer, and is waiting to be asked for another?** Only if the search is in that loop when it's stopped, or began a rule in it during the last half of its steps. So `nat(N), N < 0` gets the note wherever the limit falls, but a loop that answered early isn't blamed for a later goal that never ends.
+- **Does a unique example pass if it finds one answer, and a limit then stops it?** The ticket says that just one answer passes, with "and no other". Rule 6 forbids saying that of a search that was cut short, so it's undecided: `UNDECIDED: 1 answer in 50 steps, then stopped at the step limit`. That goes for an overflow too, and for `--answers 1`, under which no unique example can pass.
 
 ## Rules that must always hold
 1. Generated code never reads a variable before it has a value.
@@ -16,6 +15,7 @@
 9. Remembering never loses or invents an answer. A search that finishes has found just the answers that follow from my rules.
 10. If an example leads to finitely many different calls and answers, and every loop has a remembered relation, then it finishes, given enough steps, in whatever order I wrote the rules.
 11. No line of a derivation rests on itself, even by way of "as above".
+12. A unique example that shows two answers never passes.
 
 ## Other rules that a user would notice
 - The printed code is Python. A rule with more than 16 calls goes on in a further function after each 16, since Python limits how loops nest, and that counts as a call toward `max_depth`.
@@ -29,9 +29,12 @@
 - A remembered call is only worked on while a caller is asking it for another answer. So where there's no loop, remembering doesn't change the order of answers. In a loop, a premise that has run out of answers waits, and goes on once the call that it's in has tried all of its rules.
 - A remembered call with no outputs ends at its first answer, since it can have no other.
 - In a file with a remembered relation, a judgment has one derivation throughout an example, which is the first that an answer completed for it.
-- An example that has an answer passes even if a limit then stops it, and the report says that it was stopped.
+- In a file with no remembered relation, a judgment may appear below itself, by another derivation: `sub(a, b)` by transitivity can rest on `sub(a, b)` by a rule of its own.
+- A loop only gets the note if the search is in it when it's stopped, or began a rule in it during the last half of its steps. So a loop that answered early, and was then left alone, gets none.
+- An example that isn't unique passes once it has an answer, and a unique one fails once it has two, even if a limit then stops it. The report says that it was stopped.
+- A unique example with no named variable is reported as a syntax error, at its first goal.
 - A derivation shows premises in the order written. Past 40 levels, a line gives its depth as a number in place of more indentation.
 - Two rules of one relation can't share a name. A relation with no rules has no answers.
-- `relation`, `example` and `counterexample` can't name a relation, or begin a rule.
+- `relation`, `example` and `counterexample` can't name a relation, or begin a rule. `unique` is only special just before one of the last two, on the same line.
 - A line may end with LF, CR LF or CR.
 - Terms nest at most 1,000 deep in a file, so that reading one can't overflow the stack. A list's length doesn't count, and computed values have no such limit.
