@@ -1,7 +1,9 @@
 // Reads a file of relations, rules and examples. It also checks that every relation that's used has
 // been declared, with that many positions.
 import scan { Position, Scanner }
-import ./syntax { Comparison, Direction, Example, Operator, Premise, Relation, Rule, Standard }
+import ./syntax {
+  Comparison, Direction, Example, Expectation, Operator, Premise, Relation, Rule, Standard,
+}
 import ./term_parser { Scope, name_bytes, parse_name, parse_term, skip_spaces, spaces }
 import ./terms { Term }
 
@@ -30,9 +32,9 @@ fn Parser.parse_item(edit self) {
   if @eat_keyword("relation") {
     @parse_relation()
   } else if @eat_keyword("example") {
-    @parse_example(should_hold: true)
+    @parse_example(:some_answer)
   } else if @eat_keyword("counterexample") {
-    @parse_example(should_hold: false)
+    @parse_example(:no_answer)
   } else {
     @parse_rule()
   }
@@ -103,7 +105,7 @@ fn wrong_arity(name: Str, relation: Relation, found: Int) -> Text {
   "{name} has {relation.arity.with_noun("position", "positions")}, not {found}"
 }
 
-fn Parser.parse_example(edit self, should_hold: Bool) {
+fn Parser.parse_example(edit self, expectation: Expectation) {
   skip_spaces(edit @input)
   start = @input.offset()
   position = @position()
@@ -122,7 +124,7 @@ fn Parser.parse_example(edit self, should_hold: Bool) {
   }
 
   rule = Rule { name: "example", position, variable_names: scope.names, premises, conclusion }
-  @standard.examples.push(Example { rule, should_hold })
+  @standard.examples.push(Example { rule, expectation })
 }
 
 // Reads lines of premises, a bar with the rule's name, and the conclusion. A rule has no blank line

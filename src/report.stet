@@ -4,7 +4,7 @@ import ./compiler { Entry, Program }
 import ./derivation { Ledger, Line, Unjustified }
 import ./loops
 import ./search { Search }
-import ./syntax { Rule }
+import ./syntax { Expectation, Rule }
 import ./tables { CallId }
 import ./values { Store, Value }
 
@@ -33,16 +33,16 @@ pub table Verdict | label: Str {
   undecided       | "UNDECIDED"
 }
 
-table verdict_of(should_hold: Bool, has_answer: Bool, is_complete: Bool) -> Verdict {
-  true  | true  | _     => :passed
-  false | true  | _     => :failed
-  true  | false | true  => :failed
-  false | false | true  => :passed
-  _     | false | false => :undecided
+table verdict_of(expectation: Expectation, answer_count: Size, is_complete: Bool) -> Verdict {
+  _            | 0 | false => :undecided
+  :no_answer   | 0 | true  => :passed
+  _            | 0 | true  => :failed
+  :no_answer   | _ | _     => :failed
+  :some_answer | _ | _     => :passed
 }
 
 // A search that was cut short is never taken to mean that there's no answer.
-claim every should_hold: Bool { verdict_of(should_hold, false, false) == :undecided }
+claim every expectation: Expectation { verdict_of(expectation, 0, false) == :undecided }
 
 // `summary` is the last line about the example.
 data Outcome { verdict: Verdict, summary: Text }
@@ -108,8 +108,8 @@ fn run_example<E>(
   // The verdict goes by how the search really ended.
   claim if succeeds {
     if found_an_answer() or found_every_answer() {
-      result.verdict
-        == if found_an_answer() == entry.example.should_hold { :passed } else { :failed }
+      should_hold = entry.example.expectation == :some_answer
+      result.verdict == if found_an_answer() == should_hold { :passed } else { :failed }
     } else {
       result.verdict == :undecided
     }
@@ -140,7 +140,7 @@ fn run_example<E>(
     print("  note: {name} calls itself with the same inputs, and isn't remembered")
   }
 
-  verdict = verdict_of(entry.example.should_hold, count > 0, ending == :complete)
+  verdict = verdict_of(entry.example.expectation, count, ending == :complete)
   found = if count == 0 { "no answer" } else { count.with_noun("answer", "answers") }
   steps = (options.steps - search.steps_left).with_noun("step", "steps")
   cost: Text = if options.plain { "" } else { " in {steps}" }

@@ -59,9 +59,15 @@ pub data Relation {
   rules: List<Rule> = [],
 }
 
+// What an example should have, and the words that say so.
+pub table Expectation | keyword: Str {
+  some_answer         | "example"
+  no_answer           | "counterexample"
+}
+
 // An example is run as a rule with no inputs. Its premises are the example's goals, and its
 // conclusion lists the variables to report.
-pub data Example { rule: Rule, should_hold: Bool }
+pub data Example { rule: Rule, expectation: Expectation }
 
 pub data Standard { relations: Map<Text, Relation>, examples: List<Example> }
 
@@ -95,7 +101,7 @@ pub fn Rule.show_premise(self, premise: Premise) -> Text {
 
 pub fn Example.show(self) -> Text {
   goals = @rule.premises.map(goal => @rule.show_premise(goal)).join(", ")
-  if @should_hold { "example {goals}" } else { "counterexample {goals}" }
+  "{@expectation.keyword} {goals}"
 }
 
 // Returns whether the direction has all the inputs of one that the editors marked.
