@@ -127,7 +127,8 @@ test "a stray comma at the end of any line is reported, or changes nothing" {
 }
 
 test "a name that only begins with a keyword is a name like any other" {
-  name = each("relation", "example", "counterexample") + each("s", "S", "2", "_", "'", "_of''")
+  name =
+    each("relation", "example", "counterexample", "unique") + each("s", "S", "2", "_", "'", "_of''")
   for seed in 0..50 {
     text = laid_out(new_draft(seed, is_bounded: false), seed)
     expect reading(text.replace("p(", "{name}("))

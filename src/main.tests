@@ -35,6 +35,18 @@ test "a refused rule stops every example from being run" with scenarios {
   })
 }
 
+test "a unique example that would check nothing rejects the file" with scenarios {
+  with_tool(() => {
+    (example, message) = each(
+      ("unique example add(z, z, _)", "11:16: a unique example needs a named variable"),
+      ("unique counterexample add(z, z, N)", "11:1: a counterexample can't be unique"),
+    )
+    write_file("draft.rules", "{addition}example add(z, z, N)\n{example}\n")
+    expect run_command("{each("run", "code")} draft.rules")
+      == CommandResult { exit_code: 2, stderr: "draft.rules:{message}\n" }
+  })
+}
+
 test "a file that can't be read or parsed is reported" with scenarios {
   with_tool(() => {
     expect run_command("code x")
@@ -145,6 +157,30 @@ test "a search that's cut short after an answer says so" with scenarios {
       note_about("nat"),
       "passed: 1 answer in 50 steps, then stopped at the step limit, mostly in rule Next (line 8)",
     ]
+  })
+}
+
+test "a unique example that's cut short after one answer is undecided" with scenarios {
+  with_tool(() => {
+    (goals, options, stop) = each(
+      ("nat(N), N < 1", "--steps 50", "the step limit, mostly in rule Next (line 8)"),
+      ("N = 0", "--answers 1", "the answer limit"),
+      (
+        "nat(N), M = N + 9223372036854775807",
+        "",
+        "a number that doesn't fit in 64 bits (see line 15)",
+      ),
+    )
+    (exit_code, lines) = run_one("unique example {goals}", "--plain {options}")
+    expect exit_code == 3 and lines.last() == "UNDECIDED: 1 answer, then stopped at {stop}"
+  })
+}
+
+test "a unique example that's cut short after two answers has failed" with scenarios {
+  with_tool(() => {
+    (exit_code, lines) = run_one("unique example nat(N)", "--answers 2")
+    expect exit_code == 1
+    expect lines.last() == "FAILED: 2 answers in 12 steps, then stopped at the answer limit"
   })
 }
 

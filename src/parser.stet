@@ -35,6 +35,8 @@ fn Parser.parse_item(edit self) {
     @parse_example(:some_answer)
   } else if @eat_keyword("counterexample") {
     @parse_example(:no_answer)
+  } else if @is_at_unique_keyword() {
+    @parse_unique_example()
   } else {
     @parse_rule()
   }
@@ -49,6 +51,16 @@ fn Parser.next_name(self) -> Text {
 
 fn Parser.eat_keyword(edit self, keyword: Str) -> Bool {
   @next_name() == keyword and @input.eat(keyword)
+}
+
+fn Parser.is_at_keyword(self) -> Bool { keywords.has(@next_name()) or @is_at_unique_keyword() }
+
+// `unique` is a name like any other, unless one of these two words follows it on its line.
+fn Parser.is_at_unique_keyword(self) -> Bool {
+  var ahead = copy @input
+  if parse_name(edit ahead) != "unique" { return false }
+  skip_spaces(edit ahead)
+  parse_name(edit ahead) is "example" | "counterexample"
 }
 
 fn Parser.end_line(edit self) {
@@ -105,6 +117,17 @@ fn wrong_arity(name: Str, relation: Relation, found: Int) -> Text {
   "{name} has {relation.arity.with_noun("position", "positions")}, not {found}"
 }
 
+fn Parser.parse_unique_example(edit self) {
+  start = @input.offset()
+  _ = @input.eat("unique")
+  skip_spaces(edit @input)
+  if not @eat_keyword("example") {
+    fail @input.error_at(start, "a counterexample can't be unique")
+  }
+
+  @parse_example(:one_answer)
+}
+
 fn Parser.parse_example(edit self, expectation: Expectation) {
   skip_spaces(edit @input)
   start = @input.offset()
@@ -114,13 +137,17 @@ fn Parser.parse_example(edit self, expectation: Expectation) {
 
   // If a rule came next, a stray comma might have taken that rule's first line.
   has_several_lines = @input.text_since(start).trim_end().has('\n')
-  if has_several_lines and @continues() and not keywords.has(@next_name()) {
+  if has_several_lines and @continues() and not @is_at_keyword() {
     fail @input.error("expected a blank line after an example of several lines")
   }
 
   var conclusion = List<Term>()
   for variable, name in scope.names {
     if name != "_" { conclusion.push(:variable(variable)) }
+  }
+
+  if expectation == :one_answer and conclusion.is_empty() {
+    fail @input.error_at(start, "a unique example needs a named variable")
   }
 
   rule = Rule { name: "example", position, variable_names: scope.names, premises, conclusion }

@@ -72,6 +72,31 @@ test "remembered is only special at the end of a declaration" {
   expect error_of("relation q(in) remembered remembered") == "2:27: expected the end of the line"
 }
 
+test "a unique example may stand wherever an example may" {
+  before = each("", "--- A\np(a)\n\n", "example p(a)\n", "example p(a),\np(b)\n# Next\n  ")
+  after = each("", "\nexample p(a)", "\np(X)\n--- B\np(f(X))")
+  standard = parse("relation p(in)\n{before}unique{each(" ", " \t ")}example p(X){after}")
+  expect standard.examples.count(example => example.show() == "unique example p(X)") == 1
+}
+
+test "unique is only special just before an example, on its line" {
+  standard = parse("relation unique(in)\nunique = X\nunique(X)\n--- unique\nunique(unique)")
+  expect standard.relations["unique"].rules[0].premises.size == 2
+  expect error_of("unique{each("\n", " # Why?\n")}example p(X)")
+    == "2:1: no relation named unique is declared above this line"
+  expect error_of("unique {each("examples", "example'", "unique example", "relation")} p(X)")
+    == "2:1: no relation named unique is declared above this line"
+  expect error_of("relation unique(in)\nexample p(a),\np(X)\nunique(X)\n--- A\np(f(X))")
+    == "5:1: expected a blank line after an example of several lines"
+}
+
+test "a unique example needs a named variable, and a counterexample can't be unique" {
+  expect error_of("unique example {each("p(a)", "p(_)", "p(a),\np(_)")}")
+    == "2:16: a unique example needs a named variable"
+  expect error_of("unique example {each("p(_X)", "p(_),\np(X)")}") == "no error"
+  expect error_of("unique counterexample p(X)") == "2:1: a counterexample can't be unique"
+}
+
 test "a mistake in a premise is reported where it is" {
   expect error_of("example q(a)") == "2:9: no relation named q is declared above this line"
   expect error_of("example p(a, b)") == "2:9: p has 1 position, not 2"

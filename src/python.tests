@@ -58,6 +58,12 @@ test "a failed test in a loop goes on to the next answer" {
     """)
 }
 
+test "a unique example is numbered with the others, and has the code that an example would" {
+  text = addition + "example add(z, z, X)\nunique example add(X, Y, s(z))\nexample add(X, z, z)"
+  expect python_for(text).contains("# unique example add(X, Y, s(z))\n@searched\ndef example_2():")
+  expect python_for(text).replace("unique ", "") == python_for(text.replace("unique ", ""))
+}
+
 test "names that Python would refuse or confuse are changed" {
   text = python_for("relation p(in, in, in, in, in)\n--- <:\np(None, E', E_, _, _)")
   expect text.contains("def p_iiiii___(None_2, E_, E__2, _3, _4):")

@@ -1,12 +1,6 @@
 // Whole reports on files that have loops or remembered relations.
-import ./compiler
 import ./report { Options }
-
-fn report_on(rules: Str, options: Options) -> Text {
-  var lines = List<Text>()
-  _ = report.run_examples(compiler.compile(rules), options, line => lines.push(line))
-  lines.join("\n")
-}
+import ./samples { report_on }
 
 const subtyping = """
   # Declarative subtyping, as a standard states it.

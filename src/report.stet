@@ -39,6 +39,9 @@ table verdict_of(expectation: Expectation, answer_count: Size, is_complete: Bool
   _            | 0 | true  => :failed
   :no_answer   | _ | _     => :failed
   :some_answer | _ | _     => :passed
+  :one_answer  | 1 | true  => :passed
+  :one_answer  | 1 | false => :undecided  // The rest of the search might have had another.
+  :one_answer  | _ | _     => :failed
 }
 
 // A search that was cut short is never taken to mean that there's no answer.
@@ -141,7 +144,7 @@ fn run_example<E>(
   }
 
   verdict = verdict_of(entry.example.expectation, count, ending == :complete)
-  found = if count == 0 { "no answer" } else { count.with_noun("answer", "answers") }
+  found = show_count(count, entry.example.expectation, verdict)
   steps = (options.steps - search.steps_left).with_noun("step", "steps")
   cost: Text = if options.plain { "" } else { " in {steps}" }
   summary = "  {verdict.label}: {found}{cost}{show_ending(ending, search, program)}"
@@ -201,6 +204,12 @@ fn show_answer(rule: Rule, outputs: [Value], store: Store, width: Int) -> Text {
 fn indent(line: Line) -> Text {
   spaces = "  ".repeat(2 + min(line.depth, max_indent))
   if line.depth <= max_indent { spaces } else { "{spaces}({line.depth} deep) " }
+}
+
+fn show_count(count: Size, expectation: Expectation, verdict: Verdict) -> Text {
+  if count == 0 { return "no answer" }
+  if expectation == :one_answer and verdict == :passed { return "1 answer and no other" }
+  count.with_noun("answer", "answers")
 }
 
 fn show_ending(ending: Ending, search: Search, program: Program) -> Text {

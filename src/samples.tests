@@ -1,4 +1,13 @@
-// Rules that the tests of several modules use. Each ends with a blank line, so more can follow it.
+// Rules that the tests of several modules use, and a way to run them. Each sample ends with a blank
+// line, so more can follow it.
+import ./compiler
+import ./report { Options }
+
+pub fn report_on(rules: Str, options: Options) -> Text {
+  var lines = List<Text>()
+  _ = report.run_examples(compiler.compile(rules), options, line => lines.push(line))
+  lines.join("\n")
+}
 
 pub const addition = """
   relation add(in, in, out)

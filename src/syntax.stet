@@ -62,6 +62,7 @@ pub data Relation {
 // What an example should have, and the words that say so.
 pub table Expectation | keyword: Str {
   some_answer         | "example"
+  one_answer          | "unique example"
   no_answer           | "counterexample"
 }
 
