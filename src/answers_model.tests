@@ -6,6 +6,7 @@ import ./drafts {
   scalars, variables_in,
 }
 import ./compiler { Program, Rejected }
+import ./report { Options, Verdict }
 import ./search { Search }
 
 // Pairs each variable with a value.
@@ -279,4 +280,23 @@ test "loops lose and invent no answer, and finish in any order if each has a rem
   }
 
   expect with_several > 200 and partly_remembered > 50
+}
+
+test "a unique example only passes if just one answer follows, and only fails if not" {
+  set_time_limit(120s)
+  var seen = Map<Verdict, Int>()
+  for seed in 0..6000 {
+    draft = if seed < 300 { new_looping_draft(seed) } else { new_draft(seed, is_bounded: true) }
+    text = draft.text().replace("example", "unique example")
+    program = compiler.compile(text) catch Rejected(_) { continue }
+    verdict = report.run_examples(program, Options { steps: 2000, brief: true }, _ => {})[0]
+    seen.increment(verdict)
+    if verdict == :undecided { continue }
+
+    found = solutions(draft.example.premises, facts_of(draft))
+    answers = Set.of(found.map(each => named_values(draft, each)))
+    expect (text, verdict == :passed) == (text, answers.size == 1)
+  }
+
+  expect seen.size == 3 and seen.values().all(count => count > 50)
 }

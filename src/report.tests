@@ -40,6 +40,34 @@ test "wherever a limit falls, the report is the whole one, or says that it was s
   expect stopped_with_answers > 500 and stopped_with_none > 500
 }
 
+test "wherever a limit falls, a unique example only differs in its verdict and summary" {
+  set_time_limit(120s)
+  var seen = Map<(Verdict, Bool), Int>()
+  for seed in 0..1500 {
+    text = new_draft(seed, is_bounded: true).text()
+    unique = compiler.compile(text.replace("example", "unique example")) catch Rejected(_) {
+      continue
+    }
+
+    program = compiler.compile(text)
+    for (steps, answers) in List.filled_by(100, at => (at + 1, 100)) + [(100, 1), (100, 2)] {
+      usual = printed(program, steps, answers)
+      is_stopped = usual.summary.contains("stopped")
+      (verdict, summary) = match usual.answers.size {
+        0 => (usual.verdict, usual.summary)
+        1 if is_stopped => (Verdict.undecided, usual.summary.replace("passed", "UNDECIDED"))
+        1 => (Verdict.passed, usual.summary.replace("1 answer", "1 answer and no other"))
+        else => (Verdict.failed, usual.summary.replace("passed", "FAILED"))
+      }
+
+      expect printed(unique, steps, answers) == Printed { ..usual, summary, verdict }
+      if not usual.answers.is_empty() { seen.increment((verdict, is_stopped)) }
+    }
+  }
+
+  expect seen.size == 4 and seen.values().all(count => count > 100)
+}
+
 // `count(N)` finishes, and each of the other relations uses up any limit in its own way.
 const time_wasters = """
   relation count(in)
