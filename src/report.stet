@@ -87,6 +87,12 @@ pub fn run_examples<E>(
 
 spec fn found_an_answer() -> Bool { Search.resume returned :answer(_) }
 
+spec fn found_two_answers() -> Bool {
+  any Search.resume returned :answer(first) {
+    any Search.resume returned :answer(second) { first != second }
+  }
+}
+
 // An answer with no values is the only one that its example can have.
 spec fn found_every_answer() -> Bool {
   last Search.resume returned :finished or last Search.resume returned :answer([])
@@ -110,12 +116,23 @@ fn run_example<E>(
 
   // The verdict goes by how the search really ended.
   claim if succeeds {
-    if found_an_answer() or found_every_answer() {
-      should_hold = entry.example.expectation == :some_answer
+    if entry.example.expectation == :one_answer and found_an_answer() {
+      if found_two_answers() {
+        result.verdict == :failed
+      } else {
+        result.verdict == if found_every_answer() { :passed } else { :undecided }
+      }
+    } else if found_an_answer() or found_every_answer() {
+      should_hold = entry.example.expectation != :no_answer
       result.verdict == if found_an_answer() == should_hold { :passed } else { :failed }
     } else {
       result.verdict == :undecided
     }
+  }
+
+  // A unique example that passes has shown just one answer, and wasn't cut short.
+  claim if succeeds and entry.example.expectation == :one_answer and result.verdict == :passed {
+    show_answer.calls.size == 1 and found_every_answer()
   }
 
   // The summary gives that verdict, and is never silent about a search that was cut short.
@@ -164,6 +181,7 @@ fn each_answer<E>(
   claim Search.step.calls.size == old search.steps_left - search.steps_left
     and search.steps_left >= 0
   claim if succeeds { (result.0 > 0) == found_an_answer() }
+  claim if succeeds { (result.0 > 1) == found_two_answers() }
   claim if succeeds { (result.1 == :complete) == found_every_answer() }
 
   var answers = Set<List<Value>>(), ledger = Ledger.new(program)
@@ -174,6 +192,12 @@ fn each_answer<E>(
     // The loop only goes on after an answer that has values, and each answer is in `answers`.
     invariant not found_every_answer() and not answers.has([])
     invariant (answers.size > 0) == found_an_answer()
+    invariant every answer in answers { Search.resume returned :answer(answer) }
+    invariant every Search.resume returned event {
+      if event is :answer(answer) { answers.has(answer) }
+    }
+
+    invariant (answers.size > 1) == found_two_answers()
 
     match search.resume(program) {
       :finished => return (answers.size, :complete)
