@@ -64,8 +64,9 @@ eval(Env, Test, N), N != 0, eval(Env, Else, V)
 ---------------------------------------------- E-If-Other
 eval(Env, if_zero(Test, _, Else), V)
 
-example typeof([], fun(x, int, plus(var(x), num(1))), T)
-example eval([], app(fun(x, int, plus(var(x), var(x))), num(21)), V)
+# An expression has just one type, and just one value.
+unique example typeof([], fun(x, int, plus(var(x), num(1))), T)
+unique example eval([], app(fun(x, int, plus(var(x), var(x))), num(21)), V)
 example eval([bind(x, 1), bind(y, 0)], if_zero(var(y), var(x), num(5)), V)
 
 # A number isn't a function, and both branches need the same type.

@@ -10,6 +10,7 @@ grep -qxF '4 passed, 0 failed, 0 undecided' out
 "$PROGRAM" run "$examples/lambda.rules" > out
 grep -qxF '  answer 1: T = arrow(int, int)' out
 grep -qxF '  answer 1: V = 42' out
+test "$(grep -c '^  passed: 1 answer and no other in ' out)" = 2
 grep -qxF '5 passed, 0 failed, 0 undecided' out
 
 "$PROGRAM" run "$examples/subtyping.rules" > out

@@ -54,6 +54,17 @@ printf 'relation nat(out) remembered\nnat(M), N = M + 1\n--- Next\nnat(N)\n\n---
 "$PROGRAM" run nat.rules --steps 1000000 --answers 100000 --brief > out
 grep -qxF '  answer 100000: N = 99999' out
 
+# A unique example whose one answer has a million derivations, and one with 100,000 answers.
+printf 'relation bit(out)\n--- Off\nbit(0)\n\n--- On\nbit(1)\n\nunique example %sX = a\n' \
+  "$(printf 'bit(_), %.0s' $(seq 20))" > bits.rules
+"$PROGRAM" run bits.rules --steps 10000000 --plain > out
+grep -qxF '  passed: 1 answer and no other' out
+code=0
+sed 's/^example/unique example/' nat.rules |
+  "$PROGRAM" run - --steps 1000000 --answers 100000 --brief --plain > out || code=$?
+test "$code" = 1
+grep -qxF '  FAILED: 100,000 answers, then stopped at the answer limit' out
+
 # A derivation that's 100,000 remembered calls deep, and would have 2^100000 lines without reuse.
 cat > twice.rules <<'RULES'
 relation ok(in) remembered
