@@ -34,6 +34,7 @@ The example needs `append(out, in, in)`, which wasn't marked, so rulefn works th
 - **A term** is a variable (`X`, `Env'`, `_Rest`, or `_` for a new one each time), a 64-bit integer, a name (`int`), a name with parts (`arrow(A, B)`) or a list (`[]`, `[a, b]`, `[X | Rest]`). Names are ASCII, and `#` starts a comment.
 - **A premise** is a relation or a side condition. `A = B` needs the whole of one side. `!=`, `<`, `<=`, `>` and `>=` need both. `A = B + C` and `A = B - C` need any two of the three, and `A = B * C` needs B and C.
 - **An `example`** is a line of premises that should have an answer, and **a `counterexample`** is one that should have none. After a comma, either may go on to the next line, and then needs a blank line between it and a rule.
+- **A [`unique example`](#saying-that-an-answer-is-the-only-one)** should have just one answer.
 
 There's no limit on the number of directions. Rules that shuffle many positions can need very many: one relation with 20 positions took 10 s and 3.5 GB.
 
@@ -58,6 +59,23 @@ Rules are tried in the order that they're written, depth first. So a rule that c
 The step limit counts only steps. Time and memory also grow with the size of the terms that a step builds: an endless rule that adds 1,000 items to a list in each call took 10 s and 3 GB to reach the default limit.
 
 The exit code is 0 if every example passed, 1 if one failed, 2 if the file or the command line was rejected, 3 if none failed but one is undecided, and 4 if the output couldn't be written. A file named `-` is standard input.
+
+## Saying that an answer is the only one
+
+    unique example typeof([], num(1), T)
+
+This catches rules that overlap by mistake. It's searched and shown as any example is, and only its verdict and summary differ:
+
+| It finds | Summary |
+|-|-|
+| one answer, and the search finishes | `passed: 1 answer and no other in 19 steps` |
+| one answer, and is then stopped | `UNDECIDED: 1 answer in 50 steps, then stopped at the step limit` |
+| two or more | `FAILED: 2 answers in 31 steps` |
+| none | the same as any example's |
+
+A search that was stopped might have had another answer, so a unique example can't pass under `--answers 1`.
+
+Answers differ when a named variable does. Two derivations of one answer count once, and what `_` stands for doesn't count. So a unique example needs a named variable, or the file is rejected. A counterexample can't be unique, and elsewhere `unique` is a name like any other. In the printed code, a unique example is numbered with the others, and its function yields what theirs would.
 
 ## Remembering a relation's calls
 
@@ -111,7 +129,8 @@ The printed Python needs version 3.8 or later. Each function returns a generator
 **Limits and verdicts.**
 - The search for each answer ends, and an example takes at most the steps that it's allowed.
 - No step skips a rule or drops a call that's trying its rules, except inside a remembered call with no outputs that has its answer. Backtracking only drops a call that has tried all of its rules, and a search only finishes when the example has no call left to try or to take up again. That the search does nothing but step and backtrack is only tested.
-- Each example is run once. It's undecided just when it was stopped before any answer, and otherwise passes or fails by whether it had one.
+- Each example is run once. Unless it's unique, it's undecided just when it was stopped before any answer, and otherwise passes or fails by whether it had one.
+- A unique example passes just when its search found an answer, found no different one and wasn't cut short. It fails just when the search found two that differ, or finished with none. One that shows two answers never passes. That answers are told apart by just their named variables is only tested, and so are the words "and no other".
 - An example's summary gives its verdict, and says "then stopped" whenever its search was cut short. A search also counts as complete at an answer that has no values, since there can be no other.
 - The exit code for those verdicts is 0 just when all passed, and 1 just when one failed. That the command prints each summary and exits with that code is only tested.
 
@@ -132,6 +151,7 @@ If one of these failed, rulefn would panic.
 - A file is refused just when no order works in any direction, and the message names the right variables. A model tries every order in every direction, on 10,000 generated files.
 - The search carries out each statement correctly, so one that finishes has found every answer, and each derivation is shown with the right rules and nesting. A model tries every value of every variable, on those of 15,000 generated files that are accepted. The files for both models have every kind of term and side condition, several marks for a relation and several goals in an example.
 - Remembering loses and invents no answer, and a search finishes if each loop has a remembered relation. The same model checks that on 400 generated files that are full of loops, with their rules in two orders, and checks each "as above". On those of 10,000 other files that are accepted, remembering every relation makes each finish, and changes the order of no search that finished before.
+- A unique example only passes if just one answer follows from the rules, and only fails if not. The same model checks that on those of 6,000 generated files that are accepted. On those of 1,500, its answers and steps are compared with an ordinary example's, at each step limit up to 100.
 - The note only names a relation that's in a loop with none remembered. That's compared with a plain look at every call, on those of 600 generated files that reach their step limit.
 - The printed Python remembers as `run` does, in the same order, also when a relation's function is called directly. That's tried on 300 generated files of loops, and on 300 of the files below with some relations remembered.
 - The printed Python gives the answers that `run` does, and ends where it finishes. A script runs both, on the examples and on 1,000 generated files with recursion and unmarked directions. An example that a limit stops is compared on the answers that it found.
