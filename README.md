@@ -114,7 +114,9 @@ The printed Python needs version 3.8 or later. Each function returns a generator
 ## What's proved, and what's tested
 
 ### Proved
-**The generated code.** These hold for every file that's accepted. They start from the rules as they were read, and are about the statements that rulefn generates, and not about their Python text.
+These start from the rules as they were read. Reading the file, wording the report and printing the Python are only tested, except where a line below says more.
+
+**The generated code,** for every file that's accepted:
 - Every marked direction and every example gets a function, and a function has the code of each of its rules, in the order written.
 - Generated code never reads a variable before it has a value.
 - Every pattern becomes tests. Just one appearance of a variable gives it its value, and each other appearance in a pattern is part of an equality test.
@@ -122,24 +124,26 @@ The printed Python needs version 3.8 or later. Each function returns a generator
 - A rule's code yields the rule's outputs, and has no statement that the rule doesn't ask for.
 - A function is remembered just when its relation is, whatever its direction.
 
-**Refusals.** Given which directions are ruled out, a rule is only found to have no order if none works. No order could supply a variable that's blamed, and every variable that was left without a value is blamed. Choosing the directions to rule out is only tested.
+**Refusals.** When rulefn finds no order for a rule's premises, there's none that keeps to the directions that it found workable. No such order could supply a variable that's blamed, and every variable that was left without a value is blamed. Finding which directions are workable, and choosing which rules to report, are only tested.
 
-**Values.** Two values are equal just when their terms are. Building one never changes another, and a value splits into just the parts that would build it. Comparisons and arithmetic are exact, and only a result beyond 64 bits overflows.
+**Values in `run`.** Two values are equal just when their terms are. Building one never changes another, and a value splits into just the parts that would build it. Comparisons and arithmetic are exact, and only a result beyond 64 bits overflows.
 
 **Limits and verdicts.**
-- The search for each answer ends, and an example takes at most the steps that it's allowed.
-- No step skips a rule or drops a call that's trying its rules, except inside a remembered call with no outputs that has its answer. Backtracking only drops a call that has tried all of its rules, and a search only finishes when the example has no call left to try or to take up again. That the search does nothing but step and backtrack is only tested.
+- The search for each answer ends, and an example takes at most the steps that it's allowed. Checking and printing a derivation take no steps, so the limit doesn't cover them.
 - Each example is run once. Unless it's unique, it's undecided just when it was stopped before any answer, and otherwise passes or fails by whether it had one.
-- A unique example passes just when its search found an answer, found no different one and wasn't cut short. It fails just when the search found two that differ, or finished with none. One that shows two answers never passes. That answers are told apart by just their named variables is only tested, and so are the words "and no other".
-- An example's summary gives its verdict, and says "then stopped" whenever its search was cut short. A search also counts as complete at an answer that has no values, since there can be no other.
-- The exit code for those verdicts is 0 just when all passed, and 1 just when one failed. That the command prints each summary and exits with that code is only tested.
+- A unique example passes just when its search found an answer, found no different one and wasn't cut short. It fails just when the search found two that differ, or finished with none. One that shows two answers never passes. That answers are told apart by just their named variables is only tested.
+- An example's summary gives its verdict, and says "then stopped" whenever its search was cut short. An example with no named variables isn't cut short by ending at its first answer, since it can have no other.
+- The exit code for those verdicts is 0 just when all passed, and 1 just when any failed. That the command prints each summary and exits with that code is only tested.
 
-**Remembering.** These are about single moves of the search. That together they find every answer is only tested.
-- An answer is added to those that are remembered just when it's new, and goes last.
-- A call that reuses answers is moved on by one answer at a time. When it has seen them all, it either starts the work that could find more, or waits, unless there can be no more.
-- After a new answer, no call is still waiting for it. Waking loses no waiting call, except inside a call with no outputs that has its answer.
+**The search, one move at a time.** That these moves together find every answer is only tested, and "no answer" and "and no other" both depend on that.
+- No step skips a rule, and a call isn't given up until it has tried all of its rules. A search only finishes when the example has no call left to try.
+- A remembered call keeps each new answer once, in the order found.
+- A caller gets those answers one at a time. When it has seen them all, it either starts the work that could find more, or waits.
+- A new answer wakes every caller that's waiting for it, and none is lost.
 
-**Derivations.** In the record that a derivation is printed from, every judgment comes after its premises, so none rests on itself. A record that shares judgments has none twice. That it does share them in a file with a remembered relation is only tested, and so is printing it, with "as above".
+The exception is a remembered call that can have no more answers: its remaining work is dropped, and nobody waits for it. That this only happens to a call with no outputs, once it has its answer, is only tested.
+
+**Derivations.** No line of a derivation rests on itself, even by way of "as above". That's proved of the derivation as it's stored, and printing it is only tested. In a file that remembers nothing, the same judgment may still appear lower down, derived another way. That this never happens in a file with a remembered relation is only tested.
 
 ### Checked as it runs
 If one of these failed, rulefn would panic.
