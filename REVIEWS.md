@@ -78,3 +78,76 @@ README.md or NOTES.md names the first four of these gaps, and I tried each.
 ### What README.md called proved
 - It said that no judgment rests on itself, but that's proved of lines. In a file that remembers nothing, a judgment can appear below itself, as NOTES.md says. README.md now says so.
 - It said that a remembered call's work is only dropped once a call with no outputs has its answer. The claims take that condition from the code's own `Table.is_settled`. In a scratch copy I made that true after any first answer: every claim was still proved, and `sub(cat, animal)` in examples/subtyping.rules failed with "no answer". README.md now calls that part only tested.
+
+## 2027-01-09, a second review, at 53c305c
+
+One more bug. It hides answers that exist, but the report says "undecided", so no verdict is wrong. The code hasn't changed since the review above, whose bugs and questions stand.
+
+### Bug
+
+**A search that finishes in the marked direction can go on without end once an output is known.** Deref is the usual rule for reading a reference implicitly:
+
+    relation typeof(in, out) remembered
+
+    typeof(E, ref(T))
+    --- Deref
+    typeof(E, T)
+
+    --- Var
+    typeof(x, ref(int))
+
+    typeof(E, int)
+    --- Neg
+    typeof(neg(E), int)
+
+    example typeof(x, T)
+    example typeof(x, int)
+    unique example typeof(neg(x), T)
+    counterexample typeof(x, bool)
+
+- Right: all four pass. The first finishes in 20 steps with just `ref(int)` and `int`, which settles the rest. In the one direction that's marked, there are two different calls and three answers, and the loop is remembered. Rule 10 in NOTES.md says that such an example finishes, in any order of the rules.
+- Seen: the last three are `UNDECIDED: no answer in 100,000 steps`, and the exit code is 3. They still are with `--steps 10000000`, after 10 s and 3.5 GB. In the printed Python, `example_3()` raises `RecursionError`.
+- With Var above Deref, just the counterexample is undecided, and no order of the rules settles it. Writing Deref's premise as `typeof(E, R), R = ref(T)` doesn't help. Taking `ref(T)` apart in a relation of its own does.
+
+It also makes the order of premises matter, though README.md says that they go "in any order":
+
+    relation edge(in, out)
+    relation path(in, out, out) remembered
+
+    --- AB
+    edge(a, b)
+
+    --- BC
+    edge(b, c)
+
+    --- Zero
+    path(A, A, 0)
+
+    N = M + 1, path(A, B, M), edge(B, C)
+    --- More
+    path(A, C, N)
+
+    example path(a, C, N)
+    unique example path(a, C, 2)
+    counterexample path(a, c, 1)
+
+- Right: all three pass, as they do in under 70 steps each if `N = M + 1` is written last.
+- Seen: the first passes in 38 steps, and the other two are undecided at the step limit.
+
+The owner could dispute this one. NOTES.md says that a known argument is passed even in a position that's marked `out`, and README.md that remembering is no help where inputs keep changing. I count it as a bug because no input that the editor marked keeps changing, and nothing warns that an output can do this.
+
+### For the owner to decide
+- **Should a side condition that treats a name as a number get a warning?** NOTES.md says that arithmetic only holds of numbers. `counterexample T = unsigned-int` passes, as the hyphen is read as a minus. So does a counterexample of a rule that writes a product type as `P = S * T`. And `d != 0`, a slip for `D != 0`, always holds.
+- **Should the printed Python refuse a value that isn't a term?** With examples/lists.rules, `append_iio(["a"], ["b"])` yields nothing, which looks like "no answer". The printed file's opening comment doesn't say that the empty list is `"[]"`.
+- **Should finished examples be written out at once to a pipe?** They are on a terminal. Through a pipe, interrupting a slow third example left no output at all, though two had passed.
+- **Should two different answers ever look the same?** Two lists of 201 items that differ in the last are both cut short at the default width. A unique example then rightly fails, but under two answers that read alike.
+
+### What I tried
+- 30,000 copies of the example files and of the two above, with tokens changed, dropped or added, under odd step limits and widths. None panicked or hung, each complaint pointed inside the file, and the Python for each accepted one loaded.
+- 10,000 generated files with nested terms, lists, and names that could collide in Python (`p'` beside `p_`, `None`, `call`, quotes and backslashes in rule names). Each asked one relation in every direction, with rules and premises shuffled. No two searches contradicted each other, and the printed Python gave the same answers in the same order.
+- The ticket's second rule: on 2,000 of those, the report and the printed code were the same, byte for byte, as from a build before `unique` (0d97f15).
+- Links, a link loop, a named pipe, `/dev/stdin`, odd file names, closed or unwritable streams, and the ends of each option's range. Three example files cut short at every character, and two files joined.
+- A left-recursive grammar on 24,000 tokens, the note on loops after 5 million steps, and calls exactly 100,000 and 100,001 deep in the Python, with and without remembering.
+- An instruction table run backward, with a helper relation for each rule. The time grows with the square of the rules: 0.8 s for 1,000, and 15 s for 4,000. I don't count that as a bug at a size that a standard would have.
+
+As the issue asked, I didn't go through what README.md calls proved.
