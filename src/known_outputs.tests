@@ -1,6 +1,9 @@
 // Searches in which an output is known before its premise is computed.
+import random { Rng }
+import ./compiler
 import ./report { Options }
 import ./samples { report_on }
+import ./search { Search }
 
 test "a search that finishes still does once its output is known" {
   rules = """
@@ -146,4 +149,89 @@ test "a variable from the conclusion's inputs is still passed, and so are the in
 
     3 passed, 0 failed, 0 undecided
     """
+}
+
+const values: List<Text> = ["a", "f(a)", "f(f(a))", "f(2)", "[a, a]", "[]", "0", "2", "3"]
+
+// Ways for a rule to get its output T from a premise's. Each has that premise's output, and then
+// the other premises.
+const links: List<(Text, List<Text>)> = [
+  ("T", []),
+  ("f(T)", []),
+  ("[a | T]", []),
+  ("U", ["U = f(T)"]),
+  ("f(U)", ["U = T"]),
+  ("U", ["wrapped(T, U)"]),
+  ("U", ["T = U + 1"]),
+  ("U", ["T = U - 1", "T >= 0"]),
+]
+
+// Makes up rules for r0, r1 and r2, whose input is one of three nodes. A relation that isn't
+// remembered only calls those that are, or that come before it, so every loop is remembered.
+fn linked_rules(edit rng: Rng) -> Text {
+  is_remembered = [rng.chance(0.5), rng.chance(0.5), true]
+  var rules = List<Text>(), text = """
+    relation edge(in, out)
+    relation wrapped(in, out)
+    relation wrapped(out, in)
+    """
+  for owner in 0..3 {
+    text.add("\nrelation r{owner}(in, out){if is_remembered[owner] { " remembered" } else { "" }}")
+    for _ in 0..rng.between(1, 2) {
+      rules.push("--- R{rules.size}\nr{owner}({rng.below(3)}, {values[rng.below(values.size)]})")
+    }
+
+    for _ in 0..rng.between(1, 2) {
+      callee = rng.below(3)
+      if callee >= owner and not is_remembered[owner] and not is_remembered[callee] { continue }
+      (output, others) = links[rng.below(links.size)]
+      var premises = others
+        + if rng.chance(0.5) {
+          ["r{callee}(A, {output})"]
+        } else {
+          ["r{callee}(B, {output})", "edge(A, B)"]
+        }
+
+      rng.shuffle(edit premises)
+      rules.push("{premises.join(", ")}\n--- R{rules.size}\nr{owner}(A, T)")
+    }
+  }
+
+  rules.push("A < 2, B = A + 1\n--- Edge\nedge(A, B)")
+  rules.push("--- Wrapped\nwrapped(T, f(T))")
+  rng.shuffle(edit rules)
+  "{text}\n\n{rules.join("\n\n")}\n\n"
+}
+
+// Returns the goal's answers, or none if its search doesn't finish.
+fn answers_of(rules: Str, goal: Str, step_limit: Int) -> Set<Text>? {
+  program = compiler.compile("{rules}example {goal}")
+  var search = Search.new(program.entries[0].function, step_limit), answers = Set<Text>()
+  loop {
+    match search.resume(program) {
+      :answer(outputs) => answers.add(outputs.map(each => search.store.show(each, 80)).join(", "))
+      :finished => return answers
+      :out_of_steps | :overflow(_) => return none
+    }
+  }
+}
+
+test "whatever a loop does to its output, knowing it gives the verdict of the whole search" {
+  set_time_limit(120s)
+  var holding = 0, failing = 0
+  for seed in 0..600 {
+    var rng = random.new(seed)
+    rules = linked_rules(edit rng)
+    relation = "r{rng.below(3)}"
+    answers = answers_of(rules, "{relation}(0, T)", 2000) else continue
+    for value in answers.union(Set.of(values)) {
+      goal = "{relation}(0, {value})"
+      found = answers_of(rules, goal, 100_000)
+      expect (rules, goal, found is none) == (rules, goal, false)
+      expect (rules, goal, found?.size == 1) == (rules, goal, answers.has(value))
+      if answers.has(value) { holding += 1 } else { failing += 1 }
+    }
+  }
+
+  expect holding > 500 and failing > 500
 }
