@@ -1,7 +1,7 @@
 # Notes
 
 ## Open questions about the spec
-- **Does a unique example pass if it finds one answer, and a limit then stops it?** The ticket says that just one answer passes, with "and no other". Rule 6 forbids saying that of a search that was cut short, so it's undecided: `UNDECIDED: 1 answer in 50 steps, then stopped at the step limit`. That goes for an overflow too, and for `--answers 1`, under which no unique example can pass.
+None.
 
 ## Rules that must always hold
 1. Generated code never reads a variable before it has a value.
@@ -12,7 +12,7 @@
 6. An example never runs past the step limit, and I'm never told "no answer" or "that's all" about a search that was cut short.
 7. The code that's printed gives the same answers as the examples that the command runs. At the default step limit, that's so however deep the derivation or long the value.
 8. When the printed code can't go deeper, it tells me so. It never crashes, and never passes that off as "no answer".
-9. Remembering never loses or invents an answer. A search that finishes has found just the answers that follow from my rules.
+9. Remembering never loses or invents an answer. A search that finishes has found just the answers that follow from my rules, whether or not a known output was passed in.
 10. If an example leads to finitely many different calls and answers, and every loop has a remembered relation, then it finishes, given enough steps, in whatever order I wrote the rules.
 11. No line of a derivation rests on itself, even by way of "as above".
 12. A unique example that shows two answers never passes.
@@ -21,8 +21,9 @@
 - The printed code is Python. A rule with more than 16 calls goes on in a further function after each 16, since Python limits how loops nest, and that counts as a call toward `max_depth`.
 - One refused rule stops the whole file, since without that rule an example could be reported as having no answer when it has one.
 - A premise may use a direction that nobody marked, if the relation's rules allow it, but only when no premise is ready in a marked direction. That's so even where an editor then has to mark another: with `nat(out)` marked, `nat(N), add(N, M, s(z))` counts up without end, until `add(out, out, in)` is marked too.
-- Of the premises that are ready, comparisons go first. Then come arithmetic and calls that have a marked direction's inputs, and last other calls. Within each of those two, a call with no inputs comes last. Ties go in the order written.
-- A call is passed every argument whose variables are all known, even in a position that's marked `out`. An argument that's only partly known is an output, and is matched afterward.
+- Of the premises that are ready, comparisons go first. Then come arithmetic and calls that have a marked direction's inputs, and last other calls. Within each of those two, a call with no known argument comes last. Ties go in the order written.
+- A call is passed every argument whose variables are all known, even in a position that's marked `out`, except round a remembered loop, as README.md says. An argument that's only partly known is an output, and is matched afterward.
+- Whether a premise can lead back to its own rule only goes by which relations call which, in any direction and with any arguments. The conclusion's inputs are those of the direction that the rule is being run in, marked or not.
 - A refusal blames only the rule that's at fault, and not the rules that call it. Every refusal is reported, but only the first syntax error.
 - `<`, `<=`, `>`, `>=` and arithmetic don't hold of anything but numbers. A result that doesn't fit in 64 bits stops that example, and the report says so.
 - An answer with several derivations is shown once, with the first. An example with no named variables stops at its first answer.

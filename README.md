@@ -81,7 +81,7 @@ Answers differ when a named variable does. Two derivations of one answer count o
 
     relation sub(in, out) remembered
 
-Two calls are *alike* if they have the same relation, direction and inputs. A call of a remembered relation reuses the answers of an earlier one that's alike, even one that's still being worked out. It gives each distinct answer once, as soon as it's found. On any one declaration, the word covers all of the relation's directions. It changes neither the order of premises nor what's refused, and nothing is remembered from one example to the next.
+Two calls are *alike* if they have the same relation, direction and inputs. A call of a remembered relation reuses the answers of an earlier one that's alike, even one that's still being worked out. It gives each distinct answer once, as soon as it's found. On any one declaration, the word covers all of the relation's directions. It changes neither the order of premises nor what's refused, though it can change [what a premise is passed](#a-known-output-in-a-loop), and nothing is remembered from one example to the next.
 
 **When to use it.**
 - Where a call leads to one that's alike, which is a *loop*. Transitivity, symmetry and left recursion all do that (see examples/subtyping.rules). One remembered relation anywhere in a loop ends it. If every loop has one, an example with finitely many different calls and answers finishes, given enough steps, whatever the order of the rules. When the step limit stops an example in a loop that has none, the report says so:
@@ -98,6 +98,31 @@ It's no help to a recursion whose inputs keep changing. And the search is still 
 - The printed code, in a file with any remembered relation, has a nested function in place of each loop. A remembered call takes about three times the time and memory of another, and what's remembered is kept until your call ends.
 
 **In a derivation,** a remembered judgment that has premises is shown whole once in each answer. Each later use is one line, such as `fib(2, 1)  by Sum, as above`.
+
+### A known output in a loop
+
+A premise is usually passed every argument that's known, even in a position that's marked `out`. In a loop, that could make each call a new one:
+
+    relation typeof(in, out) remembered
+
+    typeof(E, ref(T))
+    ----------------- Deref
+    typeof(E, T)
+
+`typeof(x, int)` would ask for `typeof(x, ref(int))`, that for `typeof(x, ref(ref(int)))`, and so on. So there's an exception, for a premise that has a marked direction's inputs and can lead back to its own rule through a remembered relation. Beyond the inputs of each mark that it fits, it's passed only variables from the conclusion's inputs, and terms with no variables. Any other known argument is worked out by the call, and then compared. Deref asks for all the types of `E`, and compares each with `ref(T)`.
+
+**The limit.** No rule can always tell which way ends. If the call has endless answers without that argument, the search doesn't finish, though it might have with it:
+
+    relation even(out) remembered
+
+    ------- Zero
+    even(0)
+
+    N > 1, M = N - 2, even(M)
+    ------------------------- Next
+    even(N)
+
+Here `counterexample even(5)` is undecided, since it looks for 3 among all the even numbers. **Marking a direction has its inputs passed,** so with `relation even(in)` as well, it counts down and passes.
 
 ## The printed code
 
@@ -161,6 +186,7 @@ If one of these failed, rulefn would panic.
 - The printed Python gives the answers that `run` does, and ends where it finishes. A script runs both, on the examples and on 1,000 generated files with recursion and unmarked directions. An example that a limit stops is compared on the answers that it found.
 - The printed Python reaches as deep as `run` does. That's tried on 40 generated recursions, each about as deep as the default steps allow, and on threads with small stacks that stop after each answer. Past its limit it raises, and never just ends, which is tried on the 1,000 files under a low limit.
 - The printed Python compares values as `run` does. Each way of comparing is tried on generated values that are up to thousands deep, some with shared parts.
+- Each call is passed just the arguments that it should be. A model follows every chain of calls, on those of 6,000 generated files that are accepted. On 1,000 generated files whose remembered loops take an output apart or count with it, a search that finishes with the output open also finishes with it known, and agrees.
 - Where the marks allow an order, every call has the inputs of a mark. This is tried on those of 5,000 generated files that are accepted.
 - A file is read the same in any layout and with any line endings, and a stray comma at the end of a line is reported or changes nothing. These are tried on generated files.
 - The rest of reading files, showing values, naming the busiest rule, and the rest of a report's wording.

@@ -33,15 +33,34 @@ fn outcome(text: Str) -> (List<List<Statement>>, List<Complaint>) {
   (program.functions.flat_map(function => function.cases.map(case => case.body.statements)), [])
 }
 
-test "the word covers every direction, and changes neither the code nor what's refused" {
+// Returns the premises that each rule of the function calls, in the order that it calls them.
+fn order_of_calls(function: Function) -> List<List<Size>> {
+  function.cases.map(case => case.body.statements.filter_map(statement => {
+    if statement.operation is :call(_, premise) { premise } else { none }
+  }))
+}
+
+test "the word covers every direction, and only changes what's passed round a loop" {
   for seed in 0..500 {
-    text = new_draft(seed, is_bounded: false).text()
+    draft = new_draft(seed, is_bounded: false)
+    text = draft.text()
     (first_line, rest) = text.cut('\n')
     marked = "{first_line} remembered\n{rest else ""}"
-    expect outcome(marked) == outcome(text)
+    name = draft.marks[0].0
+    is_in_loop = draft.rules.any(rule => {
+      rule.conclusion.name == name and rule.premises.any(each => draft.leads_to(each.name, name))
+    })
+
+    expect outcome(marked).1 == outcome(text).1
+    if not is_in_loop { expect outcome(marked) == outcome(text) }
 
     program = compile(marked) catch Rejected(_) { continue }
+    plain = compile(text)
     for function in program.functions {
+      if plain.functions.first_where(each => each.target == function.target) is some(before) {
+        expect order_of_calls(function) == order_of_calls(before)
+      }
+
       expect function.is_remembered
         == (function.target is :direction(direction)
           and first_line.starts_with("relation {direction.relation}("))

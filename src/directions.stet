@@ -4,6 +4,7 @@
 // rules turns out to have no order. Its callers are then planned again without it. A direction that
 // the editors expect is never ruled out, so that a refusal blames the rule that's at fault, and not
 // every rule that calls it.
+import ./cycles { Cycles }
 import ./ordering { Plan, Step, Stuck, is_plan_of }
 import ./syntax { Direction, Rule, Standard }
 
@@ -67,7 +68,13 @@ pub fn Target.rules(self, standard: Standard) -> List<Rule> {
   }
 }
 
-fn Target.plan(self, rule: Rule, standard: Standard, ruled_out: Set<Direction>) -> Plan {
+fn Target.plan(
+  self,
+  rule: Rule,
+  standard: Standard,
+  cycles: Cycles,
+  ruled_out: Set<Direction>,
+) -> Plan {
   claim if succeeds { is_plan_of(result, rule, inputs_of(self, rule)) }
 
   is_input = match self {
@@ -75,7 +82,12 @@ fn Target.plan(self, rule: Rule, standard: Standard, ruled_out: Set<Direction>) 
     :example(_) => List.filled(rule.conclusion.size, false)
   }
 
-  ordering.plan(rule, is_input, standard, ruled_out)
+  leads_back = match self {
+    :direction(direction) => cycles.leading_back(direction.relation, rule)
+    :example(_) => List.filled(rule.premises.size, false)
+  }
+
+  ordering.plan(rule, is_input, leads_back, standard, ruled_out)
 }
 
 // Fails with Refused if a marked direction or an example has a rule with no workable order.
@@ -86,7 +98,8 @@ pub fn schedule(standard: Standard) -> Schedule {
   }
 
   roots = roots_of(standard)
-  reasons = rule_out_directions(standard, roots)
+  cycles = Cycles.of(standard)
+  reasons = rule_out_directions(standard, cycles, roots)
   ruled_out = Set.of(reasons.keys())
 
   var needed = copy roots, plans = Schedule(), obstacles = List<Obstacle>()
@@ -106,7 +119,7 @@ pub fn schedule(standard: Standard) -> Schedule {
         was_clear and found.size == at and are_plans_of(found, target, standard)
       }
 
-      plan = target.plan(rule, standard, ruled_out) catch stuck {
+      plan = target.plan(rule, standard, cycles, ruled_out) catch stuck {
         obstacles.push(Obstacle { target, rule, stuck })
         continue
       }
@@ -145,7 +158,11 @@ fn roots_of(standard: Standard) -> Set<Target> {
 fn callees(steps: [Step]) -> List<Direction> { steps.filter_map(step => step.direction()) }
 
 // Follows the calls from the roots until each direction that they reach is workable or ruled out.
-fn rule_out_directions(standard: Standard, roots: Set<Target>) -> Map<Direction, Obstacle> {
+fn rule_out_directions(
+  standard: Standard,
+  cycles: Cycles,
+  roots: Set<Target>,
+) -> Map<Direction, Obstacle> {
   var ruled_out = Set<Direction>(), reasons = Map<Direction, Obstacle>()
   var callers = Map<Direction, Set<Target>>(), pending = copy roots
 
@@ -155,7 +172,7 @@ fn rule_out_directions(standard: Standard, roots: Set<Target>) -> Map<Direction,
     if target is :direction(direction) and ruled_out.has(direction) { continue }
 
     for rule in target.rules(standard) {
-      steps = target.plan(rule, standard, ruled_out).steps catch stuck {
+      steps = target.plan(rule, standard, cycles, ruled_out).steps catch stuck {
         if target is :direction(direction) and not standard.is_expected(direction) {
           ruled_out.add(direction)
           reasons[direction] = Obstacle { target, rule, stuck }

@@ -106,6 +106,18 @@ pub fn Draft.may_loop_unremembered(self) -> Bool {
   not ring.is_empty()
 }
 
+// Returns whether the relations are the same, or a chain of calls goes from one to the other.
+pub fn Draft.leads_to(self, start: Text, end: Text) -> Bool {
+  var reached = Set.of([copy start])
+  for _ in relations {
+    for rule in @rules {
+      if reached.has(rule.conclusion.name) { reached.extend(rule.premises.map(each => each.name)) }
+    }
+  }
+
+  reached.has(end)
+}
+
 // Marks some relations in other directions too, which their rules may or may not allow.
 fn Maker.all_marks(edit self) -> List<(Text, List<Bool>)> {
   var marks = copy @marks

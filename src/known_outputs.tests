@@ -219,7 +219,7 @@ fn answers_of(rules: Str, goal: Str, step_limit: Int) -> Set<Text>? {
 test "whatever a loop does to its output, knowing it gives the verdict of the whole search" {
   set_time_limit(120s)
   var holding = 0, failing = 0
-  for seed in 0..600 {
+  for seed in 0..1000 {
     var rng = random.new(seed)
     rules = linked_rules(edit rng)
     relation = "r{rng.below(3)}"

@@ -1,6 +1,11 @@
-// Compares what's refused with a model that tries every order of every rule in every direction.
+// Compares what's refused with a model that tries every order of every rule in every direction, and
+// what each call is passed with one that follows every chain of calls.
 import ./compiler { Case, Program, Rejected }
-import ./drafts { Atom, Draft, DraftRule, direction_text, new_draft, relations, variables_in }
+import ./directions { Refused }
+import ./drafts {
+  Atom, Draft, DraftRule, direction_text, new_draft, new_looping_draft, relations, variables_in,
+}
+import ./parser
 
 type Mode = (Text, List<Bool>)
 
@@ -153,4 +158,70 @@ test "where the marks allow an order, every call has the inputs of a mark" {
   }
 
   expect calls > 5000
+}
+
+// Returns which arguments a premise of `owner` should be passed. `given` has the variables of the
+// conclusion's inputs.
+fn passed(
+  premise: Atom,
+  owner: Text,
+  given: Set<Char>,
+  known: Set<Char>,
+  draft: Draft,
+) -> List<Bool> {
+  has = premise.arguments.map(argument => known.has_all(variables_in([argument])))
+  fitted = draft.marks.filter(mark => mark.0 == premise.name and includes(has, mark.1))
+  leads_back = draft.remembered.any(name => {
+    draft.leads_to(premise.name, name) and draft.leads_to(name, owner)
+  })
+
+  if fitted.is_empty() or not leads_back { return has }
+  List.filled_by(has.size, at => {
+    argument = premise.arguments[at]
+    fitted.any(mark => mark.1[at])
+      or given.any(variable => argument == "{variable}")
+      or variables_in([argument]).is_empty()
+  })
+}
+
+test "a call is passed all that's known, but for what could grow round a remembered loop" {
+  set_time_limit(120s)
+  var withheld = 0, whole = 0
+  for seed in 0..6000 {
+    var draft = if seed < 500 {
+      new_looping_draft(seed)
+    } else {
+      new_draft(seed, is_bounded: false)
+    }
+
+    if seed >= 250 {
+      draft.remembered = Set.of([copy relations[seed % relations.size].0])
+    }
+
+    standard = parser.parse(draft.text())
+    schedule = directions.schedule(standard) catch Refused(_) { continue }
+    for target, plans in schedule {
+      for at, compiled in target.rules(standard) {
+        rule = draft.rules.first_where(each => each.name == compiled.name) else draft.example
+        given = variables_in(plans[at].inputs.map(input => input.show(compiled.variable_names)))
+        var known = copy given
+        for step in plans[at].steps {
+          premise = rule.premises[step.premise]
+          if step.predicate is :relation(_) {
+            expected = passed(premise, rule.conclusion.name, given, known, draft)
+            expect (draft.text(), rule.name, step.is_input) == (draft.text(), rule.name, expected)
+            if expected == passed(premise, "", given, known, draft) {
+              whole += 1
+            } else {
+              withheld += 1
+            }
+          }
+
+          known.add_all(variables_in(premise.arguments))
+        }
+      }
+    }
+  }
+
+  expect withheld > 500 and whole > 5000
 }

@@ -118,9 +118,16 @@ type Priority =
   | derived_with_no_inputs
 
 // Orders the premises for a call that has these inputs. No premise will be computed in a direction
-// that's in `ruled_out`. Fails with Stuck if there's no such order.
-pub fn plan(rule: Rule, is_input: [Bool], standard: Standard, ruled_out: Set<Direction>) -> Plan {
-  require is_input.size == rule.conclusion.size
+// that's in `ruled_out`. Fails with Stuck if there's no such order. `leads_back` says which
+// premises can lead back to the rule through a remembered relation.
+pub fn plan(
+  rule: Rule,
+  is_input: [Bool],
+  leads_back: [Bool],
+  standard: Standard,
+  ruled_out: Set<Direction>,
+) -> Plan {
+  require is_input.size == rule.conclusion.size, leads_back.size == rule.premises.size
   claim if succeeds { is_plan_of(result, rule, is_input) }
 
   // It only fails if no order works, and no order could supply any variable that it names.
@@ -161,6 +168,7 @@ pub fn plan(rule: Rule, is_input: [Bool], standard: Standard, ruled_out: Set<Dir
   var known = Set<Variable>(), steps = List<Step>()
   var waiting = List<Size>.filled_by(rule.premises.size, premise => premise)
   add_variables(inputs, edit known)
+  given = copy known
 
   while next_ready(rule, waiting, known, standard, ruled_out) is some(at) {
     invariant every variable in known { has_value(variable, inputs, steps, steps.size) }
@@ -177,7 +185,13 @@ pub fn plan(rule: Rule, is_input: [Bool], standard: Standard, ruled_out: Set<Dir
       steps.count(step => step.premise == premise) + waiting.count_of(premise) == 1
     }
 
-    step = step_for(rule, waiting.remove(at), known)
+    next = waiting.remove(at)
+    var is_passed = input_positions(rule.premises[next], known)
+    if leads_back[next] {
+      is_passed = passed_round(rule.premises[next], is_passed, given, standard)
+    }
+
+    step = step_for(rule, next, is_passed)
     add_variables(step.outputs, edit known)
     proof selecting_keeps_variables(rule.premises[step.premise].arguments, step.is_input)
     steps.push(step)
@@ -200,7 +214,7 @@ pub fn plan(rule: Rule, is_input: [Bool], standard: Standard, ruled_out: Set<Dir
   proof selecting_keeps_variables(rule.conclusion, is_input)
   fail Stuck {
     steps,
-    waiting: waiting.map(premise => step_for(rule, premise, known)),
+    waiting: waiting.map(at => step_for(rule, at, input_positions(rule.premises[at], known))),
     unsupplied: needed.difference(known),
   }
 }
@@ -283,14 +297,40 @@ fn input_positions(premise: Premise, known: Set<Variable>) -> List<Bool> {
   is_known
 }
 
-fn step_for(rule: Rule, index: Size, known: Set<Variable>) -> Step {
-  claim result.premise == index and is_step_of(rule, result)
-  claim every variable: Variable {
-    if any_mentions(result.inputs, variable) { known.has(variable) }
+// Returns which of its known arguments are passed to a premise that leads back to its own rule.
+// `given` has the variables of the conclusion's inputs.
+//
+// An output that the rule builds or works out could be new each time round, and then no two calls
+// would be alike. So that's left for the call to find, and is compared afterward.
+fn passed_round(
+  premise: Premise,
+  is_known: [Bool],
+  given: Set<Variable>,
+  standard: Standard,
+) -> List<Bool> {
+  :relation(relation) = premise.predicate else return is_known
+  direction = Direction { relation, is_input: is_known }
+  marks = standard.relations[relation].marked.filter(mark => direction.covers(mark))
+  if marks.is_empty() { return is_known }
+
+  List.filled_by(is_known.size, at => {
+    is_known[at]
+      and (marks.any(mark => mark.is_input[at]) or cannot_grow(premise.arguments[at], given))
+  })
+}
+
+// Returns whether the term is one of the given variables, or has no variables.
+fn cannot_grow(term: Term, given: Set<Variable>) -> Bool {
+  if term is :variable(variable) { given.has(variable) } else { term.is_known(Set()) }
+}
+
+fn step_for(rule: Rule, index: Size, is_input: [Bool]) -> Step {
+  claim result.premise == index and is_step_of(rule, result) and result.is_input == is_input
+  claim every input in result.inputs {
+    any at, argument in rule.premises[index].arguments { is_input[at] and argument == input }
   }
 
   premise = rule.premises[index]
-  is_input = input_positions(premise, known)
   (inputs, outputs) = partition(premise.arguments, is_input)
   Step { premise: index, predicate: premise.predicate, is_input, inputs, outputs }
 }
