@@ -47,6 +47,64 @@ test "a unique example that would check nothing rejects the file" with scenarios
   })
 }
 
+test "a hyphenated name rejects the file, and doesn't disable its rule" with scenarios {
+  with_tool(() => {
+    write_file(
+      "draft.rules",
+      """
+        relation is_unsigned(in)
+
+        T = unsigned-int
+        --- Unsigned
+        is_unsigned(T)
+
+        counterexample is_unsigned(bool)
+        """,
+    )
+    expect run_command("{each("run", "code")} draft.rules") == CommandResult {
+      exit_code: 2,
+      stderr: "draft.rules:3:5: a number or a variable is needed here\n",
+    }
+  })
+}
+
+test "a variable that holds a name is just no number, and = and != take any terms" with scenarios {
+  with_tool(() => {
+    rules = """
+      relation next(in, out)
+
+      N >= 0, M = N + 1
+      --- Next
+      next(N, M)
+
+      example next(1, M)
+      counterexample next(int, M)
+      counterexample next([1], M)
+      example T = unsigned_int, T != 0, [T] != []
+      """
+    expect run_command("run - --plain --brief", input: rules) == CommandResult {
+      stdout: """
+        line 7: example next(1, M)
+          answer 1: M = 2
+          passed: 1 answer
+
+        line 8: counterexample next(int, M)
+          passed: no answer
+
+        line 9: counterexample next([1], M)
+          passed: no answer
+
+        line 10: example T = unsigned_int, T != 0, [T] != []
+          answer 1: T = unsigned_int
+          passed: 1 answer
+
+        4 passed, 0 failed, 0 undecided
+
+        """,
+    }
+  })
+}
+
 test "a file that can't be read or parsed is reported" with scenarios {
   with_tool(() => {
     expect run_command("code x")
