@@ -106,6 +106,31 @@ test "a mistake in a premise is reported where it is" {
   expect error_of("example " + "[".repeat(2000)) == "2:1009: terms nest too deeply here"
 }
 
+test "only numbers and variables may be written in arithmetic, or be put in order" {
+  term = each("a", "f(X)", "[]", "[1]", "[X | Y]")
+  number = each("1", "-1", "X", "_")
+  (order, operator) = (each("<", "<=", ">", ">="), each("+", "-", "*"))
+  (before, after) = each(
+    ("", " {order} {number}"),
+    ("{number} {order}  ", ""),
+    ("", " = {number} {operator} {number}"),
+    ("{number} = ", "{operator}{number}"),
+    ("{number} = {number} {operator} ", ""),
+  )
+  expect error_of("example {before}{number}{after}") == "no error"
+  expect error_of("p(a),  {before}{term}{after}\n--- A\np(b)")
+    == "2:{8 + before.size}: a number or a variable is needed here"
+
+  // The first of them is reported.
+  expect error_of("example {before}{term}{after.replace(number, term)}")
+    == "2:{9 + before.size}: a number or a variable is needed here"
+}
+
+test "= and != take any terms" {
+  terms: List<Text> = ["a", "f(X)", "[]", "[1]", "1", "X"]
+  expect error_of("example {each(terms)} {each("=", "!=")} {each(terms)}") == "no error"
+}
+
 test "a stray or a missing line never joins two rules" {
   expect error_of("p(a)\n\n--- A\np(b)") == "3:1: expected --- and a rule's name below the premises"
   expect error_of("--- A\n\np(a)\n--- B\np(b)") == "3:1: expected a conclusion below the bar"

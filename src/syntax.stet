@@ -31,13 +31,22 @@ pub spec fn Operator.applied(self, left: Int, right: Int) -> Int {
 pub type Predicate = relation(Text) | comparison(Comparison) | arithmetic(Operator)
 
 pub data Premise { predicate: Predicate, arguments: List<Term> }
-  where predicate.can_have(arguments.size)
+  where predicate.can_have(arguments.size),
+    // Otherwise the premise could never hold, and its rule would silently do nothing.
+    not predicate.needs_numbers() or arguments.all(argument => argument.may_be_number())
 
 fn Predicate.can_have(self, argument_count: Int) -> Bool {
   match self {
     :relation(_) => true
     :comparison(_) => argument_count == 2
     :arithmetic(_) => argument_count == 3
+  }
+}
+
+pub fn Predicate.needs_numbers(self) -> Bool {
+  match self {
+    :relation(_) | :comparison(:equal | :different) => false
+    :comparison(:at_most | :less | :at_least | :greater) | :arithmetic(_) => true
   }
 }
 

@@ -51,6 +51,8 @@ pub fn Term.is_known(self, known: Set<Variable>) -> Bool {
   known.has_all(needed)
 }
 
+pub fn Term.may_be_number(self) -> Bool { self is :number(_) | :variable(_) }
+
 // Returns the term as an editor would write it.
 pub fn Term.show(self, names: [Text]) -> Text {
   match self {
