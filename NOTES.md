@@ -25,7 +25,7 @@ None.
 - A call is passed every argument whose variables are all known, even in a position that's marked `out`, except round a remembered loop, as README.md says. An argument that's only partly known is an output, and is matched afterward.
 - Whether a premise can lead back to its own rule only goes by which relations call which, in any direction and with any arguments. The conclusion's inputs are those of the direction that the rule is being run in, marked or not.
 - A refusal blames only the rule that's at fault, and not the rules that call it. Every refusal is reported, but only the first syntax error.
-- `<`, `<=`, `>`, `>=` and arithmetic don't hold of anything but numbers. A result that doesn't fit in 64 bits stops that example, and the report says so.
+- `<`, `<=`, `>`, `>=` and arithmetic don't hold of a variable whose value isn't a number. A result that doesn't fit in 64 bits stops that example, and the report says so.
 - An answer with several derivations is shown once, with the first. An example with no named variables stops at its first answer.
 - A remembered call is only worked on while a caller is asking it for another answer. So where there's no loop, remembering doesn't change the order of answers. In a loop, a premise that has run out of answers waits, and goes on once the call that it's in has tried all of its rules.
 - A remembered call with no outputs ends at its first answer, since it can have no other.

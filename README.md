@@ -32,7 +32,7 @@ The example needs `append(out, in, in)`, which wasn't marked, so rulefn works th
 - **A relation** is declared before it's used, once for each direction that has to work. A declaration may end with [`remembered`](#remembering-a-relations-calls).
 - **A rule** has premises in any order, separated by commas or line breaks. Below them are a bar of three or more dashes with the rule's name, the conclusion, and a blank line.
 - **A term** is a variable (`X`, `Env'`, `_Rest`, or `_` for a new one each time), a 64-bit integer, a name (`int`), a name with parts (`arrow(A, B)`) or a list (`[]`, `[a, b]`, `[X | Rest]`). Names are ASCII, and `#` starts a comment.
-- **A premise** is a relation or a side condition. `A = B` needs the whole of one side. `!=`, `<`, `<=`, `>` and `>=` need both. `A = B + C` and `A = B - C` need any two of the three, and `A = B * C` needs B and C.
+- **A premise** is a relation or a side condition. `A = B` needs the whole of one side. `!=`, `<`, `<=`, `>` and `>=` need both. `A = B + C` and `A = B - C` need any two of the three, and `A = B * C` needs B and C. Only numbers and variables may be written in arithmetic, or beside `<`, `<=`, `>` or `>=`. So `T = unsigned-int` is a syntax error, since a name has no hyphens.
 - **An `example`** is a line of premises that should have an answer, and **a `counterexample`** is one that should have none. After a comma, either may go on to the next line, and then needs a blank line between it and a rule.
 - **A [`unique example`](#saying-that-an-answer-is-the-only-one)** should have just one answer.
 

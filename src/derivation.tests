@@ -69,10 +69,10 @@ test "a comparison that doesn't hold is caught" {
     (:less, "X < 1"),
     (:at_least, "X >= 2"),
     (:greater, "X > 1"),
-    (:less, "X < a"),
+    (:less, "X < A"),
   )
   expect derivations_in(
-    miscompiled("example X = 1, {written}", written, "X = X")
+    miscompiled("example X = 1, A = a, {written}", written, "X = X")
   ) fails Unjustified.judgment(:comparison(comparison))
 }
 
@@ -82,10 +82,10 @@ test "arithmetic that's wrong, overflows or isn't about numbers is caught" {
     (:subtract, "2 - 3"),
     (:multiply, "2 * 3"),
     (:add, "9223372036854775807 + 1"),
-    (:add, "1 + a"),
+    (:add, "1 + A"),
   )
   expect derivations_in(
-    miscompiled("example X = {written}", written, "3 - 2")
+    miscompiled("example A = a, X = {written}", written, "3 - 2")
   ) fails Unjustified.judgment(:arithmetic(operator))
 }
 

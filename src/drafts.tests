@@ -233,7 +233,19 @@ fn Maker.premise(edit self, owner: Int) -> Atom {
     else => (2, -1)
   }
 
-  Atom { name, arguments: List.filled_by(size, at => @term(choice == 0, at != output)) }
+  arguments = List.filled_by(size, at => {
+    if name is "=" | "!=" { @term(choice == 0, at != output) } else { @numeric(at != output) }
+  })
+
+  Atom { name, arguments }
+}
+
+// A name can only reach arithmetic or an order by way of a variable.
+fn Maker.numeric(edit self, is_read: Bool) -> Text {
+  loop {
+    term = @term(false, is_read)
+    if term != "a" { return term }
+  }
 }
 
 fn bounds(premise: Atom) -> List<Atom> {

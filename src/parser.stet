@@ -2,7 +2,8 @@
 // been declared, with that many positions.
 import scan { Position, Scanner }
 import ./syntax {
-  Comparison, Direction, Example, Expectation, Operator, Premise, Relation, Rule, Standard,
+  Comparison, Direction, Example, Expectation, Operator, Predicate, Premise, Relation, Rule,
+  Standard,
 }
 import ./term_parser { Scope, name_bytes, parse_name, parse_term, skip_spaces, spaces }
 import ./terms { Term }
@@ -17,6 +18,8 @@ type Parser {
   standard: Standard = Standard { relations: Map(), examples: [] },
   rule_names: Set<(Text, Text)> = Set(),  // Each has a relation's name, and then a rule's.
 }
+
+data Operand { term: Term, start: Size }
 
 pub fn parse(contents: Str) -> Standard {
   text = contents.replace("\r\n", "\n").replace("\r", "\n")
@@ -223,29 +226,48 @@ fn Parser.parse_premise_line(edit self, edit scope: Scope) -> List<Premise> {
 }
 
 fn Parser.parse_premise(edit self, edit scope: Scope) -> Premise {
-  start = @input.offset()
   first = @parse_operand(edit scope)
   comparison = Comparison.all.first_where(each => @input.rest.starts_with(each.symbol))
-    else return @relation_premise(first, start)
+    else return @relation_premise(first.term, first.start)
   _ = @input.eat(comparison.symbol)
   second = @parse_operand(edit scope)
 
-  operator = Operator.all.first_where(each => @input.rest.starts_with(each.symbol))
-    else return Premise { predicate: :comparison(comparison), arguments: [first, second] }
+  operator = Operator.all.first_where(each => @input.rest.starts_with(each.symbol)) else {
+    predicate = Predicate.comparison(comparison)
+    if not predicate.needs_numbers() {
+      return Premise { predicate, arguments: [first.term, second.term] }
+    }
+
+    return Premise { predicate, arguments: [@numeric(first), @numeric(second)] }
+  }
+
+  (total, left) = (@numeric(first), @numeric(second))
   if comparison != :equal {
     fail @input.error("arithmetic is written as A = B {operator.symbol} C")
   }
 
   _ = @input.eat(operator.symbol)
   third = @parse_operand(edit scope)
-  Premise { predicate: :arithmetic(operator), arguments: [first, second, third] }
+  Premise { predicate: :arithmetic(operator), arguments: [total, left, @numeric(third)] }
 }
 
-fn Parser.parse_operand(edit self, edit scope: Scope) -> Term {
+fn Parser.parse_operand(edit self, edit scope: Scope) -> Operand {
   skip_spaces(edit @input)
+  start = @input.offset()
   term = parse_term(edit @input, edit scope)
   skip_spaces(edit @input)
-  term
+  Operand { term, start }
+}
+
+// Returns the operand's term, or fails if that's a name or a list.
+fn Parser.numeric(self, operand: Operand) -> Term {
+  claim if succeeds { result.may_be_number() }
+
+  if not operand.term.may_be_number() {
+    fail @input.error_at(operand.start, "a number or a variable is needed here")
+  }
+
+  operand.term
 }
 
 fn Parser.relation_premise(self, term: Term, start: Size) -> Premise {

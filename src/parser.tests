@@ -126,6 +126,9 @@ test "only numbers and variables may be written in arithmetic, or be put in orde
     == "2:{9 + before.size}: a number or a variable is needed here"
 }
 
+expect error_of("example T {each("!=", "<=")} unsigned-int")
+  == "2:14: a number or a variable is needed here"
+
 test "= and != take any terms" {
   terms: List<Text> = ["a", "f(X)", "[]", "[1]", "1", "X"]
   expect error_of("example {each(terms)} {each("=", "!=")} {each(terms)}") == "no error"

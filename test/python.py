@@ -17,8 +17,12 @@ def random_paragraphs(rng):
         form = rng.choice(["f({})", "f({}, {})", "[{}]", "[{} | {}]", "[{}, {} | {}]"])
         return form.format(*(term(variables, depth + 1) for _ in range(3)))
 
-    def pattern(known):
-        text = term(["A", "B", "C", "D", "_"])
+    def numeric(variables):
+        """A name or a list can only reach arithmetic or an order by way of a variable."""
+        return rng.choice(variables * 3 + ["0", "1", "-1"])
+
+    def pattern(known, kind=term):
+        text = kind(["A", "B", "C", "D", "_"])
         known += re.findall("[A-D]", text)
         return text
 
@@ -34,12 +38,15 @@ def random_paragraphs(rng):
         if choice < 0.55 and owner > 0:
             return call(rng.randrange(owner), known)
         if rng.random() < 0.35:
-            return f"{term(known)} {rng.choice(['=', '!=', '<', '<=', '>', '>='])} {term(known)}"
+            symbol = rng.choice(["=", "!=", "<", "<=", ">", ">="])
+            kind = term if symbol in ("=", "!=") else numeric
+            return f"{kind(known)} {symbol} {kind(known)}"
         form = rng.choice([
             "{2} = {0}", "{0} = {2}", "{2} = {0} * {1}", "{2} = {0} + {1}", "{0} = {2} + {1}",
             "{0} = {1} + {2}", "{2} = {0} - {1}", "{0} = {2} - {1}", "{0} = {1} - {2}",
         ])
-        return form.format(term(known), term(known), pattern(known))
+        kind = numeric if "{1}" in form else term
+        return form.format(kind(known), kind(known), pattern(known, kind))
 
     def rule(number):
         owner, known = number % len(marks), []
