@@ -16,6 +16,7 @@ None.
 10. If an example leads to finitely many different calls and answers, and every loop has a remembered relation, then it finishes, given enough steps, in whatever order I wrote the rules.
 11. No line of a derivation rests on itself, even by way of "as above".
 12. A unique example that shows two answers never passes.
+13. The printed code never passes off a value that isn't a term as "no answer".
 
 ## Other rules that a user would notice
 - The printed code is Python. A rule with more than 16 calls goes on in a further function after each 16, since Python limits how loops nest, and that counts as a call toward `max_depth`.

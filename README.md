@@ -128,6 +128,8 @@ Here `counterexample even(5)` is undecided, since it looks for 3 among all the e
 
 The printed Python needs version 3.8 or later. Each function returns a generator, which yields the answers that `run` finds in the same order. A remembered relation yields each answer once, and any other yields it once for each derivation, in which a remembered premise's answer counts once. Each call that you make starts with nothing remembered, and affects no other. A generator ends where `run` finishes, so a function with no outputs ends at its first answer. You needn't set anything up, and may stop after any answer. There's no step limit, and no limit on numbers.
 
+**Inputs have to be terms.** A number is an `int`, a name is a `str` that could be written as a name in a file, `f(a, 1)` is `("f", "a", 1)`, the empty list is `"[]"`, and `[a, b]` is `cons("a", "b", "[]")`. Anything else, at any depth, raises `TypeError` as you call the function. That includes Python's own lists, `True`, `1.0`, `"X"`, `("f",)` and subclasses such as a named tuple. The check looks once at each distinct part of your inputs.
+
 **Calls may nest 100,000 deep,** counting the one that you make. That's deeper than `run` can get in its default steps, and Python's own limit on recursion plays no part. A call that would go deeper raises `RecursionError`. As any exception does, that ends the generator, so to try again, call the function again. To raise the limit, set the module's `max_depth`. To keep up with `run --steps N`, N is enough:
 
     import lists                    # from: rulefn code examples/lists.rules > lists.py
@@ -185,6 +187,7 @@ If one of these failed, rulefn would panic.
 - The printed Python remembers as `run` does, in the same order, also when a relation's function is called directly. That's tried on 300 generated files of loops, and on 300 of the files below with some relations remembered.
 - The printed Python gives the answers that `run` does, and ends where it finishes. A script runs both, on the examples and on 1,000 generated files with recursion and unmarked directions. An example that a limit stops is compared on the answers that it found.
 - The printed Python reaches as deep as `run` does. That's tried on 40 generated recursions, each about as deep as the default steps allow, and on threads with small stacks that stop after each answer. Past its limit it raises, and never just ends, which is tried on the 1,000 files under a low limit.
+- The printed Python raises for an input that isn't a term, and takes any that is. That's tried with each kind of value at random places in a term, and with values that are 300,000 deep or have shared parts.
 - The printed Python compares values as `run` does. Each way of comparing is tried on generated values that are up to thousands deep, some with shared parts.
 - Each call is passed just the arguments that it should be. A model follows every chain of calls, on those of 6,000 generated files that are accepted. On 1,000 generated files whose remembered loops take an output apart or count with it, a search that finishes with the output open also finishes with it known, and agrees.
 - Where the marks allow an order, every call has the inputs of a mark. This is tried on those of 5,000 generated files that are accepted.

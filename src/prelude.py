@@ -1,5 +1,6 @@
 # Generated by rulefn. Each function takes a relation's inputs, and yields a tuple of its outputs
-# for each answer. The term z is "z", f(a, 1) is ("f", "a", 1), and [a | T] is cons("a", T).
+# for each answer. The term z is "z", f(a, 1) is ("f", "a", 1), [a | T] is cons("a", T), and the
+# empty list [] is "[]". An input that isn't a term, such as a Python list, raises TypeError.
 #
 # Calls can go far deeper than Python's stack, so a premise doesn't loop over its function itself.
 # Read the lines on the left as the one on the right:
@@ -8,6 +9,7 @@
 #     while (yield premise):               for (P,) in add_iio(M, N):
 #         (P,) = premise.outputs
 import functools
+import re
 
 # How deeply calls may nest. Going deeper raises RecursionError. A caller may set this.
 max_depth = 100_000
@@ -28,6 +30,7 @@ def searched(body):
 
     @functools.wraps(body)
     def function(*inputs, **named_inputs):
+        check_terms(*inputs, *named_inputs.values())
         return search(body(*inputs, **named_inputs))
 
     function.body = body

@@ -1,5 +1,6 @@
 # Generated by rulefn. Each function takes a relation's inputs, and yields a tuple of its outputs
-# for each answer. The term z is "z", f(a, 1) is ("f", "a", 1), and [a | T] is cons("a", T).
+# for each answer. The term z is "z", f(a, 1) is ("f", "a", 1), [a | T] is cons("a", T), and the
+# empty list [] is "[]". An input that isn't a term, such as a Python list, raises TypeError.
 #
 # A premise of a remembered relation may get more answers after its rule has moved on, so what
 # follows each premise is a function of its outputs. Read the lines on the left as those on the right:
@@ -11,6 +12,7 @@
 import collections
 import functools
 import inspect
+import re
 
 # How deeply calls may nest. Going deeper raises RecursionError. A caller may set this.
 max_depth = 100_000
@@ -37,6 +39,7 @@ def searched(body, is_remembered=False):
     def function(*inputs, **named_inputs):
         if named_inputs or len(inputs) != body.__code__.co_argcount:
             inputs = inspect.signature(body).bind(*inputs, **named_inputs).args
+        check_terms(*inputs)
         return search(call(function, *inputs)(lambda *outputs: iter([outputs])))
 
     function.body, function.is_remembered = body, is_remembered

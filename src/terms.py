@@ -1,3 +1,29 @@
+name_pattern = re.compile("[a-z][A-Za-z0-9_]*'*")
+
+
+def is_name(value):
+    return type(value) is str and name_pattern.fullmatch(value) is not None
+
+
+def check_terms(*values):
+    """Raises TypeError unless each is a term. This doesn't recurse, or look at a part twice."""
+    pending, seen = list(values), set()
+    while pending:
+        value = pending.pop()
+        if type(value) is int or id(value) in seen:
+            continue
+        seen.add(id(value))
+        if type(value) is str:
+            if value != "[]" and not is_name(value):
+                raise TypeError(f"the string {value[:80]!r} isn't a term, since it isn't a name")
+        elif type(value) is not tuple:
+            raise TypeError(f"a value of type {type(value).__name__} isn't a term")
+        elif len(value) > 1 and type(value[0]) is str and (is_a(value, "|", 2) or is_name(value[0])):
+            pending += value[1:]
+        else:
+            raise TypeError("a tuple isn't a term unless it has a name and then parts, or is from cons")
+
+
 def is_a(term, name, size):
     return type(term) is tuple and term[0] == name and len(term) == size + 1
 
