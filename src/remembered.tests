@@ -365,3 +365,67 @@ test "a loop that isn't remembered gets a note" {
     1 passed, 0 failed, 2 undecided
     """
 }
+
+test "remembering a relation that nothing uses doesn't make a derivation huge" {
+  rules = """
+    relation way(out)
+    relation gives(out, in)
+    relation t(in, out)
+    relation by(in, in)
+    relation unused(in) remembered
+
+    --- Long
+    way(long)
+
+    --- Short
+    way(short)
+
+    --- G-Short
+    gives(short, ok)
+
+    --- G-Long
+    gives(long, ok)
+
+    way(W), gives(W, R), by(W, N)
+    --- T
+    t(N, R)
+
+    N > 0, M = N - 1, t(M, R), t(M, R)
+    --- By-Long
+    by(long, N)
+
+    --- By-Short
+    by(short, _)
+
+    example t(16, _)
+    """
+  var derivation = """
+    t(0, ok)  by T
+      way(short)  by Short
+      gives(short, ok)  by G-Short
+      by(short, 0)  by By-Short
+    """
+  for n in 1..=16 {
+    derivation = """
+      t({n}, ok)  by T
+        way(long)  by Long
+        gives(long, ok)  by G-Long
+        by(long, {n})  by By-Long
+          {n} > 0
+          {n - 1} = {n} - 1
+          {derivation.replace("\n", "\n    ")}
+          t({n - 1}, ok)  by T, as above
+      """
+  }
+
+  found = report_on(rules, Options { plain: true })
+  expect found.lines().size == 121
+  expect found == """
+    line 30: example t(16, _)
+      answer 1: it holds
+        {derivation.replace("\n", "\n    ")}
+      passed: 1 answer
+
+    1 passed, 0 failed, 0 undecided
+    """
+}
