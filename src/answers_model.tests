@@ -105,16 +105,15 @@ fn Line.of(shown: derivation.Line) -> Line {
   Line { depth: shown.depth, statement, rule, is_as_above: text != shown.text }
 }
 
-// Whether just the later uses of a remembered judgment are "as above", and no judgment rests on
-// itself.
-fn is_abbreviated(lines: [Line], draft: Draft) -> Bool {
+// Whether just the later uses of a judgment that has premises are "as above", and no judgment rests
+// on itself.
+fn is_abbreviated(lines: [Line]) -> Bool {
   // `rests_on` has all that's below each judgment that's been shown whole.
   var open = List<Line>(), rests_on = Map<Text, Set<Text>>(), whole = Map<Text, Text?>()
   for at, line in lines {
     while open.size > line.depth and open.pop() is some(done) { whole[done.statement] = done.rule }
 
-    is_remembered = draft.remembered.has(line.statement.cut('(').0)
-    if line.is_as_above != (is_remembered and whole.has(line.statement)) { return false }
+    if line.is_as_above != whole.has(line.statement) { return false }
     has_premises = not premises_below(lines, at).is_empty()
     if line.is_as_above and (has_premises or whole[line.statement] != line.rule) { return false }
 
@@ -162,7 +161,7 @@ fn instances(atoms: [Atom], statements: [Text], facts: Set<Text>) -> List<Assign
 fn is_derived(answer: [Text], lines: [Line], draft: Draft, facts: Set<Text>) -> Bool {
   if draft.remembered.is_empty() {
     if lines.any(line => line.is_as_above) { return false }
-  } else if not is_abbreviated(lines, draft) {
+  } else if not is_abbreviated(lines) {
     return false
   }
 

@@ -183,21 +183,38 @@ pub fn Ledger.each_line<E>(
   width: Int,
   handle: fn(Line) fails E,
 ) {
+  // If it's sharing, no judgment's premises are shown twice.
+  claim before Ledger.push_premises(_, later, _, _) {
+    every Ledger.push_premises(_, earlier, _, _) returned _ {
+      if @is_sharing { @facts[earlier].judgment != @facts[later].judgment }
+    }
+  }
+
   var pending = List<(Size, Size)>(), shown = Set<Size>()
   for goal in reverse goals { pending.push((goal, 0)) }
   while pending.pop() is some((at, depth)) {
+    invariant every Ledger.push_premises(_, earlier, _, _) returned _ {
+      if @is_sharing { earlier < @facts.size and shown.has(earlier) }
+    }
+
     fact = @facts[at]
     arguments = fact.judgment.arguments.map(argument => store.show(argument, width))
     var text = fact.judgment.predicate.show(arguments)
     if fact.rule is some(rule) { text.add("  by {rule}") }
 
     // A fact is never below itself, so one that's been met before has been shown whole.
-    if fact.is_remembered and not fact.premises.is_empty() and not shown.add(at) {
-      text.add(", as above")
-    } else {
-      for premise in reverse fact.premises { pending.push((premise, depth + 1)) }
+    if not fact.premises.is_empty() {
+      if fact.is_remembered and not shown.add(at) {
+        text.add(", as above")
+      } else {
+        @push_premises(at, depth + 1, edit pending)
+      }
     }
 
     handle(Line { depth, text })
   }
+}
+
+fn Ledger.push_premises(self, at: Size, depth: Size, edit pending: List<(Size, Size)>) {
+  for premise in reverse @facts[at].premises { pending.push((premise, depth)) }
 }
