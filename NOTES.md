@@ -17,6 +17,7 @@ None.
 11. No line of a derivation rests on itself, even by way of "as above".
 12. A unique example that shows two answers never passes.
 13. The printed code never passes off a value that isn't a term as "no answer".
+14. In a file with a remembered relation, no answer shows a judgment's premises twice.
 
 ## Other rules that a user would notice
 - The printed code is Python. A rule with more than 16 calls goes on in a further function after each 16, since Python limits how loops nest, and that counts as a call toward `max_depth`.

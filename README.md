@@ -97,7 +97,7 @@ It's no help to a recursion whose inputs keep changing. And the search is still 
 - Memory. Calls, answers and the work that led to them are kept until the example ends. That's up to about 300 bytes a step for small terms: an endless remembered recursion took 5 s and 3 GB for 10 million steps.
 - The printed code, in a file with any remembered relation, has a nested function in place of each loop. A remembered call takes about three times the time and memory of another, and what's remembered is kept until your call ends.
 
-**In a derivation,** a remembered judgment that has premises is shown whole once in each answer. Each later use is one line, such as `fib(2, 1)  by Sum, as above`.
+**In a derivation,** if the file has any remembered relation, every judgment that has premises is shown whole once in each answer. Each later use is one line, such as `fib(2, 1)  by Sum, as above`.
 
 ### A known output in a loop
 
@@ -170,7 +170,7 @@ These start from the rules as they were read. Reading the file, wording the repo
 
 The exception is a remembered call that can have no more answers: its remaining work is dropped, and nobody waits for it. That this only happens to a call with no outputs, once it has its answer, is only tested.
 
-**Derivations.** No line of a derivation rests on itself, even by way of "as above". That's proved of the derivation as it's stored, and printing it is only tested. In a file that remembers nothing, the same judgment may still appear lower down, derived another way. That this never happens in a file with a remembered relation is only tested.
+**Derivations.** No line of a derivation rests on itself, even by way of "as above". That's proved of the derivation as it's stored, and printing it is only tested. In a file that remembers nothing, the same judgment may still appear lower down, derived another way. That this never happens in a file with a remembered relation is only tested. In such a file, listing an answer's lines never goes into one judgment's premises twice. That the file is recognized as one, and that each later use says "as above", are only tested.
 
 ### Checked as it runs
 If one of these failed, rulefn would panic.

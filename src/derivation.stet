@@ -13,12 +13,7 @@ import ./values { Overflow, Store, Value, calculate, compare }
 data Judgment { predicate: Predicate, arguments: List<Value> }
 
 // A judgment that's been checked. A side condition needs no rule.
-data Fact {
-  judgment: Judgment,
-  rule: Text? = none,
-  premises: List<Size> = [],
-  is_remembered: Bool = false,
-}
+data Fact { judgment: Judgment, rule: Text? = none, premises: List<Size> = [] }
 
 // The facts that one example's answers rest on. They refer to their premises by position.
 //
@@ -84,8 +79,7 @@ pub fn derive(
     premise = rule.premises.get(current.premises.size) else {
       (caller, judgment) = waiting.pop() else return take current.premises
       done = replace(edit current, caller)
-      is_remembered = program.functions[call.function].is_remembered
-      fact = Fact { judgment, rule: rule.name, premises: take done.premises, is_remembered }
+      fact = Fact { judgment, rule: rule.name, premises: take done.premises }
       current.premises.push(ledger.add(fact))
       continue
     }
@@ -204,7 +198,7 @@ pub fn Ledger.each_line<E>(
 
     // A fact is never below itself, so one that's been met before has been shown whole.
     if not fact.premises.is_empty() {
-      if fact.is_remembered and not shown.add(at) {
+      if @is_sharing and not shown.add(at) {
         text.add(", as above")
       } else {
         @push_premises(at, depth + 1, edit pending)

@@ -157,7 +157,7 @@ test "a judgment isn't shown resting on itself, though another direction found i
   expect derivations(rules) == [["p(a)  by Base", " base(a)  by A", "p(a)  by Base, as above"]]
 }
 
-test "only a remembered judgment with premises is shown as above, and each answer starts afresh" {
+test "any judgment with premises is shown as above, and each answer starts afresh" {
   rules = """
     relation bit(out) remembered
     relation wrapped(in)
@@ -183,8 +183,7 @@ test "only a remembered judgment with premises is shown as above, and each answe
     "wrapped(0)  by Wrapped",
     " kept(0)  by Kept",
     "  bit(0)  by Off",
-    "wrapped(0)  by Wrapped",
-    " kept(0)  by Kept, as above",
+    "wrapped(0)  by Wrapped, as above",
     "bit(0)  by Off",
   ]
   expect derivations(rules) == [["bit(0)  by Off"] + rest, ["bit(1)  by On"] + rest]
