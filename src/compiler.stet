@@ -24,7 +24,7 @@ pub data Program {
   is_remembering: Bool,  // Whether any function is remembered.
 }
 
-pub data Rejected { complaints: List<Complaint> }
+pub data Rejected { complaints: List<Complaint> } where not complaints.is_empty()
 
 pub fn compile(text: Str) -> Program {
   standard = parser.parse(text) catch ParseError { message, line, column, .. } {

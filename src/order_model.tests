@@ -80,25 +80,64 @@ fn usable_modes(draft: Draft, trusted: [Mode]) -> List<Mode> {
   }
 }
 
-fn expected_refusals(draft: Draft) -> List<Text> {
-  usable = usable_modes(draft, trusted: draft.marks)
-  var refusals = List<Text>()
-  for rule in draft.rules {
-    for (name, is_input) in draft.marks {
-      if name != rule.conclusion.name { continue }
-      missing = unsupplied(rule, is_input, usable) else continue
-      direction = direction_text(name, is_input)
-      names = rule.written(listed(missing))
-      refusals.push("rule {rule.name} has no workable order for {direction}: {names}")
-    }
+// Returns what there is to say against a rule or the example, if the other rules that are named in
+// `mended` hold nothing up.
+fn refusals_for(rule: DraftRule, draft: Draft, mended: Set<Text>) -> List<Text> {
+  rules = draft.rules.filter(each => each.name == rule.name or not mended.has(each.name))
+  usable = usable_modes(Draft { ..draft, rules }, trusted: draft.marks)
+  if rule == draft.example {
+    missing = unsupplied(rule, [], usable) else return []
+    return ["this example has no workable order: {rule.written(listed(missing))}"]
   }
 
-  if unsupplied(draft.example, [], usable) is some(missing) {
-    refusals.push("this example has no workable order: {draft.example.written(listed(missing))}")
-  }
-
-  refusals
+  draft.marks.filter(mark => mark.0 == rule.conclusion.name).filter_map(((name, is_input)) => {
+    names = rule.written(listed(try unsupplied(rule, is_input, usable)))
+    "rule {rule.name} has no workable order for {direction_text(name, is_input)}: {names}"
+  })
 }
+
+// Returns the rules and the example that have no order, as the file stands.
+fn stuck_rules(draft: Draft) -> List<DraftRule> {
+  usable = usable_modes(draft, trusted: draft.marks)
+  (draft.rules + [draft.example]).filter(rule => {
+    if rule == draft.example { return unsupplied(rule, [], usable) is not none }
+    draft.marks.any(mark => {
+      mark.0 == rule.conclusion.name and unsupplied(rule, mark.1, usable) is not none
+    })
+  })
+}
+
+// Returns the names of the rules that still have no order once the others in `mended` are.
+fn still_stuck(rules: [DraftRule], draft: Draft, mended: Set<Text>) -> Set<Text> {
+  Set.of(
+    rules.filter(rule => not refusals_for(rule, draft, mended).is_empty()).map(rule => rule.name)
+  )
+}
+
+// Returns the rules that have to be blamed, and those that may be. A rule may be if it's stuck with
+// the first kind mended, and has to be if it's stuck with the second. They only differ where rules
+// hold one another up.
+fn blame_bounds(stuck: [DraftRule], draft: Draft) -> (Set<Text>, Set<Text>) {
+  var most = Set.of(stuck.map(rule => rule.name))
+  loop {
+    least = still_stuck(stuck, draft, mended: most)
+    if least == most { return (least, most) }
+    fewer = still_stuck(stuck, draft, mended: least)
+    if fewer == most { return (least, most) }
+    most = fewer
+  }
+}
+
+fn subsets(names: Set<Text>) -> List<Set<Text>> {
+  var all: List<Set<Text>> = [Set()]
+  for name in names {
+    all.append(all.map(subset => subset.union(Set.of([copy name]))))
+  }
+
+  all
+}
+
+fn is_about(refusal: Text, rule: DraftRule) -> Bool { refusal.words().get(1) == rule.name }
 
 fn listed(variables: [Char]) -> Text { "nothing can supply {variables.map(c => "{c}").join(", ")}" }
 
@@ -110,13 +149,44 @@ fn refusals_of(draft: Draft) -> List<Text> {
   []
 }
 
-test "a file is refused just when no order works, and names what no order supplies" {
+// Mending the rules that are blamed has to be enough, and each complaint has to be true.
+fn check_ring(
+  refusals: [Text],
+  stuck: [DraftRule],
+  least: Set<Text>,
+  most: Set<Text>,
+  draft: Draft,
+) {
+  named = stuck.filter(rule => refusals.any(each => is_about(each, rule)))
+  blamed = Set.of(named.map(rule => rule.name))
+  expect (draft.text(), blamed.has_all(least), most.has_all(blamed)) == (draft.text(), true, true)
+  expect (draft.text(), still_stuck(stuck, draft, blamed).difference(blamed).keys())
+    == (draft.text(), [])
+  expect refusals == named.flat_map(rule => refusals.filter(each => is_about(each, rule)))
+  for rule in named {
+    said = refusals.filter(each => is_about(each, rule))
+    choices = if least.has(rule.name) { [blamed] } else { subsets(blamed) }
+    is_true = choices.any(mended => refusals_for(rule, draft, mended) == said)
+    expect (draft.text(), said, is_true) == (draft.text(), said, true)
+  }
+}
+
+test "a file is refused just when no order works, and names the faults and what they leave out" {
   set_time_limit(120s)
-  var accepted = 0
+  var accepted = 0, with_held_up = 0, with_ring = 0
   for seed in 0..10_000 {
     draft = new_draft(seed, is_bounded: false)
     refusals = refusals_of(draft)
-    expect (draft.text(), refusals) == (draft.text(), expected_refusals(draft))
+    stuck = stuck_rules(draft)
+    (least, most) = blame_bounds(stuck, draft)
+    if most.size < stuck.size { with_held_up += 1 }
+    if least == most {
+      expected = stuck.flat_map(rule => refusals_for(rule, draft, mended: most))
+      expect (draft.text(), refusals) == (draft.text(), expected)
+    } else {
+      with_ring += 1
+      check_ring(refusals, stuck, least, most, draft)
+    }
 
     usable = usable_modes(draft, trusted: [])
     is_workable =
@@ -125,7 +195,7 @@ test "a file is refused just when no order works, and names what no order suppli
     if is_workable { accepted += 1 }
   }
 
-  expect 1000 < accepted < 9000
+  expect 1000 < accepted < 9000 and with_held_up > 300 and with_ring > 10
 }
 
 // Returns the directions that the case's code calls.
