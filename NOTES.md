@@ -1,7 +1,7 @@
 # Notes
 
 ## Open questions about the spec
-None.
+- **Which rule is blamed where several only hold one another up?** Each needs another in a direction that it can't run in, so mending any might do, and none has a fault of its own. The file has to get a complaint, so all of those are named, but not the other rules and examples that they hold up.
 
 ## Rules that must always hold
 1. Generated code never reads a variable before it has a value.
@@ -26,7 +26,7 @@ None.
 - Of the premises that are ready, comparisons go first. Then come arithmetic and calls that have a marked direction's inputs, and last other calls. Within each of those two, a call with no known argument comes last. Ties go in the order written.
 - A call is passed every argument whose variables are all known, even in a position that's marked `out`, except round a remembered loop, as README.md says. An argument that's only partly known is an output, and is matched afterward.
 - Whether a premise can lead back to its own rule only goes by which relations call which, in any direction and with any arguments. The conclusion's inputs are those of the direction that the rule is being run in, marked or not.
-- A refusal blames only the rule that's at fault, and not the rules that call it. Every refusal is reported, but only the first syntax error.
+- A rule or an example is blamed if it would have no order even with the other blamed rules mended, and it's told just what it would lack then. A mended rule is taken to work in every direction. Every rule that's at fault is reported, but only the first syntax error.
 - `<`, `<=`, `>`, `>=` and arithmetic don't hold of a variable whose value isn't a number. A result that doesn't fit in 64 bits stops that example, and the report says so.
 - An answer with several derivations is shown once, with the first. An example with no named variables stops at its first answer.
 - A remembered call is only worked on while a caller is asking it for another answer. So where there's no loop, remembering doesn't change the order of answers. In a loop, a premise that has run out of answers waits, and goes on once the call that it's in has tried all of its rules.

@@ -44,6 +44,8 @@ A rule with no workable order is refused:
     examples/refused.rules:8:37: rule T-Fun has no workable order for typeof(in, in, out): nothing can supply A or B
       typeof([bind(X, A) | G], Body, B) can't run as typeof(out, in, out), where nothing can supply T or _ in rule T-Var (line 4)
 
+A rule or an example that's only held up by another refused rule isn't blamed. Where rules hold one another up, and none has a fault of its own, they're all named. Telling these apart can take time with the square of the number of faulty rules: 4,000 in one relation that each called it backward took 13 s.
+
 ## Running examples
 
 | Option | Default | Meaning |
@@ -176,10 +178,11 @@ The exception is a remembered call that can have no more answers: its remaining 
 If one of these failed, rulefn would panic.
 - Each line of an answer's derivation is an instance of the rule that it names, or a side condition that holds, and the answer has the values that were derived. It's proved that no answer is shown until this check has passed. The check itself is only tested, on wrong derivations that come of pairing rules with other rules' code.
 - Each direction that's called has a function.
+- A file that's refused gets at least one complaint.
 - A value is only built from, or split in, the store that has it.
 
 ### Only tested
-- A file is refused just when no order works in any direction, and the message names the right variables. A model tries every order in every direction, on 10,000 generated files.
+- A file is refused just when no order works in any direction, and the messages name the rules that are at fault, and the right variables. A model tries every order in every direction, on 13,000 generated files. Where rules hold one another up, it only checks that each complaint is true, and that mending the rules that are named would be enough.
 - The search carries out each statement correctly, so one that finishes has found every answer, and each derivation is shown with the right rules and nesting. A model tries every value of every variable, on those of 15,000 generated files that are accepted. The files for both models have every kind of term and side condition, several marks for a relation and several goals in an example.
 - Remembering loses and invents no answer, and a search finishes if each loop has a remembered relation. The same model checks that on 400 generated files that are full of loops, with their rules in two orders, and checks each "as above". On those of 10,000 other files that are accepted, remembering every relation makes each finish, and changes the order of no search that finished before.
 - A unique example only passes if just one answer follows from the rules, and only fails if not. The same model checks that on those of 6,000 generated files that are accepted. On those of 1,500, its answers and steps are compared with an ordinary example's, at each step limit up to 100.

@@ -1,4 +1,5 @@
 import ./compiler { Rejected }
+import ./samples { first }
 
 // Returns each line that's said about the file.
 fn complaints_about(text: Str) -> List<Text> {
@@ -47,4 +48,91 @@ test "one with a fault of its own is" {
     about_the_typo,
     "rule Suffix has no workable order for suffix(in, in, out): nothing can supply Hole",
   ]
+}
+
+test "it's only told of its own fault, and only in the directions that have it" {
+  rule = """
+    relation start(in, in, out)
+    relation start(in, in, in)
+
+    append(Front, Back, Whole)
+    --- Start
+    start(Front, Whole, Hole)
+    """
+  expect complaints_about(mistyped + rule) == [
+    about_the_typo,
+    "rule Start has no workable order for start(in, in, out): nothing can supply Hole",
+  ]
+}
+
+test "it's at fault to need a direction that a sound rule can't run in, even one that's held up" {
+  rules = """
+    relation head(in, out)
+
+    append(_, [_], Whole)
+    --- Head
+    head(pair(Whole, Other), Whole)
+
+    example head(P, [a])
+    """
+  expect complaints_about(mistyped + rules) == [
+    about_the_typo,
+    "this example has no workable order: nothing can supply P",
+    "head(P, [a]) can't run as head(out, in), where nothing can supply Other in rule Head (line 18)",
+  ]
+}
+
+test "a direction is traced to the sound rule that stops it, and not to the refused one" {
+  expect complaints_about(
+    "relation first(in, out)\n--- Typo\nfirst(one(A), B)\n\n{first}example first(P, a)"
+  )
+    == [
+      "rule Typo has no workable order for first(in, out): nothing can supply B",
+      "this example has no workable order: nothing can supply P",
+      "first(P, a) can't run as first(out, in), where nothing can supply B in rule First (line 7)",
+    ]
+}
+
+fn blamed_in(text: Str) -> List<Text> {
+  complaints_about(text).filter_map(line => copy (try line.strip_prefix("rule ")).cut(' ').0)
+}
+
+test "a rule that holds itself up is blamed, and not the others that it holds up" {
+  rules = """
+    relation p(in, out)
+    relation q(in, out)
+
+    p(B, A)
+    --- Caller
+    q(A, B)
+
+    p(B, A)
+    --- Flip
+    p(f(A, _), B)
+    """
+  expect blamed_in(rules) == ["Flip"]
+}
+
+test "rules that hold one another up are all blamed, and not the others that they hold up" {
+  rules = """
+    relation p(in, out)
+    relation q(in, out)
+
+    {each("p", "q")}(B, A)
+    --- Caller
+    {each("p", "q")}(A, B)
+
+    q(B, A)
+    --- P
+    p(f(A, _), B)
+
+    p(B, A)
+    --- Q
+    q(f(A, _), B)
+
+    example p(X, a), q(Y, a)
+    """
+  expect blamed_in(rules) == ["P", "Q"]
+  expect not complaints_about(rules).any(line => line.contains("example"))
+  expect blamed_in(mistyped + rules) == ["Append-Nil", "P", "Q"]
 }

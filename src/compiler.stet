@@ -1,5 +1,6 @@
 // Takes a file of rules through every stage, from its text to its functions.
 import scan { ParseError, Position }
+import ./blame
 import ./directions {
   Refused, Schedule, Target, has_all_asked_for, inputs_of, is_planned, rules_of,
 }
@@ -32,7 +33,7 @@ pub fn compile(text: Str) -> Program {
   }
 
   generate(standard) catch Refused(refused) {
-    fail Rejected { complaints: refusals.complaints(refused) }
+    fail Rejected { complaints: refusals.complaints(blame.faults(refused, standard)) }
   }
 }
 

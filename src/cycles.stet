@@ -7,6 +7,8 @@ import ./syntax { Rule, Standard }
 // relation.
 pub type Cycles { group_of: Map<Text, Size> }
 
+pub fn Cycles.empty() -> Cycles { Cycles { group_of: Map() } }
+
 pub fn Cycles.of(standard: Standard) -> Cycles {
   var calls = List<(Text, Text)>(), group_of = Map<Text, Size>()
   for name, relation in standard.relations {

@@ -2,8 +2,8 @@
 //
 // Relations call each other in cycles, so a direction is taken to be workable until one of its
 // rules turns out to have no order. Its callers are then planned again without it. A direction that
-// the editors expect is never ruled out, so that a refusal blames the rule that's at fault, and not
-// every rule that calls it.
+// the editors expect is never ruled out, so that a rule isn't stuck just because one that it calls
+// there is. blame.stet sees to those that call it in other directions.
 import ./cycles { Cycles }
 import ./ordering { Plan, Step, Stuck, is_plan_of }
 import ./syntax { Direction, Rule, Standard }
@@ -99,7 +99,7 @@ pub fn schedule(standard: Standard) -> Schedule {
 
   roots = roots_of(standard)
   cycles = Cycles.of(standard)
-  reasons = rule_out_directions(standard, cycles, roots)
+  reasons = rule_out_directions(standard, cycles, roots, (_, _) => true)
   ruled_out = Set.of(reasons.keys())
 
   var needed = copy roots, plans = Schedule(), obstacles = List<Obstacle>()
@@ -142,6 +142,35 @@ pub fn schedule(standard: Standard) -> Schedule {
   fail Refused { obstacles, ruled_out: reasons }
 }
 
+// Plans the rules of these obstacles again, as if those that are excused could run in any
+// direction. Returns the obstacles that remain.
+pub fn still_stuck(
+  obstacles: [Obstacle],
+  standard: Standard,
+  is_excused: fn(Rule) -> Bool,
+) -> Refused {
+  cycles = Cycles.empty()  // What's passed round a loop has no bearing on whether there's an order.
+  asked = Set.of(obstacles.map(each => (each.target, each.rule.position)))
+  roots = Set.of(obstacles.map(each => each.target))
+  reasons = rule_out_directions(standard, cycles, roots, (target, rule) => {
+    if target is :direction(direction) and not standard.is_expected(direction) {
+      not is_excused(rule)
+    } else {
+      asked.has((target, rule.position))
+    }
+  })
+
+  ruled_out = Set.of(reasons.keys())
+  var remaining = List<Obstacle>()
+  for each in obstacles {
+    _ = each.target.plan(each.rule, standard, cycles, ruled_out) catch stuck {
+      remaining.push(Obstacle { target: each.target, rule: each.rule, stuck })
+    }
+  }
+
+  Refused { obstacles: remaining, ruled_out: reasons }
+}
+
 // Returns what the editors asked for, which is the marked directions and the examples.
 fn roots_of(standard: Standard) -> Set<Target> {
   claim has_all_asked_for(result.keys(), standard)
@@ -155,13 +184,15 @@ fn roots_of(standard: Standard) -> Set<Target> {
   roots
 }
 
-fn callees(steps: [Step]) -> List<Direction> { steps.filter_map(step => step.direction()) }
+pub fn callees(steps: [Step]) -> List<Direction> { steps.filter_map(step => step.direction()) }
 
 // Follows the calls from the roots until each direction that they reach is workable or ruled out.
+// It only looks at the rules that pass `counts`.
 fn rule_out_directions(
   standard: Standard,
   cycles: Cycles,
   roots: Set<Target>,
+  counts: fn(Target, Rule) -> Bool,
 ) -> Map<Direction, Obstacle> {
   var ruled_out = Set<Direction>(), reasons = Map<Direction, Obstacle>()
   var callers = Map<Direction, Set<Target>>(), pending = copy roots
@@ -172,6 +203,7 @@ fn rule_out_directions(
     if target is :direction(direction) and ruled_out.has(direction) { continue }
 
     for rule in target.rules(standard) {
+      if not counts(target, rule) { continue }
       steps = target.plan(rule, standard, cycles, ruled_out).steps catch stuck {
         if target is :direction(direction) and not standard.is_expected(direction) {
           ruled_out.add(direction)

@@ -77,6 +77,20 @@ pub fn new_looping_draft(seed: Int) -> Draft {
   Draft { marks, rules, example, remembered }
 }
 
+// Makes a draft whose rules often hold one another up. Many ignore one of their inputs, and so
+// can't run in a direction that's to find it.
+pub fn new_tangled_draft(seed: Int) -> Draft {
+  var rng = random.new(seed), draft = new_looping_draft(seed)
+  draft.rules.retain(rule => not rule.premises.is_empty() and rng.chance(0.7))
+  for edit rule in draft.rules {
+    at = rng.below(rule.conclusion.arguments.size)
+    is_input = draft.marks.any(mark => mark.0 == rule.conclusion.name and mark.1[at])
+    if rng.chance(if is_input { 0.8 } else { 0.03 }) { rule.conclusion.arguments[at] = "W" }
+  }
+
+  draft
+}
+
 fn any_call(edit rng: Rng) -> Atom {
   flat_atom(relations[rng.below(relations.size)].0, ["X", "Y", "Z"], edit rng)
 }

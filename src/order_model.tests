@@ -3,7 +3,8 @@
 import ./compiler { Case, Program, Rejected }
 import ./directions { Refused }
 import ./drafts {
-  Atom, Draft, DraftRule, direction_text, new_draft, new_looping_draft, relations, variables_in,
+  Atom, Draft, DraftRule, direction_text, new_draft, new_looping_draft, new_tangled_draft,
+  relations, variables_in,
 }
 import ./parser
 
@@ -174,8 +175,8 @@ fn check_ring(
 test "a file is refused just when no order works, and names the faults and what they leave out" {
   set_time_limit(120s)
   var accepted = 0, with_held_up = 0, with_ring = 0
-  for seed in 0..10_000 {
-    draft = new_draft(seed, is_bounded: false)
+  for seed in 0..13_000 {
+    draft = if seed < 10_000 { new_draft(seed, is_bounded: false) } else { new_tangled_draft(seed) }
     refusals = refusals_of(draft)
     stuck = stuck_rules(draft)
     (least, most) = blame_bounds(stuck, draft)
@@ -195,7 +196,7 @@ test "a file is refused just when no order works, and names the faults and what 
     if is_workable { accepted += 1 }
   }
 
-  expect 1000 < accepted < 9000 and with_held_up > 300 and with_ring > 10
+  expect 1000 < accepted < 9000 and with_held_up > 300 and with_ring > 200
 }
 
 // Returns the directions that the case's code calls.

@@ -8,9 +8,9 @@ import ./syntax { Direction, Rule }
 pub data Complaint { position: Position, message: Text, details: List<Text> = [] }
 
 // Returns a complaint for each obstacle, in the order of the file.
-pub fn complaints(refused: Refused) -> List<Complaint> {
-  refused.obstacles
-    .map(obstacle => complaint(obstacle, refused))
+pub fn complaints(faults: [Refused]) -> List<Complaint> {
+  faults
+    .flat_map(refused => refused.obstacles.map(obstacle => complaint(obstacle, refused)))
     .sorted_by(each => each.position.line)
 }
 

@@ -3,7 +3,7 @@ import ./samples { first }
 
 fn explain(text: Str) -> List<Text> {
   _ = directions.schedule(parser.parse(text)) catch Refused(refused) {
-    return complaints(refused)
+    return complaints([refused])
       .flat_map(each => { ["{each.position.line}: {each.message}"] + each.details })
   }
 

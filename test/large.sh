@@ -49,6 +49,14 @@ code=0
 test "$code" = 2
 grep -qF 'this example has no workable order: nothing can supply X' err
 
+# With a typo in that last rule, it's the only one blamed, though 20,000 examples need it backward.
+{ sed 's/^r20000(pair(A, _), A)/r20000(A, B)/' chain.rules; seq 19999 | sed 's/.*/example r&(X, a)/'; } > typo.rules
+code=0
+"$PROGRAM" code typo.rules > out 2> err || code=$?
+test "$code" = 2
+test "$(wc -l < err)" -eq 1
+grep -qF 'rule First has no workable order for r20000(in, out): nothing can supply B' err
+
 # A remembered call's 100,000 answers, each of which rests on the last. They're only checked once.
 printf 'relation nat(out) remembered\nnat(M), N = M + 1\n--- Next\nnat(N)\n\n--- Zero\nnat(0)\n\nexample nat(N)\n' > nat.rules
 "$PROGRAM" run nat.rules --steps 1000000 --answers 100000 --brief > out
