@@ -89,6 +89,29 @@ RULES
 "$PROGRAM" run twice.rules --steps 1000000 > out
 test "$(grep -cF 'by Twice, as above' out)" = 99999
 
+# The same, by way of a relation that isn't remembered.
+sed 's/^relation ok(in) remembered/&\nrelation both(in)\nok(M), ok(M)\n--- Both\nboth(M)/; s/1, ok(M), ok(M)/1, both(M), both(M)/' \
+  twice.rules > both.rules
+"$PROGRAM" run both.rules --steps 3000000 > out
+test "$(grep -cF 'by Both, as above' out)" = 100000
+
+# A known output that's 100,000 turns of a remembered loop away, and one that's never reached.
+cat > known.rules <<'RULES'
+relation path(in, out, out) remembered
+
+N = M + 1, path(A, B, M), B < 100000, C = B + 1
+--- More
+path(A, C, N)
+
+--- Zero
+path(A, A, 0)
+
+unique example path(0, C, 100000)
+counterexample path(0, C, -1)
+RULES
+"$PROGRAM" run known.rules --steps 3000000 --brief > out
+grep -qxF '  answer 1: C = 100000' out
+
 # Transitivity round a ring of 100 classes, where every call waits for every other.
 cat > ring.rules <<'RULES'
 relation sub(in, out) remembered
