@@ -29,7 +29,7 @@
 - A rule or an example is blamed if it would have no order even with the other blamed rules mended, and it's told just what it would lack then. A mended rule is taken to work in every direction. Every rule that's at fault is reported, but only the first syntax error.
 - `<`, `<=`, `>`, `>=` and arithmetic don't hold of a variable whose value isn't a number. A result that doesn't fit in 64 bits stops that example, and the report says so.
 - An answer with several derivations is shown once, with the first. An example with no named variables stops at its first answer.
-- A remembered call is only worked on while a caller is asking it for another answer. So where there's no loop, remembering doesn't change the order of answers. In a loop, a premise that has run out of answers waits, and goes on once the call that it's in has tried all of its rules.
+- A remembered call is only worked on while a caller is asking it for another answer. So where there's no loop, remembering only changes the order of answers if it changes what a premise is passed. In a loop, a premise that has run out of answers waits, and goes on once the call that it's in has tried all of its rules.
 - A remembered call with no outputs ends at its first answer, since it can have no other.
 - In a file with a remembered relation, a judgment has one derivation throughout an example, which is the first that an answer completed for it.
 - In a file with no remembered relation, a judgment may appear below itself, by another derivation: `sub(a, b)` by transitivity can rest on `sub(a, b)` by a rule of its own.

@@ -111,7 +111,7 @@ A premise is usually passed every argument that's known, even in a position that
     ----------------- Deref
     typeof(E, T)
 
-`typeof(x, int)` would ask for `typeof(x, ref(int))`, that for `typeof(x, ref(ref(int)))`, and so on. So there's an exception, for a premise that has a marked direction's inputs and can lead back to its own rule through a remembered relation. Beyond the inputs of each mark that it fits, it's passed only variables from the conclusion's inputs, and terms with no variables. Any other known argument is worked out by the call, and then compared. Deref asks for all the types of `E`, and compares each with `ref(T)`.
+`typeof(x, int)` would ask for `typeof(x, ref(int))`, that for `typeof(x, ref(ref(int)))`, and so on. So there's an exception, for a premise that has a marked direction's inputs and can lead back to its own rule through a remembered relation. Beyond the inputs of each mark that it fits, it's passed only variables from the conclusion's inputs, and terms with no variables. Any other known argument is worked out by the call, and then compared. Deref asks for all the types of `E`, and compares each with `ref(T)`. This can change an example's steps, and the order of its answers.
 
 **The limit.** No rule can always tell which way ends. If the call has endless answers without that argument, the search doesn't finish, though it might have with it:
 
@@ -184,7 +184,7 @@ If one of these failed, rulefn would panic.
 ### Only tested
 - A file is refused just when no order works in any direction, and the messages name the rules that are at fault, and the right variables. A model tries every order in every direction, on 13,000 generated files. Where rules hold one another up, it only checks that each complaint is true, and that mending the rules that are named would be enough.
 - The search carries out each statement correctly, so one that finishes has found every answer, and each derivation is shown with the right rules and nesting. A model tries every value of every variable, on those of 15,000 generated files that are accepted. The files for both models have every kind of term and side condition, several marks for a relation and several goals in an example.
-- Remembering loses and invents no answer, and a search finishes if each loop has a remembered relation. The same model checks that on 400 generated files that are full of loops, with their rules in two orders, and checks each "as above". On those of 10,000 other files that are accepted, remembering every relation makes each finish, and changes the order of no search that finished before.
+- Remembering loses and invents no answer, and a search finishes if each loop has a remembered relation. The same model checks that on 400 generated files that are full of loops, with their rules in two orders, and checks each "as above". On those of 10,000 other files that are accepted, remembering every relation makes each finish, and changes the order of no search that finished before, though in other files it can, by changing what a premise is passed.
 - A unique example only passes if just one answer follows from the rules, and only fails if not. The same model checks that on those of 6,000 generated files that are accepted. On those of 1,500, its answers and steps are compared with an ordinary example's, at each step limit up to 100.
 - The note only names a relation that's in a loop with none remembered. That's compared with a plain look at every call, on those of 600 generated files that reach their step limit.
 - The printed Python remembers as `run` does, in the same order, also when a relation's function is called directly. That's tried on 300 generated files of loops, and on 300 of the files below with some relations remembered.

@@ -1,5 +1,7 @@
 # Reviews
 
+The three bugs below have been fixed. A name in arithmetic is now a syntax error, and the printed Python refuses a value that isn't a term. The owner has settled the other questions as they stand.
+
 ## 2027-01-09, at 9a8f0cc
 
 Two bugs, and neither gives a wrong answer or a wrong verdict.
