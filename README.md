@@ -56,7 +56,7 @@ A rule or an example that's only held up by another refused rule isn't blamed. W
 | `--brief` | | Leaves out the derivations. |
 | `--plain` | | Leaves ` in N steps` out of each summary, so that two drafts' reports can be compared. |
 
-Rules are tried in the order that they're written, depth first. So a rule that calls itself with the same inputs, as transitivity does, uses up the steps and hides the rules below it, unless its relation is remembered. An example that's stopped before its first answer is *undecided*, and at the step limit the report names the busiest rule, going by the calls that it made and the answers that it got from them. It names none if the example's own goals were busier.
+Rules are tried in the order that they're written, depth first. So a rule that calls itself with the same inputs, as transitivity does, uses up the steps and hides the rules below it, unless its relation is remembered. An example that's stopped before its first answer is *undecided*, and at the step limit the report names the busiest rule, going by the calls that it made and the answers that it got from them. It names none if the example's own goals were busier. An example that isn't unique passes once it has an answer, even if a limit then stops it, and its summary says "then stopped".
 
 The step limit counts only steps. Time and memory also grow with the size of the terms that a step builds: an endless rule that adds 1,000 items to a list in each call took 10 s and 3 GB to reach the default limit.
 
