@@ -151,6 +151,39 @@ test "a variable from the conclusion's inputs is still passed, and so are the in
     """
 }
 
+test "an output that's worked out isn't passed, even where that would have ended the search" {
+  rules = """
+    relation even(out) remembered
+
+    --- Zero
+    even(0)
+
+    N > 1, M = N - 2, even(M)
+    --- Next
+    even(N)
+
+    example even(4)
+    counterexample even(5)
+    """
+  expect report_on(rules, Options { steps: 500, plain: true }) == """
+    line 10: example even(4)
+      answer 1: it holds
+        even(4)  by Next
+          4 > 1
+          2 = 4 - 2
+          even(2)  by Next
+            2 > 1
+            0 = 2 - 2
+            even(0)  by Zero
+      passed: 1 answer
+
+    line 11: counterexample even(5)
+      UNDECIDED: no answer, then stopped at the step limit, mostly in rule Next (line 7)
+
+    1 passed, 0 failed, 1 undecided
+    """
+}
+
 const values: List<Text> = ["a", "f(a)", "f(f(a))", "f(2)", "[a, a]", "[]", "0", "2", "3"]
 
 // Ways for a rule to get its output T from a premise's. Each has that premise's output, and then

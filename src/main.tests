@@ -35,6 +35,38 @@ test "a refused rule stops every example from being run" with scenarios {
   })
 }
 
+test "rules that only hold one another up are both named, and not their example" with scenarios {
+  with_tool(() => {
+    write_file(
+      "draft.rules",
+      """
+        relation p(in, out)
+        relation q(in, out)
+
+        q(B, A)
+        --- P
+        p(f(A, _), B)
+
+        p(B, A)
+        --- Q
+        q(f(A, _), B)
+
+        example p(X, a)
+        """,
+    )
+    expect run_command("run draft.rules") == CommandResult {
+      exit_code: 2,
+      stderr: """
+        draft.rules:5:5: rule P has no workable order for p(in, out): nothing can supply B
+          q(B, A) can't run as q(out, in), where nothing can supply _ in rule Q (line 9)
+        draft.rules:9:5: rule Q has no workable order for q(in, out): nothing can supply B
+          p(B, A) can't run as p(out, in), where nothing can supply _ in rule P (line 5)
+
+        """,
+    }
+  })
+}
+
 test "a unique example that would check nothing rejects the file" with scenarios {
   with_tool(() => {
     (example, message) = each(
@@ -263,6 +295,23 @@ test "the step limit isn't blamed on a rule that had finished" with scenarios {
   })
 }
 
+test "no rule is blamed for the step limit if the example's goals were busier" with scenarios {
+  with_tool(() => {
+    rules = "relation bit(out)\n\n--- Off\nbit(0)\n\n--- On\nbit(1)\n\n"
+    example = "counterexample {"bit(_), ".repeat(12)}bit(B), B > 1"
+    expect run_command("run - --steps 1000", input: rules + example) == CommandResult {
+      exit_code: 3,
+      stdout: """
+        line 9: {example}
+          UNDECIDED: no answer in 1,000 steps, then stopped at the step limit
+
+        0 passed, 0 failed, 1 undecided
+
+        """,
+    }
+  })
+}
+
 test "an example finishes if it would in the directions that were marked" with scenarios {
   with_tool(() => {
     rules = """
@@ -299,6 +348,69 @@ test "a deep derivation gives its depth, and a wide value is cut short" with sce
   with_tool(() => {
     expect run_one("example nat(45)", "").1.has("(45 deep) nat(0)  by Zero")
     expect run_one("example X = f(a, b)", "--width 3").1[0] == "answer 1: X = f(a..."
+  })
+}
+
+test "a derivation is indented for 40 levels, and no further" with scenarios {
+  with_tool(() => {
+    rules = """
+      relation down(in)
+
+      --- Floor
+      down(0)
+
+      N > 0, M = N - 1, down(M)
+      --- Down
+      down(N)
+
+      example down(42)
+      """
+    var derivation = "    down(42)  by Down\n"
+    for depth in 1..=42 {
+      start = "  ".repeat(2 + min(depth, 40)) + if depth > 40 { "({depth} deep) " } else { "" }
+      (n, m, rule) = (43 - depth, 42 - depth, if depth == 42 { "Floor" } else { "Down" })
+      derivation.add("{start}{n} > 0\n{start}{m} = {n} - 1\n{start}down({m})  by {rule}\n")
+    }
+
+    expect run_command("run - --plain", input: rules) == CommandResult {
+      stdout: "line 10: example down(42)\n  answer 1: it holds\n{derivation}"
+        + "  passed: 1 answer\n\n1 passed, 0 failed, 0 undecided\n",
+    }
+  })
+}
+
+test "--width cuts short each value of an answer and of its derivation" with scenarios {
+  with_tool(() => {
+    rules = """
+      relation span(in, in, out)
+
+      Size = High - Low, Low <= High
+      --- Span
+      span(Low, High, range(Low, Size))
+
+      example span(3, High, range(3, 4))
+      example span(3, 7, R)
+      """
+    expect run_command("run - --width 8 --plain", input: rules) == CommandResult {
+      stdout: """
+        line 7: example span(3, High, range(3, 4))
+          answer 1: High = 7
+            span(3, 7, range(3,...)  by Span
+              4 = 7 - 3
+              3 <= 7
+          passed: 1 answer
+
+        line 8: example span(3, 7, R)
+          answer 1: R = range(3,...
+            span(3, 7, range(3,...)  by Span
+              4 = 7 - 3
+              3 <= 7
+          passed: 1 answer
+
+        2 passed, 0 failed, 0 undecided
+
+        """,
+    }
   })
 }
 

@@ -102,6 +102,7 @@ test "a mistake in a premise is reported where it is" {
   expect error_of("example p(a, b)") == "2:9: p has 1 position, not 2"
   expect error_of("example X") == "2:9: expected a relation or a comparison"
   expect error_of("example 1 < 2 + 3") == "2:15: arithmetic is written as A = B + C"
+  expect error_of("example X = 1, X < X + 3") == "2:22: arithmetic is written as A = B + C"
   expect error_of("example p(a) p(b)") == "2:14: expected the end of the line"
   expect error_of("example " + "[".repeat(2000)) == "2:1009: terms nest too deeply here"
 }

@@ -284,6 +284,41 @@ test "a left recursion goes round a ring, and a later use is shown as above" {
     """
 }
 
+test "a rule may have 20 remembered premises, written last to first" {
+  premises = List.filled_by(20, at => "next(X{19 - at}, X{20 - at})").join(", ")
+  rules = """
+    relation next(in, out) remembered
+    relation far(in, out)
+
+    B = A + 1
+    --- One
+    next(A, B)
+
+    A = 19, B = A + 2
+    --- Skip
+    next(A, B)
+
+    {premises}
+    --- Far
+    far(X0, X20)
+
+    example far(0, N)
+    unique example far(20, N)
+    """
+  expect report_on(rules, Options { brief: true, plain: true }) == """
+    line 16: example far(0, N)
+      answer 1: N = 20
+      answer 2: N = 21
+      passed: 2 answers
+
+    line 17: unique example far(20, N)
+      answer 1: N = 40
+      passed: 1 answer and no other
+
+    2 passed, 0 failed, 0 undecided
+    """
+}
+
 const fibonacci = """
   relation fib(in, out) remembered
 
