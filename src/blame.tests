@@ -1,14 +1,4 @@
-import ./compiler { Rejected }
-import ./samples { first }
-
-// Returns each line that's said about the file.
-fn complaints_about(text: Str) -> List<Text> {
-  _ = compiler.compile(text) catch Rejected { complaints } {
-    return complaints.flat_map(each => [each.message] + each.details)
-  }
-
-  []
-}
+import ./samples { complaint_lines, complaints_about, first }
 
 // Append-Nil has Zs for Ys, and Prefix needs append in a direction that wasn't marked.
 const mistyped = """
@@ -29,11 +19,11 @@ const mistyped = """
   + "\n\n"
 
 const about_the_typo: Text =
-  "rule Append-Nil has no workable order for append(in, in, out): nothing can supply Zs"
+  "4: rule Append-Nil has no workable order for append(in, in, out): nothing can supply Zs"
 
 test "a rule or an example that's only held up by a refused rule isn't blamed" {
   example = each("", "example append(X, Y, [a])", "counterexample prefix(X, [a])")
-  expect complaints_about(mistyped + example) == [about_the_typo]
+  expect complaint_lines(mistyped + example) == [about_the_typo]
 }
 
 test "one with a fault of its own is" {
@@ -44,9 +34,9 @@ test "one with a fault of its own is" {
     --- Suffix
     suffix(Front, Back, Hole)
     """
-  expect complaints_about(mistyped + suffix) == [
+  expect complaint_lines(mistyped + suffix) == [
     about_the_typo,
-    "rule Suffix has no workable order for suffix(in, in, out): nothing can supply Hole",
+    "18: rule Suffix has no workable order for suffix(in, in, out): nothing can supply Hole",
   ]
 }
 
@@ -59,9 +49,9 @@ test "it's only told of its own fault, and only in the directions that have it" 
     --- Start
     start(Front, Whole, Hole)
     """
-  expect complaints_about(mistyped + rule) == [
+  expect complaint_lines(mistyped + rule) == [
     about_the_typo,
-    "rule Start has no workable order for start(in, in, out): nothing can supply Hole",
+    "19: rule Start has no workable order for start(in, in, out): nothing can supply Hole",
   ]
 }
 
@@ -75,26 +65,27 @@ test "it's at fault to need a direction that a sound rule can't run in, even one
 
     example head(P, [a])
     """
-  expect complaints_about(mistyped + rules) == [
+  expect complaint_lines(mistyped + rules) == [
     about_the_typo,
-    "this example has no workable order: nothing can supply P",
+    "21: this example has no workable order: nothing can supply P",
     "head(P, [a]) can't run as head(out, in), where nothing can supply Other in rule Head (line 18)",
   ]
 }
 
 test "a direction is traced to the sound rule that stops it, and not to the refused one" {
-  expect complaints_about(
+  expect complaint_lines(
     "relation first(in, out)\n--- Typo\nfirst(one(A), B)\n\n{first}example first(P, a)"
   )
     == [
-      "rule Typo has no workable order for first(in, out): nothing can supply B",
-      "this example has no workable order: nothing can supply P",
+      "2: rule Typo has no workable order for first(in, out): nothing can supply B",
+      "10: this example has no workable order: nothing can supply P",
       "first(P, a) can't run as first(out, in), where nothing can supply B in rule First (line 7)",
     ]
 }
 
 fn blamed_in(text: Str) -> List<Text> {
-  complaints_about(text).filter_map(line => copy (try line.strip_prefix("rule ")).cut(' ').0)
+  complaints_about(text)
+    .filter_map(each => copy (try each.message.strip_prefix("rule ")).cut(' ').0)
 }
 
 test "a rule that holds itself up is blamed, and not the others that it holds up" {
@@ -133,6 +124,6 @@ test "rules that hold one another up are all blamed, and not the others that the
     example p(X, a), q(Y, a)
     """
   expect blamed_in(rules) == ["P", "Q"]
-  expect not complaints_about(rules).any(line => line.contains("example"))
+  expect not complaint_lines(rules).any(line => line.contains("example"))
   expect blamed_in(mistyped + rules) == ["Append-Nil", "P", "Q"]
 }

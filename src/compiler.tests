@@ -2,6 +2,7 @@ import ./code { Statement }
 import ./drafts { new_draft }
 import ./python
 import ./report { Options }
+import ./samples { complaints_about }
 
 const sample: Str = embed "../examples/lambda.rules"
 const likely_bytes = "()[]|,_-=<+*#' \n0aXG"
@@ -27,10 +28,8 @@ test "a damaged file never makes the program panic" (edits: [(u16, u8?); 2]) {
   expect report.run_examples(program, Options { steps: 500 }, _ => {}).size == program.entries.size
 }
 
-// Returns each rule's code, or else why the file was rejected.
-fn outcome(text: Str) -> (List<List<Statement>>, List<Complaint>) {
-  program = compile(text) catch Rejected { complaints } { return ([], complaints) }
-  (program.functions.flat_map(function => function.cases.map(case => case.body.statements)), [])
+fn code_of_each_rule(program: Program) -> List<List<Statement>> {
+  program.functions.flat_map(function => function.cases.map(case => case.body.statements))
 }
 
 // Returns the premises that each rule of the function calls, in the order that it calls them.
@@ -51,11 +50,13 @@ test "the word covers every direction, and only changes what's passed round a lo
       rule.conclusion.name == name and rule.premises.any(each => draft.leads_to(each.name, name))
     })
 
-    expect outcome(marked).1 == outcome(text).1
-    if not is_in_loop { expect outcome(marked) == outcome(text) }
-
+    expect complaints_about(marked) == complaints_about(text)
     program = compile(marked) catch Rejected(_) { continue }
     plain = compile(text)
+    if not is_in_loop {
+      expect code_of_each_rule(program) == code_of_each_rule(plain)
+    }
+
     for function in program.functions {
       if plain.functions.first_where(each => each.target == function.target) is some(before) {
         expect order_of_calls(function) == order_of_calls(before)

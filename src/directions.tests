@@ -1,25 +1,17 @@
 import ./parser
-import ./samples { addition, first }
+import ./samples { addition, complaint_lines, first }
 
-fn Target.label(self) -> Text {
-  match self {
+// Returns what gets a function.
+fn targets_of(text: Str) -> List<Text> {
+  schedule(parser.parse(text)).keys().map(target => match target {
     :direction(direction) => direction.show()
     :example(at) => "example {at}"
-  }
-}
-
-// Returns the functions that are generated, or else the rules that are refused.
-fn outcome(text: Str) -> List<Text> {
-  plans = schedule(parser.parse(text)) catch Refused(refused) {
-    return refused.obstacles.map(each => "{each.rule.name} refused in {each.target.label()}")
-  }
-
-  plans.keys().map(target => target.label())
+  })
 }
 
 test "only the directions that are needed are generated" {
-  expect outcome(addition) == ["add(in, in, out)"]
-  expect outcome(addition + "example add(X, Y, s(z))")
+  expect targets_of(addition) == ["add(in, in, out)"]
+  expect targets_of(addition + "example add(X, Y, s(z))")
     == ["add(in, in, out)", "example 0", "add(out, out, in)"]
 }
 
@@ -31,7 +23,7 @@ test "a premise can run in a direction that wasn't marked" {
     --- Half
     half(N, H)
     """
-  expect outcome(addition + half) == ["add(in, in, out)", "half(in, out)", "add(out, out, in)"]
+  expect targets_of(addition + half) == ["add(in, in, out)", "half(in, out)", "add(out, out, in)"]
 }
 
 test "a direction that doesn't work is given up for one that does" {
@@ -42,7 +34,7 @@ test "a direction that doesn't work is given up for one that does" {
     --- Both
     both(A, P)
     """
-  expect outcome(addition + first + both)
+  expect targets_of(addition + first + both)
     == ["add(in, in, out)", "first(in, out)", "both(in, out)", "add(out, out, in)", "first(in, in)"]
 }
 
@@ -65,7 +57,10 @@ test "a direction is ruled out through a cycle of callers" {
 
     example even(X, a)
     """
-  expect outcome(first + cycle) == ["example refused in example 0"]
+  expect complaint_lines(first + cycle) == [
+    "21: this example has no workable order: nothing can supply X",
+    "even(X, a) can't run as even(out, in), where nothing can supply A in rule Even (line 10)",
+  ]
 }
 
 test "only the rule that's at fault is refused, and not its callers" {
@@ -81,9 +76,11 @@ test "only the rule that's at fault is refused, and not its callers" {
 
     example guess(a, X)
     """
-  expect outcome(faulty) == ["Guess refused in guess(in, out)"]
+  expect complaint_lines(faulty)
+    == ["3: rule Guess has no workable order for guess(in, out): nothing can supply X"]
 }
 
 test "each marked direction has to work" {
-  expect outcome(first + "relation first(out, in)") == ["First refused in first(out, in)"]
+  expect complaint_lines(first + "relation first(out, in)")
+    == ["3: rule First has no workable order for first(out, in): nothing can supply B"]
 }

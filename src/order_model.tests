@@ -7,6 +7,7 @@ import ./drafts {
   relations, variables_in,
 }
 import ./parser
+import ./samples { complaints_about }
 
 type Mode = (Text, List<Bool>)
 
@@ -142,14 +143,6 @@ fn is_about(refusal: Text, rule: DraftRule) -> Bool { refusal.words().get(1) == 
 
 fn listed(variables: [Char]) -> Text { "nothing can supply {variables.map(c => "{c}").join(", ")}" }
 
-fn refusals_of(draft: Draft) -> List<Text> {
-  _ = compiler.compile(draft.text()) catch Rejected { complaints } {
-    return complaints.map(each => each.message.replace(" or ", ", "))
-  }
-
-  []
-}
-
 // Mending the rules that are blamed has to be enough, and each complaint has to be true.
 fn check_ring(
   refusals: [Text],
@@ -177,7 +170,7 @@ test "a file is refused just when no order works, and names the faults and what 
   var accepted = 0, with_held_up = 0, with_ring = 0
   for seed in 0..13_000 {
     draft = if seed < 10_000 { new_draft(seed, is_bounded: false) } else { new_tangled_draft(seed) }
-    refusals = refusals_of(draft)
+    refusals = complaints_about(draft.text()).map(each => each.message.replace(" or ", ", "))
     stuck = stuck_rules(draft)
     (least, most) = blame_bounds(stuck, draft)
     if most.size < stuck.size { with_held_up += 1 }

@@ -1,17 +1,7 @@
-import ./parser
-import ./samples { first }
-
-fn explain(text: Str) -> List<Text> {
-  _ = directions.schedule(parser.parse(text)) catch Refused(refused) {
-    return complaints([refused])
-      .flat_map(each => { ["{each.position.line}: {each.message}"] + each.details })
-  }
-
-  []
-}
+import ./samples { complaint_lines, first }
 
 test "an output that nothing supplies is named" {
-  expect explain("relation p(in, out)\n--- P\np(A, f(A, B))")
+  expect complaint_lines("relation p(in, out)\n--- P\np(A, f(A, B))")
     == ["2: rule P has no workable order for p(in, out): nothing can supply B"]
 }
 
@@ -23,7 +13,7 @@ test "each premise that's held up says what it needs" {
     --- P
     p(A)
     """
-  expect explain(rule) == [
+  expect complaint_lines(rule) == [
     "4: rule P has no workable order for p(in): nothing can supply X, Y or Z",
     "X = f(Y) needs the whole of one side",
     "A < X needs both sides",
@@ -33,14 +23,14 @@ test "each premise that's held up says what it needs" {
 }
 
 test "a direction that doesn't work is traced to the rule that stops it" {
-  expect explain(first + "example first(P, a)") == [
+  expect complaint_lines(first + "example first(P, a)") == [
     "6: this example has no workable order: nothing can supply P",
     "first(P, a) can't run as first(out, in), where nothing can supply B in rule First (line 3)",
   ]
 }
 
 test "every refusal is reported, in the order of the file" {
-  expect explain("relation p(out)\nexample X > 1\n--- B\np(Y)\n\n--- C\np(_)") == [
+  expect complaint_lines("relation p(out)\nexample X > 1\n--- B\np(Y)\n\n--- C\np(_)") == [
     "2: this example has no workable order: nothing can supply X",
     "X > 1 needs both sides",
     "3: rule B has no workable order for p(out): nothing can supply Y",

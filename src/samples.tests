@@ -1,7 +1,19 @@
-// Rules that the tests of several modules use, and a way to run them. Each sample ends with a blank
+// Rules that the tests of several modules use, and ways to run them. Each sample ends with a blank
 // line, so more can follow it.
-import ./compiler
+import ./compiler { Rejected }
+import ./refusals { Complaint }
 import ./report { Options }
+
+// Returns what the command says against the file, which is nothing if it's accepted.
+pub fn complaints_about(rules: Str) -> List<Complaint> {
+  _ = compiler.compile(rules) catch Rejected { complaints } { return complaints }
+  []
+}
+
+// Returns each complaint after its line number, and then its details.
+pub fn complaint_lines(rules: Str) -> List<Text> {
+  complaints_about(rules).flat_map(each => ["{each.position.line}: {each.message}"] + each.details)
+}
 
 pub fn report_on(rules: Str, options: Options) -> Text {
   var lines = List<Text>()
