@@ -1,13 +1,13 @@
 // Compares an example's answers with a model that knows nothing of orders or directions. It tries
 // every value for every variable of every rule, until no new fact follows.
-import ./derivation { Ledger }
+import ./derivation
 import ./drafts {
   Atom, Draft, box_variable, boxes_of, new_draft, new_looping_draft, relations, rest_variable,
   scalars, variables_in,
 }
 import ./compiler { Program, Rejected }
 import ./report { Options, Verdict }
-import ./search { Search }
+import ./searches { search_example }
 
 // Pairs each variable with a value.
 type Assignment = List<(Char, Text)>
@@ -200,23 +200,17 @@ fn features_of(draft: Draft) -> List<Text> {
 // returns them in the order that they were found.
 fn checked_answers(draft: Draft, program: Program, step_limit: Int) -> List<List<Text>>? {
   facts = facts_of(draft)
-  var search = Search.new(program.entries[0].function, step_limit), answers = Set<List<Text>>()
-  var event = search.resume(program), ledger = Ledger.new(program)
-  while event is :answer(outputs) {
-    answer = outputs.map(each => search.store.show(each, 80))
-    goals = derivation.derive(outputs, edit search, program, edit ledger)
-    if answers.add(answer) {
-      var lines = List<Line>()
-      ledger.each_line(goals, search.store, 80, line => lines.push(Line.of(line)))
-      expect (draft.text(), is_derived(answer, lines, draft, facts)) == (draft.text(), true)
-    }
-
-    event = search.resume(program)
+  found = search_example(program, step_limit)
+  var answers = Set<List<Text>>()
+  for answer in found.answers {
+    if not answers.add(answer.values) { continue }
+    lines = answer.derivation.map(line => Line.of(line))
+    expect (draft.text(), is_derived(answer.values, lines, draft, facts)) == (draft.text(), true)
   }
 
   expected = Set.of(solutions(draft.example.premises, facts).map(each => named_values(draft, each)))
   expect (draft.text(), answers.difference(expected).keys()) == (draft.text(), [])
-  if event != :finished { return none }
+  if found.ending != :finished { return none }
   expect (draft.text(), answers) == (draft.text(), expected)
   answers.keys()
 }

@@ -1,25 +1,14 @@
 import ./samples { addition }
+import ./searches { search_example }
 import ./syntax { Comparison, Operator }
 
 // Returns the derivation of each answer of the file's first example.
 fn derivations(text: Str) -> List<List<Text>> { derivations_in(compiler.compile(text)) }
 
 fn derivations_in(program: Program) -> List<List<Text>> {
-  var search = Search.new(program.entries[0].function, 1000), found = List<List<Text>>()
-  var ledger = Ledger.new(program)
-  while search.resume(program) is :answer(answer) {
-    goals = derive(answer, edit search, program, edit ledger)
-    var lines = List<Text>()
-    ledger.each_line(
-      goals,
-      search.store,
-      80,
-      line => lines.push(" ".repeat(line.depth) + line.text),
-    )
-    found.push(lines)
-  }
-
-  found
+  search_example(program, 1000).answers.map(answer => {
+    answer.derivation.map(line => " ".repeat(line.depth) + line.text)
+  })
 }
 
 test "each answer has its own derivation, without the rules that were tried and failed" {

@@ -3,7 +3,7 @@ import random { Rng }
 import ./compiler
 import ./report { Options }
 import ./samples { report_on }
-import ./search { Search }
+import ./searches { search_example }
 
 test "a search that finishes still does once its output is known" {
   rules = """
@@ -238,15 +238,9 @@ fn linked_rules(edit rng: Rng) -> Text {
 
 // Returns the goal's answers, or none if its search doesn't finish.
 fn answers_of(rules: Str, goal: Str, step_limit: Int) -> Set<Text>? {
-  program = compiler.compile("{rules}example {goal}")
-  var search = Search.new(program.entries[0].function, step_limit), answers = Set<Text>()
-  loop {
-    match search.resume(program) {
-      :answer(outputs) => answers.add(outputs.map(each => search.store.show(each, 80)).join(", "))
-      :finished => return answers
-      :out_of_steps | :overflow(_) => return none
-    }
-  }
+  found = search_example(compiler.compile("{rules}example {goal}"), step_limit)
+  if found.ending != :finished { return none }
+  Set.of(found.answers.map(answer => answer.values.join(", ")))
 }
 
 test "whatever a loop does to its output, knowing it gives the verdict of the whole search" {

@@ -1,4 +1,5 @@
 import ./drafts { new_looping_draft }
+import ./searches { Searched, search_example }
 
 const rules = """
   relation nat(out)
@@ -117,9 +118,8 @@ test "only a relation that's in such a loop is named, and no loop is overlooked"
     draft = new_looping_draft(seed)
     program = compiler.compile(draft.text())
     step_limit = 50 + seed
-    var search = Search.new(program.entries[0].function, step_limit), event = search.resume(program)
-    while event is :answer(_) { event = search.resume(program) }
-    if event != :out_of_steps { continue }
+    Searched { ending, search, .. } = search_example(program, step_limit)
+    if ending != :out_of_steps { continue }
 
     // With twice the limit, all of the steps count as the last half.
     looping = relations_in_loops(search, program)

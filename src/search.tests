@@ -1,17 +1,17 @@
 import ./samples { addition }
+import ./searches { search_example }
 
 // Runs the file's first example. Returns each answer, and then how the search ended.
 fn events(text: Str, step_limit: Int = 10_000) -> List<Text> {
-  program = compiler.compile(text)
-  var search = Search.new(program.entries[0].function, step_limit), seen = List<Text>()
-  loop {
-    match search.resume(program) {
-      :answer(outputs) => seen.push(outputs.map(each => search.store.show(each, 80)).join(" "))
-      :finished => return seen + ["finished"]
-      :out_of_steps => return seen + ["out of steps"]
-      :overflow(_) => return seen + ["overflow"]
-    }
+  found = search_example(compiler.compile(text), step_limit)
+  ending: Text = match found.ending {
+    :finished => "finished"
+    :out_of_steps => "out of steps"
+    :overflow(_) => "overflow"
+    :answer(_) => panic("the search goes on after an answer")
   }
+
+  found.answers.map(answer => answer.values.join(" ")) + [ending]
 }
 
 test "one relation runs in several directions" {
