@@ -1,14 +1,13 @@
 // Takes a file of rules through every stage, from its text to its functions.
 import scan { ParseError, Position }
 import ./blame
-import ./directions {
-  Refused, Schedule, Target, has_all_asked_for, inputs_of, is_planned, rules_of,
-}
+import ./directions { Refused, Target, inputs_of, rules_of }
 import ./lowering { Body }
 import ./matching { are_matched, has_nothing_else, has_patterns, has_premise, stand_for }
 import ./ordering { Plan, Step, is_step_of, selected }
 import ./parser
 import ./refusals { Complaint }
+import ./scheduler { Schedule, has_all_asked_for, is_planned }
 import ./syntax { Example, Rule, Standard }
 
 pub data Case { rule: Rule, body: Body }
@@ -91,7 +90,7 @@ fn generate(standard: Standard) -> Program {
     }
   }
 
-  schedule = directions.schedule(standard)
+  schedule = scheduler.schedule(standard)
   var functions = List<Function>()
   for target, plans in schedule {
     invariant functions.map(function => function.target) == schedule.keys()[..functions.size]

@@ -1,4 +1,4 @@
-// Works out which directions of each relation are needed, and plans every rule for each of them.
+// Works out which directions of each relation are workable.
 //
 // Relations call each other in cycles, so a direction is taken to be workable until one of its
 // rules turns out to have no order. Its callers are then planned again without it. A direction that
@@ -10,9 +10,6 @@ import ./syntax { Direction, Rule, Standard }
 
 // Each of these becomes a function. An example is given by its position in the file.
 pub type Target = direction(Direction) | example(Size)
-
-// The plans for each target's rules. It has every direction that one of those plans calls.
-pub type Schedule = Map<Target, List<Plan>>
 
 pub data Obstacle { target: Target, rule: Rule, stuck: Stuck }
 
@@ -40,25 +37,6 @@ pub spec fn inputs_of(target: Target, rule: Rule) -> [Bool] {
   }
 }
 
-// Whether these are the plans for the target's first rules, in order.
-pub spec fn are_plans_of(plans: [Plan], target: Target, standard: Standard) -> Bool {
-  rules = rules_of(target, standard)
-  plans.size <= rules.size and every at in 0..plans.size {
-    is_plan_of(plans[at], rules[at], inputs_of(target, rules[at]))
-  }
-}
-
-pub spec fn is_planned(plans: [Plan], target: Target, standard: Standard) -> Bool {
-  plans.size == rules_of(target, standard).size and are_plans_of(plans, target, standard)
-}
-
-// Whether the targets include every marked direction and every example.
-pub spec fn has_all_asked_for(targets: [Target], standard: Standard) -> Bool {
-  (every _, relation in standard.relations {
-    every direction in relation.marked { targets.has(:direction(direction)) }
-  }) and every at in 0..standard.examples.size { targets.has(:example(at)) }
-}
-
 pub fn Target.rules(self, standard: Standard) -> List<Rule> {
   claim identical(result, rules_of(self, standard))
 
@@ -68,7 +46,7 @@ pub fn Target.rules(self, standard: Standard) -> List<Rule> {
   }
 }
 
-fn Target.plan(
+pub fn Target.plan(
   self,
   rule: Rule,
   standard: Standard,
@@ -88,58 +66,6 @@ fn Target.plan(
   }
 
   ordering.plan(rule, is_input, leads_back, standard, ruled_out)
-}
-
-// Fails with Refused if a marked direction or an example has a rule with no workable order.
-pub fn schedule(standard: Standard) -> Schedule {
-  claim if succeeds { has_all_asked_for(result.keys(), standard) }
-  claim if succeeds {
-    every target, plans in result { is_planned(plans, target, standard) }
-  }
-
-  roots = roots_of(standard)
-  cycles = Cycles.of(standard)
-  reasons = rule_out_directions(standard, cycles, roots, (_, _) => true)
-  ruled_out = Set.of(reasons.keys())
-
-  var needed = copy roots, plans = Schedule(), obstacles = List<Obstacle>()
-  while plans.size < needed.size {
-    invariant plans.keys().is_prefix_of(needed.keys()) and needed.has_all(roots)
-    invariant if obstacles.is_empty() {
-      every target, each in plans { is_planned(each, target, standard) }
-    }
-
-    target = copy needed.key_at(plans.size)
-    var found = List<Plan>()
-    spec before = needed.keys()
-    spec was_clear = obstacles.is_empty()
-    for at, rule in target.rules(standard) {
-      invariant before.is_prefix_of(needed.keys()) and needed.has_all(roots)
-      invariant if obstacles.is_empty() {
-        was_clear and found.size == at and are_plans_of(found, target, standard)
-      }
-
-      plan = target.plan(rule, standard, cycles, ruled_out) catch stuck {
-        obstacles.push(Obstacle { target, rule, stuck })
-        continue
-      }
-
-      for callee in callees(plan.steps) { needed.add(:direction(callee)) }
-      found.push(plan)
-    }
-
-    plans[target] = found
-  }
-
-  if obstacles.is_empty() { return plans }
-
-  // Any other obstacle is in a direction that covers a marked one, where the same rule is stuck.
-  obstacles.retain(obstacle => roots.has(obstacle.target))
-  if obstacles.is_empty() {
-    panic("a direction that's called is stuck, though no marked one is")
-  }
-
-  fail Refused { obstacles, ruled_out: reasons }
 }
 
 // Plans the rules of these obstacles again, as if those that are excused could run in any
@@ -171,24 +97,11 @@ pub fn still_stuck(
   Refused { obstacles: remaining, ruled_out: reasons }
 }
 
-// Returns what the editors asked for, which is the marked directions and the examples.
-fn roots_of(standard: Standard) -> Set<Target> {
-  claim has_all_asked_for(result.keys(), standard)
-
-  var roots = Set<Target>()
-  for _, relation in standard.relations {
-    for direction in relation.marked { roots.add(:direction(direction)) }
-  }
-
-  for at in 0..standard.examples.size { roots.add(:example(at)) }
-  roots
-}
-
 pub fn callees(steps: [Step]) -> List<Direction> { steps.filter_map(step => step.direction()) }
 
 // Follows the calls from the roots until each direction that they reach is workable or ruled out.
 // It only looks at the rules that pass `counts`.
-fn rule_out_directions(
+pub fn rule_out_directions(
   standard: Standard,
   cycles: Cycles,
   roots: Set<Target>,

@@ -2,12 +2,12 @@
 import ./code {
   Expression, Operation, Slot, Statement, filled_after, reads_only_filled, reads_within,
 }
-import ./directions { Schedule }
 import ./matching {
   Listing, are_matched, computes, extends, has_nothing_else, has_patterns, is_matched, is_taken,
   is_taken_at, only_tests_from, stand_for, stands_for,
 }
 import ./ordering { Plan, Step, has_value, is_computable }
+import ./scheduler { Schedule }
 import ./syntax { Direction, Operator }
 import ./terms { Term, Variable, any_mentions, mentions }
 

@@ -1,4 +1,5 @@
 import ./parser
+import ./scheduler
 
 fn Expression.show(self) -> Text {
   match self {
@@ -24,7 +25,7 @@ fn Statement.show(self) -> Text {
 // Returns the code of one rule for p(in, in, out).
 fn code_of(premises: Str, conclusion: Str) -> List<Text> {
   standard = parser.parse("relation p(in, in, out)\n{premises}\n--- Rule\n{conclusion}")
-  schedule = directions.schedule(standard)
+  schedule = scheduler.schedule(standard)
   body = lower(schedule.value_at(0)[0], schedule)
   body.statements.map(statement => statement.show()) + ["yield {body.results[0].show()}"]
 }

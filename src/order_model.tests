@@ -8,6 +8,7 @@ import ./drafts {
 }
 import ./parser
 import ./samples { complaints_about }
+import ./scheduler
 
 type Mode = (Text, List<Bool>)
 
@@ -263,7 +264,7 @@ test "a call is passed all that's known, but for what could grow round a remembe
     }
 
     standard = parser.parse(draft.text())
-    schedule = directions.schedule(standard) catch Refused(_) { continue }
+    schedule = scheduler.schedule(standard) catch Refused(_) { continue }
     for target, plans in schedule {
       for at, compiled in target.rules(standard) {
         rule = draft.rules.first_where(each => each.name == compiled.name) else draft.example
