@@ -4,7 +4,7 @@
 // rules turns out to have no order. Its callers are then planned again without it. A direction that
 // the editors expect is never ruled out, so that a rule isn't stuck just because one that it calls
 // there is. blame.stet sees to those that call it in other directions.
-import ./cycles { Cycles }
+import ./known_outputs { RememberedLoops }
 import ./ordering { Plan, Step, Stuck, is_plan_of }
 import ./syntax { Direction, Rule, Standard }
 
@@ -46,13 +46,7 @@ pub fn Target.rules(self, standard: Standard) -> List<Rule> {
   }
 }
 
-pub fn Target.plan(
-  self,
-  rule: Rule,
-  standard: Standard,
-  cycles: Cycles,
-  ruled_out: Set<Direction>,
-) -> Plan {
+pub fn Target.plan(self, rule: Rule, standard: Standard, ruled_out: Set<Direction>) -> Plan {
   claim if succeeds { is_plan_of(result, rule, inputs_of(self, rule)) }
 
   is_input = match self {
@@ -60,12 +54,7 @@ pub fn Target.plan(
     :example(_) => List.filled(rule.conclusion.size, false)
   }
 
-  leads_back = match self {
-    :direction(direction) => cycles.leading_back(direction.relation, rule)
-    :example(_) => List.filled(rule.premises.size, false)
-  }
-
-  ordering.plan(rule, is_input, leads_back, standard, ruled_out)
+  ordering.plan(rule, is_input, standard, ruled_out)
 }
 
 // Plans the rules of these obstacles again, as if those that are excused could run in any
@@ -75,10 +64,10 @@ pub fn still_stuck(
   standard: Standard,
   is_excused: fn(Rule) -> Bool,
 ) -> Refused {
-  cycles = Cycles.empty()  // What's passed round a loop has no bearing on whether there's an order.
+  loops = RememberedLoops.empty()  // What's passed has no bearing on whether there's an order.
   asked = Set.of(obstacles.map(each => (each.target, each.rule.position)))
   roots = Set.of(obstacles.map(each => each.target))
-  reasons = rule_out_directions(standard, cycles, roots, (target, rule) => {
+  reasons = rule_out_directions(standard, loops, roots, (target, rule) => {
     if target is :direction(direction) and not standard.is_expected(direction) {
       not is_excused(rule)
     } else {
@@ -89,7 +78,7 @@ pub fn still_stuck(
   ruled_out = Set.of(reasons.keys())
   var remaining = List<Obstacle>()
   for each in obstacles {
-    _ = each.target.plan(each.rule, standard, cycles, ruled_out) catch stuck {
+    _ = each.target.plan(each.rule, standard, ruled_out) catch stuck {
       remaining.push(Obstacle { target: each.target, rule: each.rule, stuck })
     }
   }
@@ -103,7 +92,7 @@ pub fn callees(steps: [Step]) -> List<Direction> { steps.filter_map(step => step
 // It only looks at the rules that pass `counts`.
 pub fn rule_out_directions(
   standard: Standard,
-  cycles: Cycles,
+  loops: RememberedLoops,
   roots: Set<Target>,
   counts: fn(Target, Rule) -> Bool,
 ) -> Map<Direction, Obstacle> {
@@ -117,7 +106,7 @@ pub fn rule_out_directions(
 
     for rule in target.rules(standard) {
       if not counts(target, rule) { continue }
-      steps = target.plan(rule, standard, cycles, ruled_out).steps catch stuck {
+      steps = target.plan(rule, standard, ruled_out).steps catch stuck {
         if target is :direction(direction) and not standard.is_expected(direction) {
           ruled_out.add(direction)
           reasons[direction] = Obstacle { target, rule, stuck }
@@ -129,7 +118,7 @@ pub fn rule_out_directions(
         stuck.steps
       }
 
-      for callee in callees(steps) {
+      for callee in callees(loops.narrow(steps, rule, target, standard)) {
         if not callers.has(callee) { pending.add(:direction(callee)) }
         callers.get_or_insert(callee, Set()).add(target)
       }

@@ -87,6 +87,17 @@ pub spec fn is_plan_of(plan: Plan, rule: Rule, is_input: [Bool]) -> Bool {
     }
 }
 
+// Whether these are the steps in `before`, except that a call may be passed fewer arguments.
+pub spec fn is_narrowing_of(steps: [Step], before: [Step], rule: Rule) -> Bool {
+  steps.size == before.size and every at, step in steps {
+    step == before[at]
+      or (step.premise == before[at].premise
+        and is_step_of(rule, step)
+        and step.predicate is :relation(_)
+        and has_all_inputs(before[at].is_input, step.is_input))
+  }
+}
+
 // Whether the step calls a direction that's ruled out, or one with only some of such a one's
 // inputs.
 spec fn is_barred(step: Step, ruled_out: Set<Direction>) -> Bool {
@@ -118,16 +129,9 @@ type Priority =
   | derived_with_no_inputs
 
 // Orders the premises for a call that has these inputs. No premise will be computed in a direction
-// that's in `ruled_out`. Fails with Stuck if there's no such order. `leads_back` says which
-// premises can lead back to the rule through a remembered relation.
-pub fn plan(
-  rule: Rule,
-  is_input: [Bool],
-  leads_back: [Bool],
-  standard: Standard,
-  ruled_out: Set<Direction>,
-) -> Plan {
-  require is_input.size == rule.conclusion.size, leads_back.size == rule.premises.size
+// that's in `ruled_out`. Fails with Stuck if there's no such order.
+pub fn plan(rule: Rule, is_input: [Bool], standard: Standard, ruled_out: Set<Direction>) -> Plan {
+  require is_input.size == rule.conclusion.size
   claim if succeeds { is_plan_of(result, rule, is_input) }
 
   // It only fails if no order works, and no order could supply any variable that it names.
@@ -168,7 +172,6 @@ pub fn plan(
   var known = Set<Variable>(), steps = List<Step>()
   var waiting = List<Size>.filled_by(rule.premises.size, premise => premise)
   add_variables(inputs, edit known)
-  given = copy known
 
   while next_ready(rule, waiting, known, standard, ruled_out) is some(at) {
     invariant every variable in known { has_value(variable, inputs, steps, steps.size) }
@@ -186,12 +189,7 @@ pub fn plan(
     }
 
     next = waiting.remove(at)
-    var is_passed = input_positions(rule.premises[next], known)
-    if leads_back[next] {
-      is_passed = passed_round(rule.premises[next], is_passed, given, standard)
-    }
-
-    step = step_for(rule, next, is_passed)
+    step = step_for(rule, next, input_positions(rule.premises[next], known))
     add_variables(step.outputs, edit known)
     proof selecting_keeps_variables(rule.premises[step.premise].arguments, step.is_input)
     steps.push(step)
@@ -217,6 +215,20 @@ pub fn plan(
     waiting: waiting.map(at => step_for(rule, at, input_positions(rule.premises[at], known))),
     unsupplied: needed.difference(known),
   }
+}
+
+// Returns the plan with these steps, whose calls may be passed less than those that it had.
+pub fn Plan.with_steps(take self, take steps: List<Step>, rule: Rule) -> Plan {
+  proved require every step in @steps { is_step_of(rule, step) }
+  proved require is_narrowing_of(steps, @steps, rule)
+
+  claim every is_input: List<Bool> {
+    if is_plan_of(old self, rule, is_input) { is_plan_of(result, rule, is_input) }
+  }
+
+  proof narrowing_keeps_the_order(steps, @steps, @inputs, rule)
+  proof narrowing_keeps_each_premise(steps, @steps, rule)
+  Plan { ..self, steps }
 }
 
 // Returns the position in `waiting` of the premise that should go next, or none if none is ready.
@@ -297,34 +309,8 @@ fn input_positions(premise: Premise, known: Set<Variable>) -> List<Bool> {
   is_known
 }
 
-// Returns which of its known arguments are passed to a premise that leads back to its own rule.
-// `given` has the variables of the conclusion's inputs.
-//
-// An output that the rule builds or works out could be new each time round, and then no two calls
-// would be alike. So that's left for the call to find, and is compared afterward.
-fn passed_round(
-  premise: Premise,
-  is_known: [Bool],
-  given: Set<Variable>,
-  standard: Standard,
-) -> List<Bool> {
-  :relation(relation) = premise.predicate else return is_known
-  direction = Direction { relation, is_input: is_known }
-  marks = standard.relations[relation].marked.filter(mark => direction.covers(mark))
-  if marks.is_empty() { return is_known }
-
-  List.filled_by(is_known.size, at => {
-    is_known[at]
-      and (marks.any(mark => mark.is_input[at]) or cannot_grow(premise.arguments[at], given))
-  })
-}
-
-// Returns whether the term is one of the given variables, or has no variables.
-fn cannot_grow(term: Term, given: Set<Variable>) -> Bool {
-  if term is :variable(variable) { given.has(variable) } else { term.is_known(Set()) }
-}
-
-fn step_for(rule: Rule, index: Size, is_input: [Bool]) -> Step {
+// Returns the step that computes the premise at `index` from these inputs.
+pub fn step_for(rule: Rule, index: Size, is_input: [Bool]) -> Step {
   claim result.premise == index and is_step_of(rule, result) and result.is_input == is_input
   claim every input in result.inputs {
     any at, argument in rule.premises[index].arguments { is_input[at] and argument == input }

@@ -13,13 +13,7 @@ fn order_of(premises: Str, conclusion: Str = "goal(A, B)") -> Text {
   standard = parser.parse("{declarations}\n{premises}\n--- Rule\n{conclusion}")
   rule = standard.relations["goal"].rules[0]
   ruled_out = Set.of([Direction { relation: "edge", is_input: [false, false] }])
-  found = plan(
-    rule,
-    [true, false],
-    rule.premises.map(_ => false),
-    standard,
-    ruled_out,
-  ) catch stuck {
+  found = plan(rule, [true, false], standard, ruled_out) catch stuck {
     return "stuck: " + stuck.unsupplied.map(variable => rule.variable_names[variable]).join(" ")
   }
 

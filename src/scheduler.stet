@@ -1,6 +1,6 @@
 // Works out which directions of each relation are needed, and plans every rule for each of them.
-import ./cycles { Cycles }
 import ./directions { Obstacle, Refused, Target, callees, inputs_of, rule_out_directions, rules_of }
+import ./known_outputs { RememberedLoops }
 import ./ordering { Plan, is_plan_of }
 import ./syntax { Standard }
 
@@ -34,8 +34,8 @@ pub fn schedule(standard: Standard) -> Schedule {
   }
 
   roots = roots_of(standard)
-  cycles = Cycles.of(standard)
-  reasons = rule_out_directions(standard, cycles, roots, (_, _) => true)
+  loops = RememberedLoops.of(standard)
+  reasons = rule_out_directions(standard, loops, roots, (_, _) => true)
   ruled_out = Set.of(reasons.keys())
 
   var needed = copy roots, plans = Schedule(), obstacles = List<Obstacle>()
@@ -55,11 +55,12 @@ pub fn schedule(standard: Standard) -> Schedule {
         was_clear and found.size == at and are_plans_of(found, target, standard)
       }
 
-      plan = target.plan(rule, standard, cycles, ruled_out) catch stuck {
+      ordered = target.plan(rule, standard, ruled_out) catch stuck {
         obstacles.push(Obstacle { target, rule, stuck })
         continue
       }
 
+      plan = ordered.with_steps(loops.narrow(ordered.steps, rule, target, standard), rule)
       for callee in callees(plan.steps) { needed.add(:direction(callee)) }
       found.push(plan)
     }

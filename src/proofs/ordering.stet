@@ -1,4 +1,5 @@
-// Shows that where taking any premise that's ready gets stuck, so does every other order.
+// Shows that where taking any premise that's ready gets stuck, so does every other order, and that
+// an order still works if a call is passed less.
 part of ordering
 
 spec fn is_known(term: Term, known: Set<Variable>) -> Bool {
@@ -145,5 +146,66 @@ proof fn no_other_order_works(
     }
   } by {
     a_plan_leaves_none_waiting(plan, rule, is_input, ruled_out, waiting, known)
+  }
+}
+
+proof fn selected_has_just(arguments: [Term], is_input: [Bool], wanted: Bool) {
+  require arguments.size <= is_input.size
+  claim every variable: Variable {
+    any_mentions(selected(arguments, is_input, wanted), variable) == any at in 0..arguments.size {
+      is_input[at] == wanted and mentions(arguments[at], variable)
+    }
+  }
+
+  if arguments.size > 0 {
+    selected_has_just(arguments[..arguments.size - 1], is_input, wanted)
+  }
+}
+
+// Whether the step reads no variable that the other doesn't, and supplies each that the other does.
+spec fn can_replace(step: Step, other: Step) -> Bool {
+  (every variable: Variable {
+    if any_mentions(step.inputs, variable) { any_mentions(other.inputs, variable) }
+  })
+    and every variable: Variable {
+      if any_mentions(other.outputs, variable) { any_mentions(step.outputs, variable) }
+    }
+}
+
+proof fn a_narrower_step_can_replace(step: Step, before: Step, rule: Rule) {
+  require is_step_of(rule, step), is_step_of(rule, before), step.premise == before.premise
+  require has_all_inputs(before.is_input, step.is_input)
+  claim can_replace(step, before)
+
+  arguments = rule.premises[step.premise].arguments
+  selected_has_just(arguments, step.is_input, true)
+  selected_has_just(arguments, step.is_input, false)
+  selected_has_just(arguments, before.is_input, true)
+  selected_has_just(arguments, before.is_input, false)
+}
+
+proof fn narrowing_keeps_the_order(steps: [Step], before: [Step], inputs: [Term], rule: Rule) {
+  require is_narrowing_of(steps, before, rule), every step in before { is_step_of(rule, step) }
+  require is_in_order(inputs, before)
+  claim is_in_order(inputs, steps)
+  claim every variable: Variable {
+    if has_value(variable, inputs, before, before.size) {
+      has_value(variable, inputs, steps, steps.size)
+    }
+  }
+
+  prove every at in 0..steps.size { can_replace(steps[at], before[at]) } by {
+    a_narrower_step_can_replace(steps[at], before[at], rule)
+  }
+}
+
+proof fn narrowing_keeps_each_premise(steps: [Step], before: [Step], rule: Rule) {
+  require is_narrowing_of(steps, before, rule)
+  claim every premise: Int {
+    steps.count(step => step.premise == premise) == before.count(step => step.premise == premise)
+  }
+
+  if steps.size > 0 {
+    narrowing_keeps_each_premise(steps[..steps.size - 1], before[..before.size - 1], rule)
   }
 }
