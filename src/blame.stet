@@ -5,7 +5,7 @@
 // still stuck when the other faulty ones are excused, which means that they rule nothing out.
 import graph
 import scan { Position }
-import ./directions { Obstacle, Refused, still_stuck }
+import ./directions { Obstacle, Refused, Survey }
 import ./syntax { Direction, Standard }
 
 // Rules are told apart by where they are in the file.
@@ -23,13 +23,13 @@ pub fn faults(refused: Refused, standard: Standard) -> List<Refused> {
 
     blamed = alone.union(in_rings)
     rest = suspects.obstacles.filter(each => not blamed.has(each.rule.position))
-    suspects = still_stuck(rest, standard, rule => blamed.has(rule.position))
+    suspects = retry(rest, blamed, standard).refused
   }
 
   // A rule that's been cleared is no longer excused, so a blamed one may lack more than it seemed
   // to.
   own_faults(obstacles_of(alone, refused), blamed, standard)
-    + [still_stuck(obstacles_of(in_rings, refused), standard, rule => alone.has(rule.position))]
+    + [retry(obstacles_of(in_rings, refused), alone, standard).refused]
 }
 
 fn rules_in(obstacles: [Obstacle]) -> Rules { Set.of(obstacles.map(each => each.rule.position)) }
@@ -40,21 +40,49 @@ fn obstacles_of(rules: Rules, refused: Refused) -> List<Obstacle> {
 
 // Returns what's left of each obstacle when these rules are excused, apart from its own.
 fn own_faults(obstacles: [Obstacle], excused: Rules, standard: Standard) -> List<Refused> {
-  // Most are tried together. Only a rule that this meets on the way could be holding itself up.
-  var met = Rules()
-  var together = still_stuck(obstacles, standard, rule => {
-    met.add(rule.position)
-    excused.has(rule.position)
-  })
+  // Most are tried together. Only a rule that this relies on could be holding itself up.
+  Retrial { refused, relied_on } = retry(obstacles, excused, standard)
+  var together = copy refused, others = copy excused
+  together.obstacles.retain(each => not relied_on.has(each.rule.position))
+  var found: List<Refused> = [together]
+  for each in obstacles {
+    if not relied_on.has(each.rule.position) { continue }
+    others.swap_remove(each.rule.position)
+    found.push(retry([each], others, standard).refused)
+    others.add(each.rule.position)
+  }
 
-  together.obstacles.retain(each => not met.has(each.rule.position))
-  [together] + obstacles.filter(each => met.has(each.rule.position)).map(each => {
-    still_stuck(
-      [each],
-      standard,
-      rule => rule.position != each.rule.position and excused.has(rule.position),
-    )
-  })
+  found
+}
+
+// `relied_on` has the excused rules that were taken to work in a direction that was needed.
+data Retrial { refused: Refused, relied_on: Rules }
+
+// Plans the rules of these obstacles again, as if those that are excused could run in any
+// direction.
+fn retry(obstacles: [Obstacle], excused: Rules, standard: Standard) -> Retrial {
+  retried = Set.of(obstacles.map(each => (each.target, each.rule.position)))
+  var survey = Survey.new(Set.of(obstacles.map(each => each.target))), relied_on = Rules()
+  while survey.next() is some(target) {
+    can_be_ruled_out = target.can_be_ruled_out(standard)
+    for rule in target.rules(standard) {
+      if can_be_ruled_out and excused.has(rule.position) {
+        relied_on.add(rule.position)
+      } else if can_be_ruled_out or retried.has((target, rule.position)) {
+        steps = survey.try_rule(target, rule, standard) else break
+        survey.follow_calls(target, steps)
+      }
+    }
+  }
+
+  var remaining = List<Obstacle>()
+  for each in obstacles {
+    _ = each.target.plan(each.rule, standard, survey.ruled_out) catch stuck {
+      remaining.push(Obstacle { target: each.target, rule: each.rule, stuck })
+    }
+  }
+
+  Retrial { refused: Refused { obstacles: remaining, ruled_out: survey.causes }, relied_on }
 }
 
 type Holdup = rule(Position) | direction(Direction)

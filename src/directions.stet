@@ -4,7 +4,6 @@
 // rules turns out to have no order. Its callers are then planned again without it. A direction that
 // the editors expect is never ruled out, so that a rule isn't stuck just because one that it calls
 // there is. blame.stet sees to those that call it in other directions.
-import ./known_outputs { RememberedLoops }
 import ./ordering { Plan, Step, Stuck, is_plan_of }
 import ./syntax { Direction, Rule, Standard }
 
@@ -57,73 +56,54 @@ pub fn Target.plan(self, rule: Rule, standard: Standard, ruled_out: Set<Directio
   ordering.plan(rule, is_input, standard, ruled_out)
 }
 
-// Plans the rules of these obstacles again, as if those that are excused could run in any
-// direction. Returns the obstacles that remain.
-pub fn still_stuck(
-  obstacles: [Obstacle],
-  standard: Standard,
-  is_excused: fn(Rule) -> Bool,
-) -> Refused {
-  loops = RememberedLoops.empty()  // What's passed has no bearing on whether there's an order.
-  asked = Set.of(obstacles.map(each => (each.target, each.rule.position)))
-  roots = Set.of(obstacles.map(each => each.target))
-  reasons = rule_out_directions(standard, loops, roots, (target, rule) => {
-    if target is :direction(direction) and not standard.is_expected(direction) {
-      not is_excused(rule)
-    } else {
-      asked.has((target, rule.position))
-    }
-  })
-
-  ruled_out = Set.of(reasons.keys())
-  var remaining = List<Obstacle>()
-  for each in obstacles {
-    _ = each.target.plan(each.rule, standard, ruled_out) catch stuck {
-      remaining.push(Obstacle { target: each.target, rule: each.rule, stuck })
-    }
-  }
-
-  Refused { obstacles: remaining, ruled_out: reasons }
+// Only a direction that the editors don't expect can be given up.
+pub fn Target.can_be_ruled_out(self, standard: Standard) -> Bool {
+  self is :direction(direction) and not standard.is_expected(direction)
 }
 
 pub fn callees(steps: [Step]) -> List<Direction> { steps.filter_map(step => step.direction()) }
 
-// Follows the calls from the roots until each direction that they reach is workable or ruled out.
-// It only looks at the rules that pass `counts`.
-pub fn rule_out_directions(
-  standard: Standard,
-  loops: RememberedLoops,
-  roots: Set<Target>,
-  counts: fn(Target, Rule) -> Bool,
-) -> Map<Direction, Obstacle> {
-  var ruled_out = Set<Direction>(), reasons = Map<Direction, Obstacle>()
-  var callers = Map<Direction, Set<Target>>(), pending = copy roots
+// Follows calls until each direction that they reach is workable or ruled out. For each target from
+// `next`, its user tries the rules that matter to it, and has the survey follow their calls.
+pub type Survey {
+  pending: Set<Target>,
+  callers: Map<Direction, Set<Target>> = Map(),
+  pub readonly ruled_out: Set<Direction> = Set(),
+  pub readonly causes: Map<Direction, Obstacle> = Map(),  // The first obstacle in each of those.
+}
 
-  while pending.size > 0 {
-    target = copy pending.key_at(pending.size - 1)
-    pending.swap_remove(target)
-    if target is :direction(direction) and ruled_out.has(direction) { continue }
+pub fn Survey.new(take roots: Set<Target>) -> Survey { Survey { pending: roots } }
 
-    for rule in target.rules(standard) {
-      if not counts(target, rule) { continue }
-      steps = target.plan(rule, standard, ruled_out).steps catch stuck {
-        if target is :direction(direction) and not standard.is_expected(direction) {
-          ruled_out.add(direction)
-          reasons[direction] = Obstacle { target, rule, stuck }
-          pending.add_all(callers[direction])
-          break
-        }
-
-        // Its refusal has to name the right variables, so its calls are still followed.
-        stuck.steps
-      }
-
-      for callee in callees(loops.narrow(steps, rule, target, standard)) {
-        if not callers.has(callee) { pending.add(:direction(callee)) }
-        callers.get_or_insert(callee, Set()).add(target)
-      }
-    }
+// Returns a target whose rules have to be tried, or tried again.
+pub fn Survey.next(edit self) -> Target? {
+  while not @pending.is_empty() {
+    target = copy @pending.key_at(@pending.size - 1)
+    @pending.swap_remove(target)
+    if target is :direction(direction) and @ruled_out.has(direction) { continue }
+    return target
   }
 
-  reasons
+  none
+}
+
+// Returns the steps that the rule can take, or none if it has no order and so rules its target out.
+pub fn Survey.try_rule(edit self, target: Target, rule: Rule, standard: Standard) -> List<Step>? {
+  target.plan(rule, standard, @ruled_out).steps catch stuck {
+    if target is :direction(direction) and target.can_be_ruled_out(standard) {
+      @ruled_out.add(direction)
+      @causes[direction] = Obstacle { target, rule, stuck }
+      @pending.add_all(@callers[direction])
+      return none
+    }
+
+    // Its refusal has to name the right variables, so its calls still have to be followed.
+    stuck.steps
+  }
+}
+
+pub fn Survey.follow_calls(edit self, caller: Target, steps: [Step]) {
+  for callee in callees(steps) {
+    if not @callers.has(callee) { @pending.add(:direction(callee)) }
+    @callers.get_or_insert(callee, Set()).add(caller)
+  }
 }

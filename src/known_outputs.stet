@@ -13,8 +13,6 @@ import ./terms { Term, Variable, add_variables }
 // calls. This only has the groups that have a remembered relation.
 pub type RememberedLoops { group_of: Map<Text, Size> }
 
-pub fn RememberedLoops.empty() -> RememberedLoops { RememberedLoops { group_of: Map() } }
-
 pub fn RememberedLoops.of(standard: Standard) -> RememberedLoops {
   var calls = List<(Text, Text)>(), group_of = Map<Text, Size>()
   for name, relation in standard.relations {

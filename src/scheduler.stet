@@ -1,5 +1,5 @@
 // Works out which directions of each relation are needed, and plans every rule for each of them.
-import ./directions { Obstacle, Refused, Target, callees, inputs_of, rule_out_directions, rules_of }
+import ./directions { Obstacle, Refused, Survey, Target, callees, inputs_of, rules_of }
 import ./known_outputs { RememberedLoops }
 import ./ordering { Plan, is_plan_of }
 import ./syntax { Standard }
@@ -35,8 +35,7 @@ pub fn schedule(standard: Standard) -> Schedule {
 
   roots = roots_of(standard)
   loops = RememberedLoops.of(standard)
-  reasons = rule_out_directions(standard, loops, roots, (_, _) => true)
-  ruled_out = Set.of(reasons.keys())
+  survey = survey_of(standard, roots, loops)
 
   var needed = copy roots, plans = Schedule(), obstacles = List<Obstacle>()
   while plans.size < needed.size {
@@ -55,7 +54,7 @@ pub fn schedule(standard: Standard) -> Schedule {
         was_clear and found.size == at and are_plans_of(found, target, standard)
       }
 
-      ordered = target.plan(rule, standard, ruled_out) catch stuck {
+      ordered = target.plan(rule, standard, survey.ruled_out) catch stuck {
         obstacles.push(Obstacle { target, rule, stuck })
         continue
       }
@@ -76,7 +75,7 @@ pub fn schedule(standard: Standard) -> Schedule {
     panic("a direction that's called is stuck, though no marked one is")
   }
 
-  fail Refused { obstacles, ruled_out: reasons }
+  fail Refused { obstacles, ruled_out: survey.causes }
 }
 
 // Returns what the editors asked for, which is the marked directions and the examples.
@@ -90,4 +89,17 @@ fn roots_of(standard: Standard) -> Set<Target> {
 
   for at in 0..standard.examples.size { roots.add(:example(at)) }
   roots
+}
+
+// Finds which of the directions that the roots lead to are ruled out.
+fn survey_of(standard: Standard, roots: Set<Target>, loops: RememberedLoops) -> Survey {
+  var survey = Survey.new(roots)
+  while survey.next() is some(target) {
+    for rule in target.rules(standard) {
+      steps = survey.try_rule(target, rule, standard) else break
+      survey.follow_calls(target, loops.narrow(steps, rule, target, standard))
+    }
+  }
+
+  survey
 }
