@@ -1,13 +1,13 @@
 // Takes a file of rules through every stage, from its text to its functions.
 import scan { ParseError, Position }
 import ./blame
-import ./directions { Refused, Target, inputs_of, rules_of }
+import ./directions { Target, inputs_of, rules_of }
 import ./lowering { Body }
 import ./matching { are_matched, has_nothing_else, has_patterns, has_premise, stand_for }
 import ./ordering { Plan, Step, is_step_of, selected }
 import ./parser
 import ./refusals { Complaint }
-import ./scheduler { Schedule, has_all_asked_for, is_planned }
+import ./scheduler { Refused, Schedule, has_all_asked_for, is_planned }
 import ./syntax { Example, Rule, Standard }
 
 pub data Case { rule: Rule, body: Body }
@@ -31,8 +31,8 @@ pub fn compile(text: Str) -> Program {
     fail Rejected { complaints: [Complaint { position: Position { line, column }, message }] }
   }
 
-  generate(standard) catch Refused(refused) {
-    fail Rejected { complaints: refusals.complaints(blame.faults(refused, standard)) }
+  generate(standard) catch Refused { obstacles } {
+    fail Rejected { complaints: refusals.complaints(blame.faults(obstacles, standard)) }
   }
 }
 

@@ -10,11 +10,14 @@ import ./syntax { Direction, Rule, Standard }
 // Each of these becomes a function. An example is given by its position in the file.
 pub type Target = direction(Direction) | example(Size)
 
-pub data Obstacle { target: Target, rule: Rule, stuck: Stuck }
+// A rule that has no workable order for this target.
+pub data Obstacle {
+  target: Target,
+  rule: Rule,
+  stuck: Stuck,
 
-pub data Refused {
-  obstacles: List<Obstacle>,            // Those in marked directions and in examples.
-  ruled_out: Map<Direction, Obstacle>,  // The first obstacle in each direction that was given up.
+  // For each direction that a waiting premise needs, the obstacle that ruled it out.
+  causes: Map<Direction, Frozen<Obstacle>>,
 }
 
 pub spec fn rules_of(target: Target, standard: Standard) -> [Rule] {
@@ -45,7 +48,7 @@ pub fn Target.rules(self, standard: Standard) -> List<Rule> {
   }
 }
 
-pub fn Target.plan(self, rule: Rule, standard: Standard, ruled_out: Set<Direction>) -> Plan {
+fn Target.plan(self, rule: Rule, standard: Standard, ruled_out: Set<Direction>) -> Plan {
   claim if succeeds { is_plan_of(result, rule, inputs_of(self, rule)) }
 
   is_input = match self {
@@ -68,8 +71,8 @@ pub fn callees(steps: [Step]) -> List<Direction> { steps.filter_map(step => step
 pub type Survey {
   pending: Set<Target>,
   callers: Map<Direction, Set<Target>> = Map(),
-  pub readonly ruled_out: Set<Direction> = Set(),
-  pub readonly causes: Map<Direction, Obstacle> = Map(),  // The first obstacle in each of those.
+  ruled_out: Set<Direction> = Set(),
+  causes: Map<Direction, Frozen<Obstacle>> = Map(),  // The first obstacle in each of those.
 }
 
 pub fn Survey.new(take roots: Set<Target>) -> Survey { Survey { pending: roots } }
@@ -91,7 +94,7 @@ pub fn Survey.try_rule(edit self, target: Target, rule: Rule, standard: Standard
   target.plan(rule, standard, @ruled_out).steps catch stuck {
     if target is :direction(direction) and target.can_be_ruled_out(standard) {
       @ruled_out.add(direction)
-      @causes[direction] = Obstacle { target, rule, stuck }
+      @causes[direction] = Frozen.of(@obstacle(target, rule, stuck))
       @pending.add_all(@callers[direction])
       return none
     }
@@ -106,4 +109,16 @@ pub fn Survey.follow_calls(edit self, caller: Target, steps: [Step]) {
     if not @callers.has(callee) { @pending.add(:direction(callee)) }
     @callers.get_or_insert(callee, Set()).add(caller)
   }
+}
+
+// Orders the rule's premises without the directions that were ruled out, or fails with an Obstacle.
+pub fn Survey.plan(self, target: Target, rule: Rule, standard: Standard) -> Plan {
+  claim if succeeds { is_plan_of(result, rule, inputs_of(target, rule)) }
+
+  target.plan(rule, standard, @ruled_out) catch stuck { fail @obstacle(target, rule, stuck) }
+}
+
+fn Survey.obstacle(self, target: Target, rule: Rule, take stuck: Stuck) -> Obstacle {
+  causes = Map.of(callees(stuck.waiting), direction => (direction, @causes[direction]))
+  Obstacle { target, rule, stuck, causes }
 }

@@ -1,14 +1,13 @@
 // Compares what's refused with a model that tries every order of every rule in every direction, and
 // what each call is passed with one that follows every chain of calls.
 import ./compiler { Case, Program, Rejected }
-import ./directions { Refused }
 import ./drafts {
   Atom, Draft, DraftRule, direction_text, new_draft, new_looping_draft, new_tangled_draft,
   relations, variables_in,
 }
 import ./parser
 import ./samples { complaints_about }
-import ./scheduler
+import ./scheduler { Refused }
 
 type Mode = (Text, List<Bool>)
 

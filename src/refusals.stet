@@ -1,20 +1,18 @@
 // Explains why a rule or an example has no workable order.
 import scan { Position }
-import ./directions { Obstacle, Refused }
+import ./directions { Obstacle }
 import ./ordering { Step }
-import ./syntax { Direction, Rule }
+import ./syntax { Direction }
 
 // `details` has a line for each premise that can't be computed.
 pub data Complaint { position: Position, message: Text, details: List<Text> = [] }
 
 // Returns a complaint for each obstacle, in the order of the file.
-pub fn complaints(faults: [Refused]) -> List<Complaint> {
-  faults
-    .flat_map(refused => refused.obstacles.map(obstacle => complaint(obstacle, refused)))
-    .sorted_by(each => each.position.line)
+pub fn complaints(obstacles: [Obstacle]) -> List<Complaint> {
+  obstacles.map(obstacle => complaint(obstacle)).sorted_by(each => each.position.line)
 }
 
-fn complaint(obstacle: Obstacle, refused: Refused) -> Complaint {
+fn complaint(obstacle: Obstacle) -> Complaint {
   subject = match obstacle.target {
     :direction(direction) =>
       "rule {obstacle.rule.name} has no workable order for {direction.show()}"
@@ -24,7 +22,7 @@ fn complaint(obstacle: Obstacle, refused: Refused) -> Complaint {
   Complaint {
     position: obstacle.rule.position,
     message: "{subject}: nothing can supply {unsupplied_names(obstacle)}",
-    details: obstacle.stuck.waiting.map(step => why_waiting(obstacle.rule, step, refused)),
+    details: obstacle.stuck.waiting.map(step => why_waiting(step, obstacle)),
   }
 }
 
@@ -36,7 +34,7 @@ fn unsupplied_names(obstacle: Obstacle) -> Text {
   if names.is_empty() { last } else { "{names.join(", ")} or {last}" }
 }
 
-fn why_waiting(rule: Rule, step: Step, refused: Refused) -> Text {
+fn why_waiting(step: Step, obstacle: Obstacle) -> Text {
   reason = match step.predicate {
     :comparison(:equal) => "needs the whole of one side"
     :comparison(_) => "needs both sides"
@@ -44,11 +42,11 @@ fn why_waiting(rule: Rule, step: Step, refused: Refused) -> Text {
     :arithmetic(:add | :subtract) => "needs two of its three numbers"
     :relation(relation) => {
       direction = Direction { relation, is_input: step.is_input }
-      cause = refused.ruled_out[direction]
+      cause = obstacle.causes[direction]
       "can't run as {direction.show()}, where nothing can supply {unsupplied_names(cause)}"
         + " in rule {cause.rule.name} (line {cause.rule.position.line})"
     }
   }
 
-  "{rule.show_premise(rule.premises[step.premise])} {reason}"
+  "{obstacle.rule.show_premise(obstacle.rule.premises[step.premise])} {reason}"
 }

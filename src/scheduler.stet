@@ -1,11 +1,14 @@
 // Works out which directions of each relation are needed, and plans every rule for each of them.
-import ./directions { Obstacle, Refused, Survey, Target, callees, inputs_of, rules_of }
+import ./directions { Obstacle, Survey, Target, callees, inputs_of, rules_of }
 import ./known_outputs { RememberedLoops }
 import ./ordering { Plan, is_plan_of }
 import ./syntax { Standard }
 
 // The plans for each target's rules. It has every direction that one of those plans calls.
 pub type Schedule = Map<Target, List<Plan>>
+
+// Has an obstacle for each rule that's stuck in a marked direction, and each example that's stuck.
+pub data Refused { obstacles: List<Obstacle> } where not obstacles.is_empty()
 
 // Whether these are the plans for the target's first rules, in order.
 pub spec fn are_plans_of(plans: [Plan], target: Target, standard: Standard) -> Bool {
@@ -54,8 +57,8 @@ pub fn schedule(standard: Standard) -> Schedule {
         was_clear and found.size == at and are_plans_of(found, target, standard)
       }
 
-      ordered = target.plan(rule, standard, survey.ruled_out) catch stuck {
-        obstacles.push(Obstacle { target, rule, stuck })
+      ordered = survey.plan(target, rule, standard) catch obstacle {
+        obstacles.push(obstacle)
         continue
       }
 
@@ -75,7 +78,7 @@ pub fn schedule(standard: Standard) -> Schedule {
     panic("a direction that's called is stuck, though no marked one is")
   }
 
-  fail Refused { obstacles, ruled_out: survey.causes }
+  fail Refused { obstacles }
 }
 
 // Returns what the editors asked for, which is the marked directions and the examples.
