@@ -6,7 +6,7 @@
 // direction, so it rules nothing out.
 import graph
 import scan { Position }
-import ./directions { Obstacle, Survey }
+import ./directions { Obstacle, Survey, callees }
 import ./syntax { Direction, Standard }
 
 // Rules are told apart by where they are in the file.
@@ -18,10 +18,16 @@ type Charge =
   | deadlock   // It's one of several that only hold one another up, so mending any might do.
 
 // Returns what stands in the way of each rule that's blamed.
-pub fn faults(obstacles: [Obstacle], standard: Standard) -> List<Obstacle> {
+pub fn faults(take obstacles: List<Obstacle>, standard: Standard) -> List<Obstacle> {
   charges = rules_to_blame(obstacles, standard)
-  faulty = obstacles.filter(each => charges.get(each.rule.position) == :own_fault)
-  deadlocked = obstacles.filter(each => charges.get(each.rule.position) == :deadlock)
+  var faulty = List<Obstacle>(), deadlocked = List<Obstacle>()
+  for each in take obstacles {
+    charge = charges.get(each.rule.position) else continue
+    match charge {
+      :own_fault => faulty.push(each)
+      :deadlock => deadlocked.push(each)
+    }
+  }
 
   // A faulty rule is told what it would lack with all the other blamed rules mended. A deadlocked
   // one might then lack nothing, so it's told what it would lack with just the faulty ones mended.
@@ -85,7 +91,7 @@ fn retry(obstacles: [Obstacle], mended: Rules, standard: Standard) -> Retrial {
         relied_on.add(rule.position)
       } else if can_be_ruled_out or retried.has((target, rule.position)) {
         steps = survey.try_rule(target, rule, standard) else break
-        survey.follow_calls(target, steps)
+        survey.follow_calls(target, callees(steps))
       }
     }
   }

@@ -104,8 +104,8 @@ pub fn Survey.try_rule(edit self, target: Target, rule: Rule, standard: Standard
   }
 }
 
-pub fn Survey.follow_calls(edit self, caller: Target, steps: [Step]) {
-  for callee in callees(steps) {
+pub fn Survey.follow_calls(edit self, caller: Target, called: [Direction]) {
+  for callee in called {
     if not @callers.has(callee) { @pending.add(:direction(callee)) }
     @callers.get_or_insert(callee, Set()).add(caller)
   }

@@ -4,10 +4,10 @@
 // out could be new each time round a loop, and then no two calls would be alike. So that's left for
 // the call to find, and is compared afterward. This never changes the order of the premises.
 import graph
-import ./directions { Target }
-import ./ordering { Step, is_narrowing_of, is_step_of, step_for }
+import ./directions { Target, inputs_of }
+import ./ordering { Plan, Step, is_plan_of }
 import ./syntax { Direction, Rule, Standard }
-import ./terms { Term, Variable, add_variables }
+import ./terms { Term }
 
 // Relations that lead to one another are a group, whatever the directions and arguments of their
 // calls. This only has the groups that have a remembered relation.
@@ -31,52 +31,53 @@ pub fn RememberedLoops.of(standard: Standard) -> RememberedLoops {
   RememberedLoops { group_of }
 }
 
-// Returns the steps of one of the target's rules, in which no call that can lead back to that rule
-// is passed an output that could grow.
-pub fn RememberedLoops.narrow(
+// Returns the direction that a step of the target's rule calls once any output is withheld, or none
+// if it's a side condition.
+pub fn RememberedLoops.callee(
   self,
-  steps: [Step],
+  step: Step,
   rule: Rule,
   target: Target,
   standard: Standard,
-) -> List<Step> {
-  claim if steps.all(step => is_step_of(rule, step)) { is_narrowing_of(result, steps, rule) }
-
-  :direction(caller) = target else return steps
-  group = @group_of.get(caller.relation) else return steps
-  var given = Set<Variable>()
-  for at, argument in rule.conclusion {
-    if caller.is_input[at] { add_variables([argument], edit given) }
-  }
-
-  steps.map(step => {
-    if step.direction() is some(known) and @group_of.get(known.relation) == group {
-      arguments = rule.premises[step.premise].arguments
-      step_for(rule, step.premise, passed(known, arguments, given, standard))
-    } else {
-      step
-    }
-  })
-}
-
-// Returns which arguments are passed to a call that leads back. `known` says which have values, and
-// `given` has the variables of the conclusion's inputs.
-fn passed(
-  known: Direction,
-  arguments: [Term],
-  given: Set<Variable>,
-  standard: Standard,
-) -> List<Bool> {
+) -> Direction? {
+  known = try step.direction()
+  :direction(caller) = target else return known
+  if not @leads_back(known, caller) { return known }
   marks = standard.relations[known.relation].marked.filter(mark => known.covers(mark))
-  if marks.is_empty() { return known.is_input }
+  if marks.is_empty() { return known }
 
-  List.filled_by(known.is_input.size, at => {
+  arguments = rule.premises[step.premise].arguments
+  is_input = List.filled_by(known.is_input.size, at => {
     known.is_input[at]
-      and (marks.any(mark => mark.is_input[at]) or cannot_grow(arguments[at], given))
+      and (marks.any(mark => mark.is_input[at]) or cannot_grow(arguments[at], rule, caller))
   })
+
+  Direction { ..known, is_input }
 }
 
-// Returns whether the term is one of the given variables, or has no variables.
-fn cannot_grow(term: Term, given: Set<Variable>) -> Bool {
-  if term is :variable(variable) { given.has(variable) } else { term.is_known(Set()) }
+fn RememberedLoops.leads_back(self, callee: Direction, caller: Direction) -> Bool {
+  @group_of.get(caller.relation) is some(group) and @group_of.get(callee.relation) == group
+}
+
+// Returns whether the term is a variable from the conclusion's inputs, or has no variables.
+fn cannot_grow(term: Term, rule: Rule, caller: Direction) -> Bool {
+  :variable(variable) = term else return term.is_known(Set())
+  any at, argument in rule.conclusion { caller.is_input[at] and argument.has_variable(variable) }
+}
+
+// Has each call of the plan go in the direction that `callee` gives.
+pub fn RememberedLoops.withhold(
+  self,
+  edit plan: Plan,
+  rule: Rule,
+  target: Target,
+  standard: Standard,
+) {
+  proved require is_plan_of(plan, rule, inputs_of(target, rule))
+  claim is_plan_of(plan, rule, inputs_of(target, rule))
+
+  for at in 0..plan.steps.size {
+    callee = @callee(plan.steps[at], rule, target, standard) else continue
+    if callee.is_input != plan.steps[at].is_input { plan.pass_only(callee.is_input, at, rule) }
+  }
 }

@@ -87,17 +87,6 @@ pub spec fn is_plan_of(plan: Plan, rule: Rule, is_input: [Bool]) -> Bool {
     }
 }
 
-// Whether these are the steps in `before`, except that a call may be passed fewer arguments.
-pub spec fn is_narrowing_of(steps: [Step], before: [Step], rule: Rule) -> Bool {
-  steps.size == before.size and every at, step in steps {
-    step == before[at]
-      or (step.premise == before[at].premise
-        and is_step_of(rule, step)
-        and step.predicate is :relation(_)
-        and has_all_inputs(before[at].is_input, step.is_input))
-  }
-}
-
 // Whether the step calls a direction that's ruled out, or one with only some of such a one's
 // inputs.
 spec fn is_barred(step: Step, ruled_out: Set<Direction>) -> Bool {
@@ -217,18 +206,19 @@ pub fn plan(rule: Rule, is_input: [Bool], standard: Standard, ruled_out: Set<Dir
   }
 }
 
-// Returns the plan with these steps, whose calls may be passed less than those that it had.
-pub fn Plan.with_steps(take self, take steps: List<Step>, rule: Rule) -> Plan {
+// Passes just these of its inputs to the call at `at`. The others become outputs, and are compared.
+pub fn Plan.pass_only(edit self, is_passed: [Bool], at: Size, rule: Rule) {
   proved require every step in @steps { is_step_of(rule, step) }
-  proved require is_narrowing_of(steps, @steps, rule)
-
-  claim every is_input: List<Bool> {
-    if is_plan_of(old self, rule, is_input) { is_plan_of(result, rule, is_input) }
+  proved require @steps.get(at) is some(step)
+    and step.predicate is :relation(_)
+    and has_all_inputs(step.is_input, is_passed)
+  claim @steps.size == old @steps.size and every is_input: List<Bool> {
+    if is_plan_of(old self, rule, is_input) { is_plan_of(self, rule, is_input) }
   }
 
-  proof narrowing_keeps_the_order(steps, @steps, @inputs, rule)
-  proof narrowing_keeps_each_premise(steps, @steps, rule)
-  Plan { ..self, steps }
+  @steps[at] = step_for(rule, @steps[at].premise, is_passed)
+  proof narrowing_keeps_the_order(@steps, old @steps, @inputs, rule)
+  proof narrowing_keeps_each_premise(@steps, old @steps, rule)
 }
 
 // Returns the position in `waiting` of the premise that should go next, or none if none is ready.
@@ -309,8 +299,7 @@ fn input_positions(premise: Premise, known: Set<Variable>) -> List<Bool> {
   is_known
 }
 
-// Returns the step that computes the premise at `index` from these inputs.
-pub fn step_for(rule: Rule, index: Size, is_input: [Bool]) -> Step {
+fn step_for(rule: Rule, index: Size, is_input: [Bool]) -> Step {
   claim result.premise == index and is_step_of(rule, result) and result.is_input == is_input
   claim every input in result.inputs {
     any at, argument in rule.premises[index].arguments { is_input[at] and argument == input }

@@ -57,12 +57,12 @@ pub fn schedule(standard: Standard) -> Schedule {
         was_clear and found.size == at and are_plans_of(found, target, standard)
       }
 
-      ordered = survey.plan(target, rule, standard) catch obstacle {
+      var plan = survey.plan(target, rule, standard) catch obstacle {
         obstacles.push(obstacle)
         continue
       }
 
-      plan = ordered.with_steps(loops.narrow(ordered.steps, rule, target, standard), rule)
+      loops.withhold(edit plan, rule, target, standard)
       for callee in callees(plan.steps) { needed.add(:direction(callee)) }
       found.push(plan)
     }
@@ -100,7 +100,8 @@ fn survey_of(standard: Standard, roots: Set<Target>, loops: RememberedLoops) -> 
   while survey.next() is some(target) {
     for rule in target.rules(standard) {
       steps = survey.try_rule(target, rule, standard) else break
-      survey.follow_calls(target, loops.narrow(steps, rule, target, standard))
+      called = steps.filter_map(step => loops.callee(step, rule, target, standard))
+      survey.follow_calls(target, called)
     }
   }
 

@@ -51,6 +51,14 @@ pub fn Term.is_known(self, known: Set<Variable>) -> Bool {
   known.has_all(needed)
 }
 
+pub fn Term.has_variable(self, variable: Variable) -> Bool {
+  match self {
+    :variable(each) => each == variable
+    :number(_) => false
+    :compound(_, parts) => parts.any(part => part.has_variable(variable))
+  }
+}
+
 pub fn Term.may_be_number(self) -> Bool { self is :number(_) | :variable(_) }
 
 // Returns the term as an editor would write it.

@@ -162,6 +162,15 @@ proof fn selected_has_just(arguments: [Term], is_input: [Bool], wanted: Bool) {
   }
 }
 
+// Whether these are the steps in `before`, except that some may have fewer inputs.
+spec fn is_narrowing_of(steps: [Step], before: [Step], rule: Rule) -> Bool {
+  steps.size == before.size and every at, step in steps {
+    step.premise == before[at].premise
+      and is_step_of(rule, step)
+      and has_all_inputs(before[at].is_input, step.is_input)
+  }
+}
+
 // Whether the step reads no variable that the other doesn't, and supplies each that the other does.
 spec fn can_replace(step: Step, other: Step) -> Bool {
   (every variable: Variable {
