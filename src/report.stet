@@ -2,7 +2,7 @@
 import cli
 import ./compiler { Entry, Program }
 import ./derivation { Ledger, Line, Unjustified }
-import ./loops
+import ./out_of_steps { busiest_worker, looping_relation }
 import ./search { Search }
 import ./syntax { Expectation, Rule }
 import ./tables { CallId }
@@ -155,8 +155,7 @@ fn run_example<E>(
     },
   )
 
-  if ending == :out_of_steps
-      and loops.looping_relation(search, program, options.steps) is some(name) {
+  if ending == :out_of_steps and looping_relation(search, program, options.steps) is some(name) {
     print("  note: {name} calls itself with the same inputs, and isn't remembered")
   }
 
@@ -242,28 +241,13 @@ fn show_ending(ending: Ending, search: Search, program: Program) -> Text {
   match ending {
     :complete => ""
     :enough_answers => ", then stopped at the answer limit"
-    :out_of_steps => ", then stopped at the step limit{busiest_rule(search, program)}"
+    :out_of_steps => match busiest_worker(search, program) {
+      :example => ", then stopped at the step limit"
+      :rule(name, line) => ", then stopped at the step limit, mostly in rule {name} (line {line})"
+    }
     :overflow(call) => {
       line = search.calls[call].case(program).rule.position.line
       ", then stopped at a number that doesn't fit in 64 bits (see line {line})"
     }
   }
-}
-
-// Names the rule that made the most calls and got the most answers, in all of its directions.
-// Steps would be a worse guide, since an endless recursion tries the rules above it just as often.
-fn busiest_rule(search: Search, program: Program) -> Text {
-  var totals = Map<Text, Int>()
-  for id, count in search.work {
-    function = program.functions[id.function]
-    rule = function.cases[id.case].rule
-    blame = match function.target {
-      :direction(_) => ", mostly in rule {rule.name} (line {rule.position.line})"
-      :example(_) => ""
-    }
-
-    totals.get_or_insert(blame, 0) += count
-  }
-
-  totals.entry_list().max_by(entry => entry.value)?.key else ""
 }

@@ -7,7 +7,7 @@
 // derivation.
 import ./code { Expression }
 import ./compiler { Case, Program }
-import ./tables { CallId, CallKey, Reader, Tables, tried_at }
+import ./tables { CallId, CallKey, Reader, Tables, example_call, example_table, tried_at }
 import ./values { Overflow, Store, Value, calculate, compare }
 
 // A statement of a call's current rule. Past its last statement, the rule yields.
@@ -40,8 +40,8 @@ pub type Search {
   pub readonly tables: Tables,
   pub readonly steps_left: Int,
   pub readonly work: Map<CaseId, Int> = Map(),  // The calls that each made, and the answers it got.
-  pub readonly answered_by: CallId = 0,         // The call that gave the example's latest answer.
-  next: Place? = none,                          // This is none when it's time to backtrack.
+  pub readonly answered_by: CallId = example_call,  // The call that gave the latest answer.
+  next: Place? = none,  // This is none when it's time to backtrack.
 
   // A table's answers and readers may come back to the first `kept` calls at any time. So those are
   // never changed or dropped, and the search goes on in a copy.
@@ -75,7 +75,9 @@ pub fn Search.resume(edit self, program: Program) -> Event {
   // work left.
   claim if result == :out_of_steps { @steps_left <= 0 }
   claim if result == :finished {
-    @tables.current == 0 and @tables.all.first() is some(example) and not example.has_work()
+    @tables.current == example_table
+      and @tables.all.get(example_table) is some(example)
+      and not example.has_work()
   }
 
   loop {
@@ -225,7 +227,7 @@ fn Search.yield(edit self, call: CallId, results: [Expression]) -> Event? {
   if @calls[call].caller is some(caller) {
     resumed = @return_to(caller, call)
     for each in results { @calls[resumed].slots.push(@value_of(each, call)) }
-  } else if @tables.current == 0 {
+  } else if @tables.current == example_table {
     @answered_by = call
     return :answer(@evaluate_all(call, results))
   } else if @tables.add_answer(@evaluate_all(call, results), call) {

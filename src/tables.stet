@@ -10,12 +10,18 @@
 // remembering.py does the same for the printed code, and has to do it in the same order.
 import ./values { Value }
 
-// A position in a search's tables. The example has the first, though it remembers no answers.
+// A position in a search's tables.
 pub type TableId = u32
+
+// The example has a table for its work, though it remembers no answers.
+pub const example_table: TableId = 0
 
 // A position in a search's calls. A deep search spends most of its time filling memory with calls
 // and choices, so their fields are narrow. Like the values in a Store, no more would fit in memory.
 pub type CallId = u32
+
+// The call that a search starts with.
+pub const example_call: CallId = 0
 
 // Calls are alike if they have the same one of these. A function is a relation in one direction.
 pub data CallKey { function: Size, inputs: List<Value> }
@@ -46,12 +52,13 @@ pub data Table {
 
 pub type Tables {
   pub readonly all: List<Table>,
-  pub readonly current: TableId = 0,
+  pub readonly current: TableId = example_table,
   by_key: Map<CallKey, TableId> = Map(),
 }
 
-// The example is call 0.
-pub fn Tables.new() -> Tables { Tables { all: [Table { choices: [:rules(0, 0)] }] } }
+pub fn Tables.new() -> Tables {
+  Tables { all: [Table { choices: [:rules(example_call, 0)] }] }
+}
 
 pub fn Table.has_work(self) -> Bool { not @choices.is_empty() or not @woken.is_empty() }
 
@@ -97,7 +104,7 @@ pub fn Tables.find_work(edit self) -> Bool {
     return true
   }
 
-  if @current == 0 { return false }
+  if @current == example_table { return false }
   @stop_running()
   true
 }

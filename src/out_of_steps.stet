@@ -1,20 +1,41 @@
-// Looks for a loop that has no remembered relation, in a search that the step limit has stopped.
-//
-// Such a loop never ends, so its calls are still among the choices. A call's callers only lead up
-// to the call that finds its table's answers, so none between two of them is remembered.
+// Says what used up the steps of a search that the step limit has stopped.
 import ./compiler { Program }
 import ./search { Call, Search }
-import ./tables { CallId }
+import ./tables { CallId, example_table }
 import ./values { Value }
+
+pub type Worker = example | rule(name: Text, line: Int)
+
+// Returns what made the most calls and got the most answers, counting a rule in all its directions.
+// Steps would be a worse guide, since an endless recursion tries the rules above it just as often.
+pub fn busiest_worker(search: Search, program: Program) -> Worker {
+  var totals = Map<Worker, Int>()
+  for id, count in search.work {
+    function = program.functions[id.function]
+    rule = function.cases[id.case].rule
+    worker: Worker = match function.target {
+      :direction(_) => :rule(rule.name, rule.position.line)
+      :example(_) => :example
+    }
+
+    totals.get_or_insert(worker, 0) += count
+  }
+
+  // If no call was made, the example's own goals took every step.
+  totals.entry_list().max_by(entry => entry.value)?.key else :example
+}
 
 // Like a CallKey, but it borrows the inputs, since a search may be millions of calls deep.
 data Key { function: u32, inputs: [Value] }
 
-// Returns the relation of a call that led to one that's alike. A loop doesn't count if it gave an
+// Returns a relation that's in a loop with none remembered. A loop doesn't count if it gave an
 // answer in the first half of the steps and has been left waiting since, as it didn't use them up.
+//
+// Such a loop never ends, so its calls are still among the choices. A call's callers only lead up
+// to the call that finds its table's answers, so none between two of them is remembered.
 pub fn looping_relation(search: Search, program: Program, step_limit: Int) -> Text? {
   for id, table in search.tables.all {
-    is_running = id == 0 or table.asked_by is not none
+    is_running = id == example_table or table.asked_by is not none
     var met = Map<Key, CallId>()
     met.reserve(table.choices.size)
     for at, choice in reverse table.choices {
