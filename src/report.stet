@@ -1,11 +1,10 @@
-// Runs the examples, and words what came of each.
+// Runs the examples, gives each a verdict, and words what came of it.
 import cli
 import ./compiler { Entry, Program }
-import ./derivation { Ledger, Line, Unjustified }
-import ./out_of_steps { busiest_worker, looping_relation }
+import ./derivation { Line }
+import ./findings { Ending, Findings, found_an_answer, found_every_answer, found_two_answers }
 import ./search { Search }
 import ./syntax { Expectation, Rule }
-import ./tables { CallId }
 import ./values { Store, Value }
 
 pub type Positive = Int where it >= 1
@@ -19,13 +18,6 @@ pub data Options {
 }
 
 Options is cli.Cli
-
-// Why the search for an example's answers ended.
-type Ending =
-  | complete  // It has no other answers.
-  | enough_answers
-  | out_of_steps
-  | overflow(call: CallId)
 
 pub table Verdict | label: Str {
   passed          | "passed"
@@ -43,9 +35,6 @@ table verdict_of(expectation: Expectation, answer_count: Size, is_complete: Bool
   :one_answer  | 1 | false => :undecided  // The rest of the search might have had another.
   :one_answer  | _ | _     => :failed
 }
-
-// A search that was cut short is never taken to mean that there's no answer.
-claim every expectation: Expectation { verdict_of(expectation, 0, false) == :undecided }
 
 // `summary` is the last line about the example.
 data Outcome { verdict: Verdict, summary: Text }
@@ -85,20 +74,7 @@ pub fn run_examples<E>(
   verdicts
 }
 
-spec fn found_an_answer() -> Bool { Search.resume returned :answer(_) }
-
-spec fn found_two_answers() -> Bool {
-  any Search.resume returned :answer(first) {
-    any Search.resume returned :answer(second) { first != second }
-  }
-}
-
-// An answer with no values is the only one that its example can have.
-spec fn found_every_answer() -> Bool {
-  last Search.resume returned :finished or last Search.resume returned :answer([])
-}
-
-// Prints the example and its answers.
+// Prints all but the example's summary, which it returns with the verdict.
 fn run_example<E>(
   entry: Entry,
   program: Program,
@@ -141,12 +117,25 @@ fn run_example<E>(
     found_every_answer() or result.summary.contains(", then stopped at ")
   }
 
+  found = print_findings(entry, program, options, print)
+  expectation = entry.example.expectation
+  verdict = verdict_of(expectation, found.answer_count, found.ending == :complete)
+  Outcome { verdict, summary: summary_of(found, expectation, verdict, options) }
+}
+
+// Prints the example, each answer as it's found, and any note.
+fn print_findings<E>(
+  entry: Entry,
+  program: Program,
+  options: Options,
+  print: fn(Str) fails E,
+) -> Findings {
   rule = entry.example.rule
   print("line {rule.position.line}: {entry.example.show()}")
-  var search = Search.new(entry.function, options.steps)
-  (count, ending) = each_answer(
-    edit search,
+  found = findings.search_for(
+    entry,
     program,
+    options.steps,
     options.answers,
     (number, outputs, goals, ledger, store) => {
       print("  answer {number}: {show_answer(rule, outputs, store, options.width)}")
@@ -155,67 +144,11 @@ fn run_example<E>(
     },
   )
 
-  if ending == :out_of_steps and looping_relation(search, program, options.steps) is some(name) {
-    print("  note: {name} calls itself with the same inputs, and isn't remembered")
+  if found.ending is :out_of_steps(_, some(relation)) {
+    print("  note: {relation} calls itself with the same inputs, and isn't remembered")
   }
 
-  verdict = verdict_of(entry.example.expectation, count, ending == :complete)
-  found = show_count(count, entry.example.expectation, verdict)
-  steps = (options.steps - search.steps_left).with_noun("step", "steps")
-  cost: Text = if options.plain { "" } else { " in {steps}" }
-  summary = "  {verdict.label}: {found}{cost}{show_ending(ending, search, program)}"
-  Outcome { verdict, summary }
-}
-
-// Passes on each distinct answer, with its number and the first derivation that's found for it,
-// which is given by its goals' facts in a ledger. Returns how many there were, and why the search
-// ended.
-fn each_answer<E>(
-  edit search: Search,
-  program: Program,
-  limit: Positive,
-  handle: fn(Int, [Value], [Size], Ledger, Store) fails E,
-) -> (Size, Ending) {
-  proved require search.steps_left >= 0
-  claim Search.step.calls.size == old search.steps_left - search.steps_left
-    and search.steps_left >= 0
-  claim if succeeds { (result.0 > 0) == found_an_answer() }
-  claim if succeeds { (result.0 > 1) == found_two_answers() }
-  claim if succeeds { (result.1 == :complete) == found_every_answer() }
-
-  var answers = Set<List<Value>>(), ledger = Ledger.new(program)
-  while answers.size < limit {
-    invariant Search.step.calls.size == old search.steps_left - search.steps_left
-      and search.steps_left >= 0
-
-    // The loop only goes on after an answer that has values, and each answer is in `answers`.
-    invariant not found_every_answer() and not answers.has([])
-    invariant (answers.size > 0) == found_an_answer()
-    invariant every answer in answers { Search.resume returned :answer(answer) }
-    invariant every Search.resume returned event {
-      if event is :answer(answer) { answers.has(answer) }
-    }
-
-    invariant (answers.size > 1) == found_two_answers()
-
-    match search.resume(program) {
-      :finished => return (answers.size, :complete)
-      :out_of_steps => return (answers.size, :out_of_steps)
-      :overflow(call) => return (answers.size, :overflow(call))
-      :answer(outputs) => if answers.add(outputs) {
-        goals = derivation.derive(outputs, edit search, program, edit ledger) catch Unjustified(_) {
-          panic("the generated code gave an answer that the rules don't justify")
-        }
-
-        handle(answers.size, outputs, goals, ledger, search.store)
-
-        // An example with no variables can't have a different answer.
-        if outputs.is_empty() { return (answers.size, :complete) }
-      }
-    }
-  }
-
-  (answers.size, :enough_answers)
+  found
 }
 
 fn show_answer(rule: Rule, outputs: [Value], store: Store, width: Int) -> Text {
@@ -229,25 +162,32 @@ fn indent(line: Line) -> Text {
   if line.depth <= max_indent { spaces } else { "{spaces}({line.depth} deep) " }
 }
 
+fn summary_of(
+  found: Findings,
+  expectation: Expectation,
+  verdict: Verdict,
+  options: Options,
+) -> Text {
+  count = show_count(found.answer_count, expectation, verdict)
+  cost: Text = if options.plain { "" } else { " in {found.steps.with_noun("step", "steps")}" }
+  "  {verdict.label}: {count}{cost}{show_ending(found.ending)}"
+}
+
 fn show_count(count: Size, expectation: Expectation, verdict: Verdict) -> Text {
   if count == 0 { return "no answer" }
   if expectation == :one_answer and verdict == :passed { return "1 answer and no other" }
   count.with_noun("answer", "answers")
 }
 
-fn show_ending(ending: Ending, search: Search, program: Program) -> Text {
+fn show_ending(ending: Ending) -> Text {
   claim if ending == :complete { result == "" } else { result.starts_with(", then stopped at ") }
 
   match ending {
     :complete => ""
     :enough_answers => ", then stopped at the answer limit"
-    :out_of_steps => match busiest_worker(search, program) {
-      :example => ", then stopped at the step limit"
-      :rule(name, line) => ", then stopped at the step limit, mostly in rule {name} (line {line})"
-    }
-    :overflow(call) => {
-      line = search.calls[call].case(program).rule.position.line
-      ", then stopped at a number that doesn't fit in 64 bits (see line {line})"
-    }
+    :out_of_steps(:example, _) => ", then stopped at the step limit"
+    :out_of_steps(:rule(name, line), _) =>
+      ", then stopped at the step limit, mostly in rule {name} (line {line})"
+    :overflow(line) => ", then stopped at a number that doesn't fit in 64 bits (see line {line})"
   }
 }
