@@ -227,28 +227,41 @@ fn Parser.parse_premise_line(edit self, edit scope: Scope) -> List<Premise> {
 
 fn Parser.parse_premise(edit self, edit scope: Scope) -> Premise {
   first = @parse_operand(edit scope)
-  comparison = Comparison.all.first_where(each => @input.rest.starts_with(each.symbol))
-    else return @relation_premise(first.term, first.start)
+  match Comparison.all.first_where(each => @input.rest.starts_with(each.symbol)) {
+    some(comparison) => @parse_side_condition(first, comparison, edit scope)
+    none => @relation_premise(first)
+  }
+}
+
+// Reads on from the symbol in `A < B` or in `A = B + C`.
+//
+// What follows B tells whether A and B have to be numbers. From there each part is checked in the
+// order written, so `T != unsigned-int` is told that a number is needed, and not to write `=`.
+fn Parser.parse_side_condition(
+  edit self,
+  first: Operand,
+  comparison: Comparison,
+  edit scope: Scope,
+) -> Premise {
   _ = @input.eat(comparison.symbol)
   second = @parse_operand(edit scope)
+  predicate = match Operator.all.first_where(each => @input.rest.starts_with(each.symbol)) {
+    some(operator) => Predicate.arithmetic(operator)
+    none => Predicate.comparison(comparison)
+  }
 
-  operator = Operator.all.first_where(each => @input.rest.starts_with(each.symbol)) else {
-    predicate = Predicate.comparison(comparison)
-    if not predicate.needs_numbers() {
-      return Premise { predicate, arguments: [first.term, second.term] }
+  var arguments: List<Term> = [@argument(first, predicate), @argument(second, predicate)]
+  if predicate is :arithmetic(operator) {
+    if comparison != :equal {
+      fail @input.error("arithmetic is written as A = B {operator.symbol} C")
     }
 
-    return Premise { predicate, arguments: [@numeric(first), @numeric(second)] }
+    _ = @input.eat(operator.symbol)
+    third = @parse_operand(edit scope)
+    arguments.push(@argument(third, predicate))
   }
 
-  (total, left) = (@numeric(first), @numeric(second))
-  if comparison != :equal {
-    fail @input.error("arithmetic is written as A = B {operator.symbol} C")
-  }
-
-  _ = @input.eat(operator.symbol)
-  third = @parse_operand(edit scope)
-  Premise { predicate: :arithmetic(operator), arguments: [total, left, @numeric(third)] }
+  Premise { predicate, arguments }
 }
 
 fn Parser.parse_operand(edit self, edit scope: Scope) -> Operand {
@@ -259,18 +272,19 @@ fn Parser.parse_operand(edit self, edit scope: Scope) -> Operand {
   Operand { term, start }
 }
 
-// Returns the operand's term, or fails if that's a name or a list.
-fn Parser.numeric(self, operand: Operand) -> Term {
-  claim if succeeds { result.may_be_number() }
+// Returns the operand's term, or fails if that's a name or a list where a number is needed.
+fn Parser.argument(self, operand: Operand, predicate: Predicate) -> Term {
+  claim if succeeds and predicate.needs_numbers() { result.may_be_number() }
 
-  if not operand.term.may_be_number() {
+  if predicate.needs_numbers() and not operand.term.may_be_number() {
     fail @input.error_at(operand.start, "a number or a variable is needed here")
   }
 
   operand.term
 }
 
-fn Parser.relation_premise(self, term: Term, start: Size) -> Premise {
+fn Parser.relation_premise(self, operand: Operand) -> Premise {
+  Operand { term, start } = operand
   :compound(:named(name), arguments) =
     term else fail @input.error_at(start, "expected a relation or a comparison")
   relation = @standard.relations.get(name)

@@ -130,6 +130,12 @@ test "only numbers and variables may be written in arithmetic, or be put in orde
 expect error_of("example T {each("!=", "<=")} unsigned-int")
   == "2:14: a number or a variable is needed here"
 
+test "A and B are checked once both are read, and before what follows them" {
+  expect error_of("example a < )") == "2:13: expected a term"
+  expect error_of("example 1 = a + )") == "2:13: a number or a variable is needed here"
+  expect error_of("example 1 < 2 + {each("a", ")")}") == "2:15: arithmetic is written as A = B + C"
+}
+
 test "= and != take any terms" {
   terms: List<Text> = ["a", "f(X)", "[]", "[1]", "1", "X"]
   expect error_of("example {each(terms)} {each("=", "!=")} {each(terms)}") == "no error"
