@@ -10,7 +10,6 @@ import ./terms { Term }
 
 const bar = "---"
 const rule_name_bytes = ascii_set_where(c => c is '!'..='~' and c != '#')
-const keywords: List<Text> = ["relation", "example", "counterexample"]
 
 type Parser {
   input: Scanner,
@@ -20,6 +19,34 @@ type Parser {
 }
 
 data Operand { term: Term, start: Size }
+
+// The word or two that begin anything but a rule.
+type Keyword =
+  | relation
+  | example(Expectation)
+  | unique_counterexample  // This is only recognized so that it can be rejected.
+
+fn Keyword.of(words: Str) -> Keyword? {
+  match words {
+    "relation" => :relation
+    "unique counterexample" => :unique_counterexample
+    else => :example(try Expectation.all.first_where(each => each.keyword == words))
+  }
+}
+
+// Reads a keyword, if one starts here. Two words only make one if they're on the same line, so
+// `unique` alone is a name like any other.
+fn eat_keyword(edit input: Scanner) -> Keyword? {
+  var ahead = copy input, words = parse_name(edit ahead)
+  if Keyword.of(words) is none {
+    skip_spaces(edit ahead)
+    words.add(" {parse_name(edit ahead)}")
+  }
+
+  keyword = try Keyword.of(words)
+  input = ahead
+  keyword
+}
 
 pub fn parse(contents: Str) -> Standard {
   text = contents.replace("\r\n", "\n").replace("\r", "\n")
@@ -32,38 +59,25 @@ pub fn parse(contents: Str) -> Standard {
 }
 
 fn Parser.parse_item(edit self) {
-  if @eat_keyword("relation") {
-    @parse_relation()
-  } else if @eat_keyword("example") {
-    @parse_example(:some_answer)
-  } else if @eat_keyword("counterexample") {
-    @parse_example(:no_answer)
-  } else if @is_at_unique_keyword() {
-    @parse_unique_example()
-  } else {
-    @parse_rule()
+  start = @input.offset()
+  match eat_keyword(edit @input) {
+    some(:relation) => @parse_relation()
+    some(:example(expectation)) => @parse_example(expectation)
+    some(:unique_counterexample) => fail @input.error_at(start, "a counterexample can't be unique")
+    none => @parse_rule()
   }
 }
 
 fn Parser.position(self) -> Position { @lines.position(@input.offset()) }
 
-fn Parser.next_name(self) -> Text {
+fn Parser.is_at_keyword(self) -> Bool {
   var ahead = copy @input
-  parse_name(edit ahead)
+  eat_keyword(edit ahead) is not none
 }
 
-fn Parser.eat_keyword(edit self, keyword: Str) -> Bool {
-  @next_name() == keyword and @input.eat(keyword)
-}
-
-fn Parser.is_at_keyword(self) -> Bool { keywords.has(@next_name()) or @is_at_unique_keyword() }
-
-// `unique` is a name like any other, unless one of these two words follows it on its line.
-fn Parser.is_at_unique_keyword(self) -> Bool {
+fn Parser.eat_name(edit self, name: Str) -> Bool {
   var ahead = copy @input
-  if parse_name(edit ahead) != "unique" { return false }
-  skip_spaces(edit ahead)
-  parse_name(edit ahead) is "example" | "counterexample"
+  parse_name(edit ahead) == name and @input.eat(name)
 }
 
 fn Parser.end_line(edit self) {
@@ -83,10 +97,10 @@ fn Parser.parse_relation(edit self) {
   }
 
   name = parse_name(edit @input)
-  if keywords.has(name) { fail @input.error_at(start, "{name} is a keyword") }
+  if Keyword.of(name) is not none { fail @input.error_at(start, "{name} is a keyword") }
   is_input = @parse_marks()
   skip_spaces(edit @input)
-  is_remembered = @eat_keyword("remembered")
+  is_remembered = @eat_name("remembered")
   @end_line()
 
   arity = is_input.size
@@ -118,17 +132,6 @@ fn Parser.parse_marks(edit self) -> List<Bool> {
 
 fn wrong_arity(name: Str, relation: Relation, found: Int) -> Text {
   "{name} has {relation.arity.with_noun("position", "positions")}, not {found}"
-}
-
-fn Parser.parse_unique_example(edit self) {
-  start = @input.offset()
-  _ = @input.eat("unique")
-  skip_spaces(edit @input)
-  if not @eat_keyword("example") {
-    fail @input.error_at(start, "a counterexample can't be unique")
-  }
-
-  @parse_example(:one_answer)
 }
 
 fn Parser.parse_example(edit self, expectation: Expectation) {
