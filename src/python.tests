@@ -91,3 +91,33 @@ test "where a relation is remembered, what follows each premise is a function" {
           yield premise1
       """
 }
+
+test "after 16 calls, a rule goes on in a further function, in either way of printing" {
+  (word, handover) = each(
+    (
+      "",
+      """
+        premise17 = call(example_1_rest, X)  # The remaining premises
+        while (yield premise17):
+            yield premise17.outputs
+        """,
+    ),
+    (
+      " remembered",
+      """
+        @call(example_1_rest, X)  # The remaining premises
+        def premise17(*outputs):
+            yield outputs
+        yield premise17
+        """,
+    ),
+  )
+
+  start = "relation p(in){word}\nexample X = 1"
+  expect not python_for(start + ", p(X)".repeat(16)).contains("rest")
+
+  text = python_for(start + ", p(X)".repeat(17))
+  indent = "\n" + "    ".repeat(17)
+  expect text.contains(indent + handover.replace("\n", indent))
+  expect text.contains("# The rest of example_1\n@searched\ndef example_1_rest(X):")
+}

@@ -7,7 +7,7 @@
 // In a loop, the table is running already. The reader then sleeps, and the search backtracks. A new
 // answer wakes the reader, which goes on where it left off, so no work is done twice.
 //
-// remembering.py does the same for the printed code, and has to do it in the same order.
+// python/remembering.py does the same for the printed code, and has to do it in the same order.
 import ./values { Value }
 
 // A position in a search's tables.
