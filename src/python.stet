@@ -12,7 +12,8 @@ import ./python/remembering
 import ./syntax { Direction }
 import ./terms { show_call }
 
-const term_helpers: Str = embed "python/terms.py"
+// Describes terms, and has all that both ways of printing need.
+const opening: Str = embed "python/opening.py"
 
 pub fn print(program: Program) -> Text {
   var namer = Namer.new(), text = prelude_of(program)
@@ -42,7 +43,7 @@ pub fn print(program: Program) -> Text {
 }
 
 fn prelude_of(program: Program) -> Text {
-  "{if program.is_remembering { remembering.prelude } else { plain.prelude }}\n\n{term_helpers}"
+  "{opening}\n\n{if program.is_remembering { remembering.runtime } else { plain.runtime }}"
 }
 
 // The function for typeof(in, in, out) is typeof_iio.

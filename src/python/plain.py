@@ -1,7 +1,3 @@
-# Generated by rulefn. Each function takes a relation's inputs, and yields a tuple of its outputs
-# for each answer. The term z is "z", f(a, 1) is ("f", "a", 1), [a | T] is cons("a", T), and the
-# empty list [] is "[]". An input that isn't a term, such as a Python list, raises TypeError.
-#
 # Calls can go far deeper than Python's stack, so a premise doesn't loop over its function itself.
 # Read the lines on the left as the one on the right:
 #
@@ -9,10 +5,6 @@
 #     while (yield premise):               for (P,) in add_iio(M, N):
 #         (P,) = premise.outputs
 import functools
-import re
-
-# How deeply calls may nest. Going deeper raises RecursionError. A caller may set this.
-max_depth = 100_000
 
 
 class call:
@@ -57,7 +49,7 @@ def search(running):
         if type(yielded) is call:
             waiting.append((running, yielded))
             if len(waiting) >= max_depth:
-                raise RecursionError(f"calls nest deeper than max_depth, which is {max_depth}")
+                raise too_deep()
             if yielded not in unfinished:
                 unfinished[yielded] = yielded.function.body(*yielded.inputs)
             running, reply = unfinished[yielded], None

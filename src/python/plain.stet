@@ -1,7 +1,8 @@
 // Prints a rule of a program that remembers nothing. Each call is a loop over its answers.
 import ./outline { Call, Outline, add_line, tuple }
 
-pub const prelude: Str = embed "plain.py"
+// Defines `call`, the decorators and `search`.
+pub const runtime: Str = embed "plain.py"
 
 pub fn add_body(edit text: Text, function: Outline) {
   var loops = 0

@@ -1,7 +1,3 @@
-# Generated by rulefn. Each function takes a relation's inputs, and yields a tuple of its outputs
-# for each answer. The term z is "z", f(a, 1) is ("f", "a", 1), [a | T] is cons("a", T), and the
-# empty list [] is "[]". An input that isn't a term, such as a Python list, raises TypeError.
-#
 # A premise of a remembered relation may get more answers after its rule has moved on, so what
 # follows each premise is a function of its outputs. Read the lines on the left as those on the right:
 #
@@ -12,10 +8,6 @@
 import collections
 import functools
 import inspect
-import re
-
-# How deeply calls may nest. Going deeper raises RecursionError. A caller may set this.
-max_depth = 100_000
 
 
 class call:
@@ -149,7 +141,7 @@ def search(first_call):
             table.choices.pop()
         elif type(yielded) is call:
             if table.depth + depth >= max_depth:
-                raise RecursionError(f"calls nest deeper than max_depth, which is {max_depth}")
+                raise too_deep()
             function, inputs, caller = yielded.function, yielded.inputs, (yielded.then, caller, depth)
             if function.is_remembered:
                 key = (function, keys.of(inputs))

@@ -2,7 +2,8 @@
 // has moved on, which a loop can't do. So what follows each call is a function of its outputs.
 import ./outline { Call, Outline, add_line }
 
-pub const prelude: Str = embed "remembering.py"
+// Defines `call`, the decorators and `search`.
+pub const runtime: Str = embed "remembering.py"
 
 pub fn add_body(edit text: Text, function: Outline) {
   var depth = 0

@@ -1,4 +1,16 @@
+# Generated by rulefn. Each function takes a relation's inputs, and yields a tuple of its outputs
+# for each answer. The term z is "z", f(a, 1) is ("f", "a", 1), [a | T] is cons("a", T), and the
+# empty list [] is "[]". An input that isn't a term, such as a Python list, raises TypeError.
+import re
+
+# How deeply calls may nest. Going deeper raises RecursionError. A caller may set this.
+max_depth = 100_000
+
 name_pattern = re.compile("[a-z][A-Za-z0-9_]*'*")
+
+
+def too_deep():
+    return RecursionError(f"calls nest deeper than max_depth, which is {max_depth}")
 
 
 def is_name(value):
