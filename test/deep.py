@@ -2,29 +2,18 @@
 """Checks that the printed Python reaches as deep as `run` does, and says when it can't go on."""
 import gc
 import itertools
-import pathlib
 import random
 import re
 import sys
 import threading
 from concurrent.futures import ThreadPoolExecutor
 
-from printed import check, load, reports, rulefn
+from common import COUNT, example_file, run_tests
+from printed import TOO_DEEP, check, collect, load, reports, rulefn
 
-EXAMPLES = pathlib.Path(__file__).parent.parent / "examples"
-WHILE = (EXAMPLES / "while.rules").read_text()
+WHILE = example_file("while.rules")
 
-COUNT = """relation count(in, out)
-
---- Zero
-count(0, 0)
-
-N > 0, M = N - 1, count(M, K), R = K + 1
---- Next
-count(N, R)
-
-example count(12000, R)
-"""
+LONG_COUNT = COUNT + "example count(12000, R)\n"
 
 BELOW = """relation below(in, out)
 
@@ -85,17 +74,6 @@ def outcomes(rules):
     return [line.strip() for line in lines if line.startswith("  ")]
 
 
-def until_too_deep(answers):
-    """Returns the answers that come before a RecursionError, which there has to be."""
-    found = []
-    try:
-        for answer in answers:
-            found.append(answer)
-    except RecursionError:
-        return found
-    raise AssertionError("it ended as though there were no more answers")
-
-
 def test_deep_derivations():
     assert outcomes(WHILE) == [
         "answer 1: S = [bind(n, 0), bind(sum, 20100)]", "passed: 1 answer in 43,276 steps",
@@ -103,8 +81,8 @@ def test_deep_derivations():
     state = ("|", ("bind", "n", 0), ("|", ("bind", "sum", 20100), "[]"))
     assert list(load(WHILE)["example_1"]()) == [(state,)]
 
-    assert outcomes(COUNT) == ["answer 1: R = 12000", "passed: 1 answer in 96,008 steps"]
-    functions = load(COUNT)
+    assert outcomes(LONG_COUNT) == ["answer 1: R = 12000", "passed: 1 answer in 96,008 steps"]
+    functions = load(LONG_COUNT)
     assert list(functions["example_1"]()) == [(12000,)]
     assert list(functions["count_io"](12000)) == [(12000,)]
     assert list(functions["count_io_Next"](N=12000)) == [(12000,)]
@@ -119,9 +97,9 @@ def test_an_endless_rule_raises():
     assert outcomes(ENDLESS) == [
         "UNDECIDED: no answer in 100,000 steps, then stopped at the step limit, mostly in rule Loop (line 4)",
     ]
-    functions = load(ENDLESS + "\n" + COUNT)
-    assert until_too_deep(functions["example_1"]()) == []
-    assert until_too_deep(functions["p_i"]("z")) == []
+    functions = load(ENDLESS + "\n" + LONG_COUNT)
+    assert collect(functions["example_1"]()) == [TOO_DEEP]
+    assert collect(functions["p_i"]("z")) == [TOO_DEEP]
     assert list(functions["example_2"]()) == [(12000,)]
 
 
@@ -168,7 +146,7 @@ def test_any_recursion_goes_as_deep_as_run_can_finish():
 
 def test_a_long_list_is_walked_to_its_end():
     items = ", ".join(["a"] * 16_000)
-    lists = re.sub(r"(?m)^(counter)?example.*", "", (EXAMPLES / "lists.rules").read_text())
+    lists = re.sub(r"(?m)^(counter)?example.*", "", example_file("lists.rules"))
     assert check(f"{lists}\nexample append([{items}], [b], L)", steps=100_000) == {"finished": 1}
 
 
@@ -188,15 +166,15 @@ def test_the_limit_is_exact_and_can_be_raised():
     steps = reports(ENDLESS)[0].steps
     functions = load(COUNT)
     assert list(functions["count_io"](steps - 1)) == [(steps - 1,)]
-    assert until_too_deep(functions["count_io"](steps)) == []
+    assert collect(functions["count_io"](steps)) == [TOO_DEEP]
     functions["max_depth"] = 2 * steps
     assert list(functions["count_io"](2 * steps - 1)) == [(2 * steps - 1,)]
-    assert until_too_deep(functions["count_io"](2 * steps)) == []
+    assert collect(functions["count_io"](2 * steps)) == [TOO_DEEP]
 
 
 def test_answers_come_before_the_limit_is_met():
     functions = load(ENDLESS + "relation q(out)\n--- A\nq(a)\n\np(z)\n--- B\nq(b)\n\n--- C\nq(c)")
-    assert until_too_deep(functions["q_o"]()) == [("a",)]
+    assert collect(functions["q_o"]()) == [("a",), TOO_DEEP]
 
 
 def test_callers_on_small_stacks_may_stop_after_any_answer():
@@ -287,6 +265,4 @@ def test_a_shared_part_is_compared_with_each_part_that_it_meets():
         assert list(same(left, right)) == list(same(right, left)) == [()] * (left == right)
 
 
-for name, test in list(globals().items()):
-    if name.startswith("test_"):
-        test()
+run_tests(globals())

@@ -2,14 +2,14 @@
 """Checks that the printed Python raises for an input that isn't a term, and takes any that is."""
 import collections
 import itertools
-import pathlib
 import random
 
+from common import example_file, run_tests
 from printed import load, rulefn, show, time_limit
 
-LISTS = (pathlib.Path(__file__).parent.parent / "examples" / "lists.rules").read_text()
+LISTS = example_file("lists.rules")
 
-# A file that remembers gets a different prelude.
+# A file that remembers gets a different runtime.
 ENDINGS = ["", "\nrelation unused(in) remembered\n"]
 
 # Its first rule answers without looking at its inputs, and its second never answers.
@@ -95,6 +95,4 @@ def test_the_opening_comment_says_how_the_empty_list_is_written():
         assert '[] is "[]"' in rulefn(LISTS + ending, "code").stdout.split("\nimport ")[0]
 
 
-for name, test in list(globals().items()):
-    if name.startswith("test_"):
-        test()
+run_tests(globals())

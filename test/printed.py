@@ -7,6 +7,8 @@ import re
 import signal
 import subprocess
 
+TOO_DEEP = "too deep"
+
 
 def rulefn(rules, *arguments):
     command = [os.environ["PROGRAM"], *arguments, "-"]
@@ -43,6 +45,17 @@ def distinct_answers(generator):
             yield answer
 
 
+def collect(answers):
+    """Returns a list of the answers, which ends with TOO_DEEP if a RecursionError ended them."""
+    found = []
+    try:
+        for answer in answers:
+            found.append(answer)
+    except RecursionError:
+        found.append(TOO_DEEP)
+    return found
+
+
 class Report:
     """What `run` printed about one example. `stop` names the limit that it met, if it met one."""
 
@@ -56,13 +69,10 @@ class Report:
         """Compares the Python's answers with these. Returns whether it said that it was too deep."""
         # Python has no step limit, so where `run` was stopped, it's only asked for as many answers.
         wanted = len(self.answers) if self.stop else len(self.answers) + 1
-        found = []
-        try:
-            with time_limit(*self.context):
-                for answer in itertools.islice(distinct_answers(generator), wanted):
-                    found.append(answer)
-        except RecursionError:
-            assert may_be_too_deep and found == self.answers[:len(found)], (*self.context, found)
+        with time_limit(*self.context):
+            found = collect(itertools.islice(distinct_answers(generator), wanted))
+        if TOO_DEEP in found:
+            assert may_be_too_deep and found[:-1] == self.answers[:len(found) - 1], (*self.context, found)
             return True
         assert found == self.answers, (*self.context, found)
         return False

@@ -1,10 +1,10 @@
 #!/usr/bin/env python3
 """Runs the printed Python, and checks that it gives the answers that `run` does, in their order."""
 import collections
-import pathlib
 import random
 import re
 
+from common import example_file, run_tests
 from printed import check, load, reports, rulefn
 
 
@@ -95,44 +95,62 @@ def count_too_deep(rules, max_depth):
     )
 
 
-examples = pathlib.Path(__file__).parent.parent / "examples"
-assert check((examples / "lists.rules").read_text()) == {"finished": 5}
-assert check((examples / "lambda.rules").read_text()) == {"finished": 3}
+def test_the_example_files():
+    assert check(example_file("lists.rules")) == {"finished": 5}
+    assert check(example_file("lambda.rules")) == {"finished": 3}
 
-# Python limits how deeply loops and brackets can nest, and reserves some names.
-chain = ", ".join(f"next(X{n}, X{n + 1})" for n in reversed(range(120)))
-assert check(f"relation next(in, out)\nB = A + 1\n--- N\nnext(A, B)\n\nexample {chain}, X0 = 0") == {"finished": 1}
-assert check("example X = " + "s(" * 250 + "z" + ")" * 250) == {"finished": 1}
-deep_a, deep_b = ("s(" * 120 + leaf + ")" * 120 for leaf in "ab")
-assert check(f"example X = pair({deep_a}, {deep_b}), {deep_a} != {deep_b}") == {"finished": 1}
-assert check("example None = 1, True = None + 1, E' = 3, E_ = 4, __debug__ = if(class)") == {"finished": 1}
-assert check("relation p(in)\n--- a-b\np(1)\n\n--- a+b\np(2)\n\nexample p(1), p(2)") == {"finished": 1}
-assert check("relation p(out)\ncounterexample p(_)") == {}
 
-# An answer comes once for each derivation, unless it has no values.
-twice = load("relation p(in)\n--- A\np(_)\n\n--- B\np(_)\n\nexample X = 1, p(X)")
-assert list(twice["example_1"]()) == [(1,), (1,)] and list(twice["p_i"](1)) == [()]
+def test_a_rule_may_have_more_calls_than_python_can_nest_loops():
+    chain = ", ".join(f"next(X{n}, X{n + 1})" for n in reversed(range(120)))
+    rules = f"relation next(in, out)\nB = A + 1\n--- N\nnext(A, B)\n\nexample {chain}, X0 = 0"
+    assert check(rules) == {"finished": 1}
 
-# The answers that come before each kind of stop.
-naturals = "relation nat(out)\n--- Zero\nnat(0)\n\nnat(M), N = M + 1\n--- Next\nnat(N)\n\n"
-assert check(naturals + "example nat(N)", answers=7) == {"answer": 7}
-assert check(naturals + "example nat(N), N < 3") == {"step": 3}
-assert check(naturals + "example nat(N), X = N * 4611686018427387904") == {"number": 2}
 
-counts = collections.Counter()
-for seed in range(1000):
-    rules, code = without_refused(random_paragraphs(random.Random(seed)))
-    counts += check(rules, steps=300, answers=6)
-    counts["too deep"] += count_too_deep(rules, max_depth=2 + seed % 3)
-    if seed < 300:
-        remembering = re.sub(rf"(?m)^relation p[{seed % 3}{seed % 2}].*", r"\g<0> remembered", rules)
-        counts["remembering"] += sum(check(remembering, steps=300, answers=6).values())
-        counts["too deep remembering"] += count_too_deep(remembering, max_depth=2 + seed % 3)
-    counts["unmarked direction"] += len(re.findall(r"^# p\d\(", code, re.M)) > rules.count("relation")
-    counts["recursion"] += bool(re.search(r"^def (p\d_[io]+)_R.*\n( .*\n)* +\w+ = call\(\1\b", code, re.M))
+def test_a_term_may_be_deeper_than_python_can_nest_brackets():
+    assert check("example X = " + "s(" * 250 + "z" + ")" * 250) == {"finished": 1}
+    deep_a, deep_b = ("s(" * 120 + leaf + ")" * 120 for leaf in "ab")
+    assert check(f"example X = pair({deep_a}, {deep_b}), {deep_a} != {deep_b}") == {"finished": 1}
 
-# The files have to go on reaching each of these.
-assert counts["finished"] > 2000 and counts["step"] > 200 and counts["answer"] > 200, counts
-assert counts["unmarked direction"] > 300 and counts["recursion"] > 100, counts
-assert counts["too deep"] > 200, counts
-assert counts["remembering"] > 600 and counts["too deep remembering"] > 60, counts
+
+def test_names_that_python_would_refuse_or_confuse_still_work():
+    assert check("example None = 1, True = None + 1, E' = 3, E_ = 4, __debug__ = if(class)") == {"finished": 1}
+    assert check("relation p(in)\n--- a-b\np(1)\n\n--- a+b\np(2)\n\nexample p(1), p(2)") == {"finished": 1}
+
+
+def test_a_relation_with_no_rules_has_no_answers():
+    assert check("relation p(out)\ncounterexample p(_)") == {}
+
+
+def test_an_answer_comes_once_for_each_derivation_unless_it_has_no_values():
+    twice = load("relation p(in)\n--- A\np(_)\n\n--- B\np(_)\n\nexample X = 1, p(X)")
+    assert list(twice["example_1"]()) == [(1,), (1,)] and list(twice["p_i"](1)) == [()]
+
+
+def test_the_answers_before_each_kind_of_stop_agree():
+    naturals = "relation nat(out)\n--- Zero\nnat(0)\n\nnat(M), N = M + 1\n--- Next\nnat(N)\n\n"
+    assert check(naturals + "example nat(N)", answers=7) == {"answer": 7}
+    assert check(naturals + "example nat(N), N < 3") == {"step": 3}
+    assert check(naturals + "example nat(N), X = N * 4611686018427387904") == {"number": 2}
+
+
+def test_generated_files_give_the_answers_of_run():
+    counts = collections.Counter()
+    for seed in range(1000):
+        rules, code = without_refused(random_paragraphs(random.Random(seed)))
+        counts += check(rules, steps=300, answers=6)
+        counts["too deep"] += count_too_deep(rules, max_depth=2 + seed % 3)
+        if seed < 300:
+            remembering = re.sub(rf"(?m)^relation p[{seed % 3}{seed % 2}].*", r"\g<0> remembered", rules)
+            counts["remembering"] += sum(check(remembering, steps=300, answers=6).values())
+            counts["too deep remembering"] += count_too_deep(remembering, max_depth=2 + seed % 3)
+        counts["unmarked direction"] += len(re.findall(r"^# p\d\(", code, re.M)) > rules.count("relation")
+        counts["recursion"] += bool(re.search(r"^def (p\d_[io]+)_R.*\n( .*\n)* +\w+ = call\(\1\b", code, re.M))
+
+    # The files have to go on reaching each of these.
+    assert counts["finished"] > 2000 and counts["step"] > 200 and counts["answer"] > 200, counts
+    assert counts["unmarked direction"] > 300 and counts["recursion"] > 100, counts
+    assert counts["too deep"] > 200, counts
+    assert counts["remembering"] > 600 and counts["too deep remembering"] > 60, counts
+
+
+run_tests(globals())

@@ -3,35 +3,18 @@
 import collections
 import gc
 import itertools
-import pathlib
 import random
 import threading
 from concurrent.futures import ThreadPoolExecutor
 
-from printed import check, load, reports, show, time_limit
+from common import COUNT, example_file, run_tests
+from printed import TOO_DEEP, check, collect, load, reports, show, time_limit
 
-SUBTYPING = (pathlib.Path(__file__).parent.parent / "examples" / "subtyping.rules").read_text()
+SUBTYPING = example_file("subtyping.rules")
 
-COUNT = """relation count(in, out) remembered
-
---- Zero
-count(0, 0)
-
-N > 0, M = N - 1, count(M, K), R = K + 1
---- Next
-count(N, R)
-
-"""
+REMEMBERED_COUNT = COUNT.replace("count(in, out)", "count(in, out) remembered")
 
 NATURALS = "relation nat(out) remembered\nnat(N)\n--- Next\nnat(s(N))\n\n--- Zero\nnat(z)\n\n"
-
-
-def is_too_deep(answers):
-    try:
-        next(answers, None)
-    except RecursionError:
-        return True
-    return False
 
 
 def random_graphs(rng):
@@ -122,13 +105,13 @@ def test_calls_from_outside_share_nothing():
 
 
 def test_the_depth_limit_is_exact_and_can_be_set():
-    assert check(COUNT + "example count(9000, R)", steps=100_000) == {"finished": 1}
-    assert next(load(COUNT)["count_io"](99_999)) == (99_999,)
-    for rules, limit in itertools.product([COUNT, COUNT.replace(" remembered", "") + NATURALS], [1, 2, 5000]):
+    assert check(REMEMBERED_COUNT + "example count(9000, R)", steps=100_000) == {"finished": 1}
+    assert next(load(REMEMBERED_COUNT)["count_io"](99_999)) == (99_999,)
+    for rules, limit in itertools.product([REMEMBERED_COUNT, COUNT + NATURALS], [1, 2, 5000]):
         functions = load(rules)
         functions["max_depth"] = limit
         assert list(functions["count_io"](limit - 1)) == [(limit - 1,)]
-        assert is_too_deep(functions["count_io"](limit))
+        assert collect(functions["count_io"](limit)) == [TOO_DEEP]
 
 
 def test_a_loop_gets_no_deeper_as_it_goes_on():
@@ -138,8 +121,8 @@ def test_a_loop_gets_no_deeper_as_it_goes_on():
 
 
 def test_an_endless_recursion_raises():
-    assert is_too_deep(load("relation p(in) remembered\np(s(X))\n--- Grow\np(X)")["p_i"]("z"))
-    assert is_too_deep(load(NATURALS + "relation p(in)\np(X)\n--- Loop\np(X)")["p_i"]("z"))
+    assert collect(load("relation p(in) remembered\np(s(X))\n--- Grow\np(X)")["p_i"]("z")) == [TOO_DEEP]
+    assert collect(load(NATURALS + "relation p(in)\np(X)\n--- Loop\np(X)")["p_i"]("z")) == [TOO_DEEP]
 
 
 def test_deep_and_shared_values_are_remembered():
@@ -181,7 +164,7 @@ def test_a_long_rule_may_wait_at_any_premise():
 
 
 def test_callers_on_small_stacks_may_stop_at_a_deep_answer():
-    functions = load(COUNT)
+    functions = load(REMEMBERED_COUNT)
 
     def caller(should_close):
         answers = functions["count_io"](30_000)
@@ -197,6 +180,4 @@ def test_callers_on_small_stacks_may_stop_at_a_deep_answer():
         assert list(pool.map(caller, [False, True])) == [(30_000,)] * 2
 
 
-for name, test in list(globals().items()):
-    if name.startswith("test_"):
-        test()
+run_tests(globals())
