@@ -1,33 +1,70 @@
 # rulefn
 
-Turns a draft standard's inference rules into ordinary functions. You mark which positions of each relation are inputs. rulefn orders each rule's premises, turns its patterns into tests, and generates a function for each direction that's needed. It prints those as Python, or runs your examples and shows the rules that justified each answer.
+rulefn is for the editors of a standard that defines its language by inference rules, which say that a conclusion holds if certain premises do. It lets you run those rules on examples before you publish them.
 
-    stet release -o out/rulefn               # builds it
-    out/rulefn run examples/lists.rules      # runs the file's examples
-    out/rulefn code examples/lambda.rules    # prints the functions
+You mark which positions of each relation are inputs. A choice of inputs is called a *direction*. rulefn finds an order in which each rule's premises can be computed, turns its patterns into tests, and generates a function for each direction that's needed. It can run your examples and show the rules that justified each answer, or print the functions as Python.
 
-## A file of rules
+## A first run
 
+Build the command. This also runs its proofs and tests, so it takes a few minutes.
+
+    stet release -o out/rulefn
+
+The file examples/lists.rules has two rules for joining lists, and four examples:
+
+    # One definition of append, run in several directions.
     relation append(in, in, out)
 
-    ------------------ Append-Nil
+    ----------------- Append-Nil
     append([], Ys, Ys)
 
     append(Xs, Ys, Zs)
     ------------------------------ Append-Cons
     append([X | Xs], Ys, [X | Zs])
 
-    example append(Front, [b], [a, b])
+    example append([a], [b, c], Whole)
+    example append(Front, Back, [a, b])
+    example append(Half, Half, [a, b, a, b])
+    counterexample append(_, [c], [a, b])
 
-The example needs `append(out, in, in)`, which wasn't marked, so rulefn works that out too. `run` prints:
+`run` searches for each example's answers, and shows how they were derived:
 
-    line 10: example append(Front, [b], [a, b])
-      answer 1: Front = [a]
+    $ out/rulefn run examples/lists.rules
+    line 11: example append([a], [b, c], Whole)
+      answer 1: Whole = [a, b, c]
+        append([a], [b, c], [a, b, c])  by Append-Cons
+          append([], [b, c], [b, c])  by Append-Nil
+      passed: 1 answer in 14 steps
+
+    line 12: example append(Front, Back, [a, b])
+      answer 1: Front = [], Back = [a, b]
+        append([], [a, b], [a, b])  by Append-Nil
+      answer 2: Front = [a], Back = [b]
         append([a], [b], [a, b])  by Append-Cons
           append([], [b], [b])  by Append-Nil
-      passed: 1 answer in 19 steps
+      answer 3: Front = [a, b], Back = []
+        append([a, b], [], [a, b])  by Append-Cons
+          append([b], [], [b])  by Append-Cons
+            append([], [], [])  by Append-Nil
+      passed: 3 answers in 22 steps
 
-    1 passed, 0 failed, 0 undecided
+    line 13: example append(Half, Half, [a, b, a, b])
+      answer 1: Half = [a, b]
+        append([a, b], [a, b], [a, b, a, b])  by Append-Cons
+          append([b], [a, b], [b, a, b])  by Append-Cons
+            append([], [a, b], [a, b])  by Append-Nil
+      passed: 1 answer in 42 steps
+
+    line 14: counterexample append(_, [c], [a, b])
+      passed: no answer in 16 steps
+
+    4 passed, 0 failed, 0 undecided
+
+Only the first example goes in the direction that was marked. rulefn worked out the others' directions from the same two rules.
+
+`out/rulefn code examples/lists.rules` prints [the functions](#the-printed-code) instead. There are more files to try in examples/.
+
+## A file of rules
 
 - **A relation** is declared before it's used, once for each direction that has to work. A declaration may end with [`remembered`](#remembering-a-relations-calls).
 - **A rule** has premises in any order, separated by commas or line breaks. Below them are a bar of three or more dashes with the rule's name, the conclusion, and a blank line.
@@ -44,7 +81,7 @@ A rule with no workable order is refused:
     examples/refused.rules:8:37: rule T-Fun has no workable order for typeof(in, in, out): nothing can supply A or B
       typeof([bind(X, A) | G], Body, B) can't run as typeof(out, in, out), where nothing can supply T or _ in rule T-Var (line 4)
 
-A rule or an example that's only held up by another refused rule isn't blamed. Where rules hold one another up, and none has a fault of its own, they're all named. Telling these apart can take time with the square of the number of faulty rules: 4,000 in one relation that each called it backward took 13 s.
+A rule or an example that's only held up by another refused rule isn't blamed. Where rules hold one another up, and none has a fault of its own, they're all named, but not the others that they hold up. Telling these apart can take time with the square of the number of faulty rules: 4,000 in one relation that each called it backward took 13 s.
 
 ## Running examples
 
@@ -52,7 +89,7 @@ A rule or an example that's only held up by another refused rule isn't blamed. W
 |-|-|-|
 | `--steps N` | 100000 | The most steps for one example. A step is trying a rule, running a statement, yielding an answer or asking a remembered call for one. |
 | `--answers N` | 10 | The most distinct answers to find for one example. |
-| `--width N` | 1000 | A longer value is cut short with `...`. |
+| `--width N` | 1000 | A longer value is cut short with `...`, so two different answers can look alike. |
 | `--brief` | | Leaves out the derivations. |
 | `--plain` | | Leaves ` in N steps` out of each summary, so that two drafts' reports can be compared. |
 
@@ -60,7 +97,7 @@ Rules are tried in the order that they're written, depth first. So a rule that c
 
 The step limit counts only steps. Time and memory also grow with the size of the terms that a step builds: an endless rule that adds 1,000 items to a list in each call took 10 s and 3 GB to reach the default limit.
 
-The exit code is 0 if every example passed, 1 if one failed, 2 if the file or the command line was rejected, 3 if none failed but one is undecided, and 4 if the output couldn't be written. A file named `-` is standard input.
+The exit code is 0 if every example passed, 1 if one failed, 2 if the file or the command line was rejected, 3 if none failed but one is undecided, and 4 if the output couldn't be written. A file named `-` is standard input. Through a pipe, output is buffered, so an interrupted run may not show the examples that had finished.
 
 ## Saying that an answer is the only one
 
@@ -95,8 +132,8 @@ Two calls are *alike* if they have the same relation, direction and inputs. A ca
 It's no help to a recursion whose inputs keep changing. And the search is still depth first, so a rule with endless answers hides the rules below it.
 
 **What it costs.**
-- Steps. A remembered call takes about two more if it's asked for all of its answers. Every way of combining answers is still tried once, so transitivity takes about 4,000 steps over a chain of 20 classes, and 2n³ where n classes all reach one another. Relations that aren't remembered still give an answer for each derivation, so several in a loop can multiply the work.
-- Memory. Calls, answers and the work that led to them are kept until the example ends. That's up to about 300 bytes a step for small terms: an endless remembered recursion took 5 s and 3 GB for 10 million steps.
+- It takes more steps. A remembered call takes about two more if it's asked for all of its answers. Every way of combining answers is still tried once, so transitivity takes about 4,000 steps over a chain of 20 classes, and 2n³ where n classes all reach one another. Relations that aren't remembered still give an answer for each derivation, so several in a loop can multiply the work.
+- It takes more memory. Calls, answers and the work that led to them are kept until the example ends. That's up to about 300 bytes a step for small terms: an endless remembered recursion took 5 s and 3 GB for 10 million steps.
 - The printed code, in a file with any remembered relation, has a nested function in place of each loop. A remembered call takes about three times the time and memory of another, and what's remembered is kept until your call ends.
 
 **In a derivation,** if the file has any remembered relation, every judgment that has premises is shown whole once in each answer. Each later use is one line, such as `fib(2, 1)  by Sum, as above`.
@@ -142,57 +179,59 @@ The printed Python needs version 3.8 or later. Each function returns a generator
 
 ## What's proved, and what's tested
 
-### Proved
-These start from the rules as they were read. Reading the file, wording the report and printing the Python are only tested, except where a line below says more.
+Something that's *proved* holds for every file. Something that's *only tested* has held for the files that were tried. The proofs start from the rules as they were read, so reading the file is only tested. So are wording the report and printing the Python, except where this section says more.
 
-**The generated code,** for every file that's accepted:
-- Every marked direction and every example gets a function, and a function has the code of each of its rules, in the order written.
-- Generated code never reads a variable before it has a value.
-- Every pattern becomes tests. Just one appearance of a variable gives it its value, and each other appearance in a pattern is part of an equality test.
-- Each premise gets a statement. A call goes to the function for its relation and direction, with its inputs in order. A comparison has the operator and the sides that were written, and arithmetic is solved for the one number that makes it true.
-- A rule's code yields the rule's outputs, and has no statement that the rule doesn't ask for.
-- A function is remembered just when its relation is, whatever its direction.
+`stet prove` checks the proofs, and `stet test --scripts` runs the tests.
 
-**Refusals.** When rulefn finds no order for a rule's premises, there's none that keeps to the directions that it found workable. No such order could supply a variable that's blamed, and every variable that was left without a value is blamed. Finding which directions are workable, and choosing which rules to report, are only tested.
+### The generated code
+These are proved for every file that's accepted:
+- Every marked direction and every example gets a function, which has the code of each of its rules in the order written. It's remembered just when its relation is.
+- The code never reads a variable before it has a value.
+- Every pattern becomes tests. One appearance of a variable gives it its value, and each other appearance in a pattern is part of an equality test.
+- Each premise gets a statement. A call goes to the function for its relation and direction, with its inputs in order. A comparison is made as it was written, and arithmetic is solved for the one number that makes it true.
+- A rule's code yields the rule's outputs, and does nothing that the rule doesn't ask for.
 
-**Values in `run`.** Two values are equal just when their terms are. Building one never changes another, and a value splits into just the parts that would build it. Comparisons and arithmetic are exact, and only a result beyond 64 bits overflows.
+It's only tested that marked directions are used wherever they allow an order, and that each call is passed just the arguments that it should be. That includes [a known output in a loop](#a-known-output-in-a-loop).
 
-**Limits and verdicts.**
+### Refusals
+It's proved that when rulefn finds no order for a rule's premises, there's none that keeps to the directions that it found workable. No such order could supply a variable that it names, and it names every variable that was left without a value.
+
+Finding which directions are workable, and choosing which rules to report, are only tested. They're compared with a slow model that tries every order in every direction. Where rules hold one another up, the model only checks that each complaint is true, and that mending the rules that are named would be enough.
+
+### The search
+It's proved that the search makes each of these moves correctly:
+- No step skips a rule, and a call isn't given up until it has tried all of its rules. A search only finishes when the example has no call left to try.
+- A remembered call keeps each new answer once, in the order found, and gives them to a caller one at a time.
+- A caller that has seen them all either starts the work that could find more, or waits. A new answer wakes every caller that's waiting for it, and none is lost.
+
+The exception is a remembered call that can have no more answers. Its remaining work is dropped, and nobody waits for it. That this only happens to a call with no outputs, once it has its answer, is only tested.
+
+Values are proved too. Two are equal just when their terms are, building one never changes another, and one splits into just the parts that would build it. Comparisons and arithmetic are exact, and only a result beyond 64 bits overflows.
+
+**It's only tested that these moves together find every answer,** and "no answer" and "and no other" both depend on that. The answers to generated files are compared with a slow model that tries every value of every variable. Those tests also check that remembering loses and invents no answer, and that a search finishes if each loop has a remembered relation. The note about a loop and the naming of the busiest rule are only tested as well.
+
+### Limits and verdicts
+These are proved:
 - The search for each answer ends, and an example takes at most the steps that it's allowed. Checking and printing a derivation take no steps, so the limit doesn't cover them.
 - Each example is run once. Unless it's unique, it's undecided just when it was stopped before any answer, and otherwise passes or fails by whether it had one.
-- A unique example passes just when its search found an answer, found no different one and wasn't cut short. It fails just when the search found two that differ, or finished with none. One that shows two answers never passes. That answers are told apart by just their named variables is only tested.
+- A unique example passes just when its search found an answer, found no different one and wasn't cut short. It fails just when the search found two that differ, or finished with none. One that shows two answers never passes.
 - An example's summary gives its verdict, and says "then stopped" whenever its search was cut short. An example with no named variables isn't cut short by ending at its first answer, since it can have no other.
-- The exit code for those verdicts is 0 just when all passed, and 1 just when any failed. That the command prints each summary and exits with that code is only tested.
+- The exit code for those verdicts is 0 just when all passed, and 1 just when any failed.
 
-**The search, one move at a time.** That these moves together find every answer is only tested, and "no answer" and "and no other" both depend on that.
-- No step skips a rule, and a call isn't given up until it has tried all of its rules. A search only finishes when the example has no call left to try.
-- A remembered call keeps each new answer once, in the order found.
-- A caller gets those answers one at a time. When it has seen them all, it either starts the work that could find more, or waits.
-- A new answer wakes every caller that's waiting for it, and none is lost.
+It's only tested that answers are told apart by just their named variables, and that the command prints each summary and exits with that code.
 
-The exception is a remembered call that can have no more answers: its remaining work is dropped, and nobody waits for it. That this only happens to a call with no outputs, once it has its answer, is only tested.
+### Derivations
+Each answer's derivation is checked as the program runs. Every line has to be an instance of the rule that it names, or a side condition that holds, and the answer has to have the values that were derived. If not, rulefn panics. It's proved that no answer is shown until this check has passed, but the check itself is only tested.
 
-**Derivations.** No line of a derivation rests on itself, even by way of "as above". That's proved of the derivation as it's stored, and printing it is only tested. In a file that remembers nothing, the same judgment may still appear lower down, derived another way. That this never happens in a file with a remembered relation is only tested. In such a file, listing an answer's lines never goes into one judgment's premises twice. That the file is recognized as one, and that each later use says "as above", are only tested.
+It's proved that no line of a stored derivation rests on itself, even by way of "as above". Printing it is only tested. In a file that remembers nothing, the same judgment may still appear lower down, derived another way.
 
-### Checked as it runs
-If one of these failed, rulefn would panic.
-- Each line of an answer's derivation is an instance of the rule that it names, or a side condition that holds, and the answer has the values that were derived. It's proved that no answer is shown until this check has passed. The check itself is only tested, on wrong derivations that come of pairing rules with other rules' code.
-- Each direction that's called has a function.
-- A file that's refused gets at least one complaint.
-- A value is only built from, or split in, the store that has it.
+In a file with a remembered relation, it's proved that listing an answer's lines never goes into one judgment's premises twice. It's only tested that the file is recognized as one, that no judgment appears below itself there, and that each later use says "as above".
 
-### Only tested
-- A file is refused just when no order works in any direction, and the messages name the rules that are at fault, and the right variables. A model tries every order in every direction, on 13,000 generated files. Where rules hold one another up, it only checks that each complaint is true, and that mending the rules that are named would be enough.
-- The search carries out each statement correctly, so one that finishes has found every answer, and each derivation is shown with the right rules and nesting. A model tries every value of every variable, on those of 15,000 generated files that are accepted. The files for both models have every kind of term and side condition, several marks for a relation and several goals in an example.
-- Remembering loses and invents no answer, and a search finishes if each loop has a remembered relation. The same model checks that on 400 generated files that are full of loops, with their rules in two orders, and checks each "as above". On those of 10,000 other files that are accepted, remembering every relation makes each finish, and changes the order of no search that finished before, though in other files it can, by changing what a premise is passed.
-- A unique example only passes if just one answer follows from the rules, and only fails if not. The same model checks that on those of 6,000 generated files that are accepted. On those of 1,500, its answers and steps are compared with an ordinary example's, at each step limit up to 100.
-- The note only names a relation that's in a loop with none remembered. That's compared with a plain look at every call, on those of 600 generated files that reach their step limit.
-- The printed Python remembers as `run` does, in the same order, also when a relation's function is called directly. That's tried on 300 generated files of loops, and on 300 of the files below with some relations remembered.
-- The printed Python gives the answers that `run` does, and ends where it finishes. A script runs both, on the examples and on 1,000 generated files with recursion and unmarked directions. An example that a limit stops is compared on the answers that it found.
-- The printed Python reaches as deep as `run` does. That's tried on 40 generated recursions, each about as deep as the default steps allow, and on threads with small stacks that stop after each answer. Past its limit it raises, and never just ends, which is tried on the 1,000 files under a low limit.
-- The printed Python raises for an input that isn't a term, and takes any that is. That's tried with each kind of value at random places in a term, and with values that are 300,000 deep or have shared parts.
-- The printed Python compares values as `run` does. Each way of comparing is tried on generated values that are up to thousands deep, some with shared parts.
-- Each call is passed just the arguments that it should be. A model follows every chain of calls, on those of 6,000 generated files that are accepted. On 1,000 generated files whose remembered loops take an output apart or count with it, a search that finishes with the output open also finishes with it known, and agrees.
-- Where the marks allow an order, every call has the inputs of a mark. This is tried on those of 5,000 generated files that are accepted.
-- A file is read the same in any layout and with any line endings, and a stray comma at the end of a line is reported or changes nothing. These are tried on generated files.
-- The rest of reading files, showing values, naming the busiest rule, and the rest of a report's wording.
+### The printed Python
+None of this is proved. Scripts run the printed code beside `run`, on the example files and on generated ones, and check these things:
+- It gives the same answers in the same order, with or without remembering, and ends where `run` finishes. An example that a limit stops is only compared on the answers that it found.
+- It reaches as deep as `run` does, and compares deep values as `run` does. Past its limit it raises an error, and never just ends.
+- It raises an error for an input that isn't a term, and takes any that is.
+
+### Other checks as it runs
+Three more things are checked on every run and not proved, and rulefn would panic if one failed. Each direction that's called has a function, a file that's refused gets at least one complaint, and a value is only built from or split in the store that has it.
