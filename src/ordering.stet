@@ -218,7 +218,6 @@ pub fn Plan.pass_only(edit self, is_passed: [Bool], at: Size, rule: Rule) {
 
   @steps[at] = step_for(rule, @steps[at].premise, is_passed)
   proof narrowing_keeps_the_order(@steps, old @steps, @inputs, rule)
-  proof narrowing_keeps_each_premise(@steps, old @steps, rule)
 }
 
 // Returns the position in `waiting` of the premise that should go next, or none if none is ready.

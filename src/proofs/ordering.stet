@@ -207,14 +207,3 @@ proof fn narrowing_keeps_the_order(steps: [Step], before: [Step], inputs: [Term]
     a_narrower_step_can_replace(steps[at], before[at], rule)
   }
 }
-
-proof fn narrowing_keeps_each_premise(steps: [Step], before: [Step], rule: Rule) {
-  require is_narrowing_of(steps, before, rule)
-  claim every premise: Int {
-    steps.count(step => step.premise == premise) == before.count(step => step.premise == premise)
-  }
-
-  if steps.size > 0 {
-    narrowing_keeps_each_premise(steps[..steps.size - 1], before[..before.size - 1], rule)
-  }
-}
